@@ -1,0 +1,47 @@
+// What a caller supplies: the items in a basket, and the rules that can bundle them.
+
+// An amount in the currency's smallest unit, such as cents.
+pub type Money = Int where it >= 0
+pub type Quantity = Int where it >= 0
+pub type Count = Int where it >= 1
+
+// A line of the basket. The price is for one unit. The name is only for the caller's own use.
+pub data Item { name: Text, price: Money, quantity: Quantity = 1, categories: List<Text> }
+
+// A place in a bundle for `count` units. They may be any mix of the items that have at least one of
+// the accepted categories.
+pub data Slot { accepts: List<Text>, count: Count = 1 }
+
+// Offers one price for whatever fills all of its slots, at most `limit` times in a basket.
+pub data Rule { name: Text, price: Money, slots: List<Slot>, limit: Quantity? = none }
+
+// The basket's unbundled price, or its number of units, doesn't fit in an Int.
+pub data TooLarge {}
+
+TooLarge is Shown {
+  fn text(self) -> Text {
+    "the basket's price or its number of units is over {Int.max_value()}"
+  }
+}
+
+// What the basket costs with no bundles.
+pub spec fn usual_price(items: [Item]) -> Int { items.sum(item => item.price * item.quantity) }
+
+pub spec fn is_too_large(items: [Item]) -> Bool {
+  usual_price(items) > Int.max_value() or items.sum(item => item.quantity) > Int.max_value()
+}
+
+// Once this has succeeded, the price and the number of any of the basket's units fit in an Int.
+pub fn unbundled_total(items: [Item]) -> Money fails TooLarge {
+  claim fails == is_too_large(items)
+  claim if succeeds { result == usual_price(items) }
+
+  var total = 0, units = 0
+  for item in items {
+    line_price = item.price.checked_mul(item.quantity) else fail TooLarge {}
+    total = total.checked_add(line_price) else fail TooLarge {}
+    units = units.checked_add(item.quantity) else fail TooLarge {}
+  }
+
+  total
+}
