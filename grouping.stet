@@ -1,0 +1,177 @@
+// The bundles that a basket is grouped into, and the check that every answer has to pass.
+
+import ./basket { Count, Item, Money, Rule, Slot }
+
+// Some units of one item, in one slot of a bundle. Both are given by position: `slot` in the rule's
+// slots, and `item` in the basket.
+pub data Pick { slot: Size, item: Size, units: Count }
+
+// `times` identical bundles of the rule at position `rule`. The picks are what goes in each one,
+// and the saving is for all of them together.
+pub data Bundle { rule: Size, times: Count, picks: List<Pick>, saving: Money }
+
+// Returns none if these picks cost no more on their own than the rule asks for them.
+pub fn bundle_if_cheaper(
+  items: [Item],
+  rules: [Rule],
+  rule: Size,
+  times: Count,
+  take picks: List<Pick>,
+) -> Bundle? {
+  saving = picks.sum(pick => items[pick.item].price * pick.units) - rules[rule].price
+  if saving > 0 { Bundle { rule, times, picks, saving: saving * times } } else { none }
+}
+
+// No unit is in two bundles, every bundle is complete, and no rule is used too often.
+pub spec fn is_allowed(items: [Item], rules: [Rule], bundles: [Bundle]) -> Bool {
+  (every at, item in items { units_bundled(bundles, at) <= item.quantity })
+    and (every bundle in bundles { bundle.is_complete(items, rules) })
+    and every at, rule in rules {
+      if rule.limit is some(limit) { times_used(bundles, at) <= limit }
+    }
+}
+
+pub spec fn units_bundled(bundles: [Bundle], item: Int) -> Int {
+  bundles.sum(bundle => units_picked(bundle.picks, bundle.times, item))
+}
+
+pub spec fn units_picked(picks: [Pick], times: Int, item: Int) -> Int {
+  picks.sum(pick => if pick.item == item { pick.units * times } else { 0 })
+}
+
+pub spec fn times_used(bundles: [Bundle], rule: Int) -> Int {
+  bundles.sum(bundle => if bundle.rule == rule { bundle.times } else { 0 })
+}
+
+// Its slots are filled, and it saves what it says, which is more than nothing.
+pub spec fn Bundle.is_complete(self, items: [Item], rules: [Rule]) -> Bool {
+  @rule < rules.size
+    and fills(@picks, items, rules[@rule].slots)
+    and @saving == usual_price_of(@picks, @times, items) - rules[@rule].price * @times
+    and @saving > 0
+}
+
+// Each slot has exactly as many units as it asks for, and all are of items that it accepts.
+pub spec fn fills(picks: [Pick], items: [Item], slots: [Slot]) -> Bool {
+  (every at, slot in slots { units_in_slot(picks, at) == slot.count }) and every pick in picks {
+    pick.slot < slots.size
+      and pick.item < items.size
+      and items[pick.item].categories.any(category => slots[pick.slot].accepts.has(category))
+  }
+}
+
+pub spec fn units_in_slot(picks: [Pick], slot: Int) -> Int {
+  picks.sum(pick => if pick.slot == slot { pick.units } else { 0 })
+}
+
+pub spec fn usual_price_of(picks: [Pick], times: Int, items: [Item]) -> Int {
+  picks.sum(pick => (items.get(pick.item)?.price else 0) * pick.units * times)
+}
+
+// Tests a grouping against the caller's own items and rules, so it doesn't rely on the search.
+pub fn passes_check(items: [Item], rules: [Rule], bundles: [Bundle]) -> Bool {
+  claim if result { is_allowed(items, rules, bundles) }
+
+  are_complete(items, rules, bundles)
+    and are_in_stock(items, bundles)
+    and keep_limits(rules, bundles)
+}
+
+fn are_complete(items: [Item], rules: [Rule], bundles: [Bundle]) -> Bool {
+  claim if result {
+    every bundle in bundles { bundle.is_complete(items, rules) }
+  }
+
+  accepted = rules.map(rule => rule.slots.map(slot => Set.of(slot.accepts)))
+  bundles.all(bundle => {
+    rule = rules.get(bundle.rule) else return false
+    are_accepted(bundle.picks, items, accepted[bundle.rule])
+      and match_counts(bundle.picks, rule.slots)
+      and bundle.saving > 0
+      and bundle.saving == bundle.usual_prices(items).sum() - rule.price * bundle.times
+  })
+}
+
+fn are_accepted(picks: [Pick], items: [Item], accepted: [Set<Text>]) -> Bool {
+  picks.all(pick => {
+    pick.slot < accepted.size
+      and pick.item < items.size
+      and items[pick.item].categories.any(category => accepted[pick.slot].has(category))
+  })
+}
+
+fn match_counts(picks: [Pick], slots: [Slot]) -> Bool {
+  claim if result {
+    every at, slot in slots { units_in_slot(picks, at) == slot.count }
+  }
+
+  var missing: List<Int> = slots.map(slot => Int(slot.count))
+  for done, pick in picks {
+    invariant missing.size == slots.size
+    invariant every at, slot in slots {
+      missing[at] == slot.count - units_in_slot(picks[..done], at)
+    }
+
+    missing[pick.slot] -= pick.units
+  }
+
+  missing.all(units => units == 0)
+}
+
+fn are_in_stock(items: [Item], bundles: [Bundle]) -> Bool {
+  claim if result {
+    every at, item in items { units_bundled(bundles, at) <= item.quantity }
+  }
+
+  var left: List<Int> = items.map(item => Int(item.quantity))
+  for done, bundle in bundles {
+    invariant left.size == items.size
+    invariant every at, item in items {
+      left[at] == item.quantity - units_bundled(bundles[..done], at)
+    }
+
+    bundle.take_from(edit left)
+  }
+
+  left.all(units => units >= 0)
+}
+
+// Subtracts the bundle's units from those that are left of each item.
+pub fn Bundle.take_from(self, edit left: [Int]) {
+  claim every at, units in old left { left[at] == units - units_picked(@picks, @times, at) }
+
+  for done, pick in @picks {
+    invariant every at, units in old left {
+      left[at] == units - units_picked(@picks[..done], @times, at)
+    }
+
+    left[pick.item] -= pick.units * @times
+  }
+}
+
+fn keep_limits(rules: [Rule], bundles: [Bundle]) -> Bool {
+  claim if result {
+    every at, rule in rules {
+      if rule.limit is some(limit) { times_used(bundles, at) <= limit }
+    }
+  }
+
+  var uses = List.filled(rules.size, 0)
+  for done, bundle in bundles {
+    invariant uses.size == rules.size
+    invariant every at in 0..rules.size { uses[at] == times_used(bundles[..done], at) }
+
+    uses[bundle.rule] += bundle.times
+  }
+
+  for at, rule in rules {
+    if rule.limit is some(limit) and uses[at] > limit { return false }
+  }
+
+  true
+}
+
+// What each pick would cost with no bundles, over all the times that this one is used.
+pub fn Bundle.usual_prices(self, items: [Item]) -> List<Int> {
+  @picks.map(pick => items[pick.item].price * pick.units * @times)
+}
