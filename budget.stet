@@ -1,0 +1,22 @@
+// Limits the search by counting its work, so that an answer doesn't depend on the machine's speed.
+
+import ./basket { Quantity }
+
+// A step is about one number read or written.
+pub type Budget { pub readonly left: Quantity }
+
+pub data OutOfBudget {}
+
+pub fn Budget.new(steps: Quantity) -> Budget { Budget { left: steps } }
+
+// Pays for a piece of work. Failing stops the search, which keeps the best that it has found.
+pub fn Budget.spend(edit self, steps: Quantity) fails OutOfBudget {
+  claim fails == (steps > old @left)
+  claim @left == if succeeds { old @left - steps } else { old @left }
+
+  if steps > @left { fail OutOfBudget {} }
+  @left -= steps
+}
+
+// The steps that it takes to sort a list of this size.
+pub fn sorting_steps(size: Size) -> Quantity { size * (64 - Int(u64(size).leading_zeros())) }
