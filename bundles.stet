@@ -1,8 +1,12 @@
-// Decides which bundle rules should take which items of a basket, to give the lowest total.
+// Decides which bundle rules should take which items of a basket, to give the lowest total. Call
+// `choose`.
 
 pub module
 
-import ./basket
+import ./basket { is_too_large, unbundled_total, usual_price }
+import ./grouping { is_allowed, passes_check }
+import ./planner
+import ./shares { is_share_for_each, share_out }
 
 pub type Money = basket.Money
 pub type Quantity = basket.Quantity
@@ -11,3 +15,53 @@ pub type Item = basket.Item
 pub type Slot = basket.Slot
 pub type Rule = basket.Rule
 pub type TooLarge = basket.TooLarge
+pub type Bundle = grouping.Bundle
+pub type Pick = grouping.Pick
+pub type Share = shares.Share
+
+pub const default_budget = 100_000_000
+
+pub data Quote {
+  unbundled: Money,  // What the basket would cost with no bundles.
+  saving: Money,
+  total: Money,  // What there is to pay.
+  bundles: List<Bundle>,  // In the order of their rules.
+  shares: List<Share>,  // One for each item, in the basket's order.
+  is_best: Bool,  // If this is false, the budget ran out first, and there may be a lower total.
+  steps: Quantity,  // How much of the budget was spent.
+}
+
+// Returns the cheapest grouping that it can find in `budget` steps. The same arguments always give
+// the same quote.
+export fn choose(items: [Item], rules: [Rule], budget: Quantity = default_budget) -> Quote
+    fails TooLarge {
+  claim fails == is_too_large(items)
+  claim if succeeds { is_allowed(items, rules, result.bundles) }
+
+  // The total is the usual price, less what the bundles save, and is never more than that price.
+  claim if succeeds { result.unbundled == usual_price(items) }
+  claim if succeeds { result.saving == result.bundles.sum(bundle => bundle.saving) }
+  claim if succeeds { result.total == result.unbundled - result.saving }
+  claim if succeeds { 0 <= result.total <= usual_price(items) }
+
+  // The shares account for every unit of money.
+  claim if succeeds { result.shares.sum(share => share.to_pay) == result.total }
+  claim if succeeds { result.shares.sum(share => share.saving) == result.saving }
+  claim if succeeds { is_share_for_each(result.shares, items, result.bundles) }
+
+  unbundled = unbundled_total(items)
+  plan = planner.plan(items, rules, budget)
+  if not passes_check(items, rules, plan.bundles) { panic("the search broke a rule of grouping") }
+
+  saving = plan.bundles.sum(bundle => bundle.saving)
+  item_shares = share_out(items, rules, plan.bundles)
+  Quote {
+    unbundled,
+    saving,
+    total: unbundled - saving,
+    bundles: plan.bundles,
+    shares: item_shares,
+    is_best: plan.is_best,
+    steps: plan.steps,
+  }
+}
