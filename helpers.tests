@@ -1,6 +1,7 @@
-// Short ways to write baskets in tests. Categories are separated by spaces.
+// Short ways to write baskets and programs in tests. Categories are separated by spaces.
 
 import ./basket { Count, Item, Money, Quantity, Rule, Slot }
+import ./program { Column, Entry, Program, Range }
 
 pub fn item(price: Money, quantity: Quantity, categories: Str) -> Item {
   Item { name: "", price, quantity, categories: categories.words().map(word => Text(word)) }
@@ -12,4 +13,17 @@ pub fn slot(count: Count, accepts: Str) -> Slot {
 
 pub fn rule(price: Money, slots: [Slot], limit: Quantity? = none) -> Rule {
   Rule { name: "", price, slots, limit }
+}
+
+// An integer program in which each of the `choices` has a gain and uses up some of `capacity`. The
+// last column is the capacity that's used.
+pub fn knapsack(capacity: Int, choices: [(Int, Int)]) -> Program {
+  columns =
+    choices.map(((gain, size)) => Column { gain, entries: [Entry { row: 0, factor: size }] })
+  Program {
+    row_count: 1,
+    columns: columns + [Column { gain: 0, entries: [Entry { row: 0, factor: -1 }] }],
+    ranges: List.filled(choices.size + 1, Range { low: 0, high: capacity }),
+    decision_count: choices.size,
+  }
 }
