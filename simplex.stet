@@ -1,0 +1,239 @@
+// Solves a program as if its values could be fractions, by the dual simplex method. Every column
+// has both ends to its range, so any basis can be a starting point, and each solve starts from the
+// last one's. Rounding errors here can slow the search down, but can't make its answer wrong.
+
+import random
+import ./basis { Basis, min_pivot }
+import ./budget { Budget, sorting_steps }
+import ./program { Prices, Program, Range }
+
+// The best values, and prices that should show that none are better. If the ranges have no
+// solution, the prices should show that, and the values mean nothing.
+pub data Relaxation { values: List<F64>, gain: F64, prices: Prices }
+
+// A column that isn't in the basis stays at the end of its range that its net gain favors. `weight`
+// estimates how far the prices move if it leaves the basis (the "steepest edge" rule).
+data Variable {
+  gain: F64,
+  net_gain: F64 = 0.0,
+  low: F64 = 0.0,
+  high: F64 = 0.0,
+  value: F64 = 0.0,
+  weight: F64 = 1.0,
+  is_member: Bool = false,
+}
+
+// A value may be out of its range by `tolerance`.
+pub type Simplex { basis: Basis, variables: List<Variable>, tolerance: F64 }
+
+pub fn Simplex.new(program: Program) -> Simplex {
+  // Ties between columns can make the method go in circles, so each gain is nudged. Together, the
+  // nudges change a solution's gain by much less than 1.
+  var rng = random.new(0), variables = List<Variable>(), largest = 0.0
+  for at, column in program.columns {
+    high = F64(program.ranges[at].high)
+    nudge = 0.05 * (1.0 + rng.float()) / (F64(program.columns.size) * (1.0 + high))
+    variables.push(Variable { gain: F64(column.gain) - nudge })
+    largest = max(largest, high)
+  }
+
+  variables.grow_by(program.row_count, Variable { gain: 0.0 })
+  Simplex { basis: Basis.new(program), variables, tolerance: 1e-7 + 1e-14 * largest }
+}
+
+pub fn Simplex.solve(edit self, ranges: [Range], edit budget: Budget) -> Relaxation {
+  for at, range in ranges {
+    edit variable = @variables[at]
+    (variable.low, variable.high) = (F64(range.low), F64(range.high))
+  }
+
+  @refresh(edit budget)
+  var impossible: Prices? = none
+  while impossible is none and @furthest_out() is some(position) {
+    impossible = @bring_into_range(position, edit budget)
+    if @basis.is_worn() {
+      @basis.rebuild(edit budget)
+      @refresh(edit budget)
+    }
+  }
+
+  Relaxation {
+    values: @variables[..ranges.size].map(variable => variable.value),
+    gain: @gain(),
+    prices: impossible else in_whole_numbers(@prices(edit budget)),
+  }
+}
+
+fn Simplex.gain(self) -> F64 {
+  var gain = 0.0
+  for variable in @variables { gain += variable.gain * variable.value }
+  gain
+}
+
+// The prices at which no member has a net gain.
+fn Simplex.prices(self, edit budget: Budget) -> List<F64> {
+  @basis.prices_for(@basis.members.map(column => @variables[column].gain), edit budget)
+}
+
+// Works out the net gains and the values from the basis and the ranges.
+fn Simplex.refresh(edit self, edit budget: Budget) {
+  budget.spend(4 * @variables.size)
+  costs = @basis.costs_at(@prices(edit budget), edit budget)
+  for edit variable in @variables { variable.is_member = false }
+  for column in @basis.members { @variables[column].is_member = true }
+
+  var imbalance = @basis.zeros()
+  for at in 0..@variables.size {
+    edit variable = @variables[at]
+    variable.net_gain = variable.gain - costs[at]
+    variable.value = if variable.is_member {
+      0.0
+    } else if variable.net_gain > 0.0 {
+      variable.high
+    } else {
+      variable.low
+    }
+
+    if variable.value != 0.0 { @basis.add_column(at, variable.value, edit imbalance) }
+  }
+
+  @move_members(@basis.solve(imbalance, edit budget), -1.0)
+}
+
+fn Simplex.move_members(edit self, direction: [F64], distance: F64) {
+  for position, column in @basis.members {
+    @variables[column].value += direction[position] * distance
+  }
+}
+
+// How far the value is above its range, or as a negative number, below it.
+fn Variable.excess(self) -> F64 { @value - @value.clamp(@low, @high) }
+
+// The position of the member that most needs to be brought into its range.
+fn Simplex.furthest_out(self) -> Size? {
+  var furthest: Size? = none, top_score = 0.0
+  for position, column in @basis.members {
+    excess = @variables[column].excess()
+    if excess.abs() <= @tolerance { continue }
+    score = excess * excess / @variables[column].weight
+    if score > top_score { (furthest, top_score) = (position, score) }
+  }
+
+  furthest
+}
+
+// Moves a member to the end of its range, at the least loss, and takes it out of the basis. If no
+// values of the other columns get it there, this returns the prices that show so.
+fn Simplex.bring_into_range(edit self, position: Size, edit budget: Budget) -> Prices? {
+  budget.spend(2 * @variables.size + 3 * @basis.members.size)
+  leaving = @basis.members[position]
+  excess = @variables[leaving].excess()
+  end = @variables[leaving].value - excess
+
+  // Raising a column by 1 reduces the size of the excess by its effect.
+  var targets = @basis.zeros()
+  targets[position] = if excess > 0.0 { 1.0 } else { -1.0 }
+  direction = @basis.prices_for(targets, edit budget)
+  effects = @basis.costs_at(direction, edit budget)
+  (flips, entering) = @cheapest_moves(effects, excess.abs(), edit budget)
+    else return Prices { ..in_whole_numbers(direction.map(price => -price)), scale: 0 }
+  @flip(flips, edit budget)
+
+  solved = @basis.solve_column(entering, edit budget)
+  distance = (@variables[leaving].value - end) / solved[position]
+  @move_members(solved, -distance)
+  @variables[entering].value += distance
+  @variables[leaving].value = end
+
+  price_change = @variables[entering].net_gain / effects[entering]
+  for at, effect in effects { @variables[at].net_gain -= price_change * effect }
+
+  @update_weights(position, entering, solved, direction, edit budget)
+  @basis.exchange(position, entering, solved)
+  @variables[leaving].is_member = false
+  @variables[entering].is_member = true
+  none
+}
+
+// Chooses the columns that remove an excess at the least loss: some that flip to the other end of
+// their ranges, and a last one that only has to go part of the way.
+fn Simplex.cheapest_moves(
+  self,
+  effects: [F64],
+  excess: F64,
+  edit budget: Budget,
+) -> (List<Size>, Size)? {
+  var moves = List<(F64, Size)>()
+  for at, effect in effects {
+    if effect.abs() < min_pivot { continue }
+    variable = @variables[at]
+    has_room = if effect > 0.0 {
+      variable.value < variable.high
+    } else {
+      variable.value > variable.low
+    }
+
+    if has_room and not variable.is_member { moves.push(((variable.net_gain / effect).abs(), at)) }
+  }
+
+  budget.spend(2 * moves.size)
+  var cheapest = Heap.of(moves, is_cheaper), flips = List<Size>(), rest = excess
+  loop {
+    (_, at) = try cheapest.pop(is_cheaper)
+    budget.spend(steps_per_move)
+    rest -= effects[at].abs() * (@variables[at].high - @variables[at].low)
+    if rest <= @tolerance { return (flips, at) }
+    flips.push(at)
+  }
+}
+
+const steps_per_move = 20
+
+fn is_cheaper(a: (F64, Size), b: (F64, Size)) -> Bool { a.0 < b.0 }
+
+fn Simplex.flip(edit self, columns: [Size], edit budget: Budget) {
+  if columns.is_empty() { return }
+  var imbalance = @basis.zeros()
+  for column in columns {
+    edit variable = @variables[column]
+    other_end = if variable.value == variable.low { variable.high } else { variable.low }
+    @basis.add_column(column, other_end - variable.value, edit imbalance)
+    variable.value = other_end
+  }
+
+  @move_members(@basis.solve(imbalance, edit budget), -1.0)
+}
+
+// This is Forrest and Goldfarb's update. `direction` is the leaving member's row of the inverse, or
+// its negative.
+fn Simplex.update_weights(
+  edit self,
+  position: Size,
+  entering: Size,
+  solved: [F64],
+  direction: [F64],
+  edit budget: Budget,
+) {
+  overlaps = @basis.solve(copy direction, edit budget)
+  leaving_weight = overlaps[position].abs()
+  sign = if overlaps[position] > 0.0 { 1.0 } else { -1.0 }
+  for at, column in @basis.members {
+    if solved[at] == 0.0 { continue }
+    ratio = solved[at] / solved[position]
+    edit weight = @variables[column].weight
+    weight = max(weight + ratio * (ratio * leaving_weight - 2.0 * sign * overlaps[at]), min_weight)
+  }
+
+  @variables[entering].weight =
+    max(leaving_weight / (solved[position] * solved[position]), min_weight)
+}
+
+const min_weight = 1e-4
+
+// Any prices give a true bound, so it's safe to round these, and to clamp one that's too large.
+fn in_whole_numbers(prices: [F64]) -> Prices {
+  var largest = 0.0
+  for price in prices { largest = max(largest, price.abs()) }
+  scale = (F64(1 << 62) / largest).to_int_clamped(1, 1 << 52)
+  Prices { scale, rows: prices.map(price => (price * F64(scale)).round().to_int_clamped()) }
+}
