@@ -1,0 +1,64 @@
+// What a search knows for sure: its best solution so far, and the ranges in which there could still
+// be a better one. The search chooses where to look, but only this module can rule anything out.
+
+import ./program { Prices, Program, Range }
+
+// Any solution that gains more than `best_gain` is in one of the `open` branches, and the last of
+// those is the current one. `best` is none until a solution beats the gain that it started with.
+pub type Frontier {
+  pub readonly program: Program,
+  pub readonly best_gain: Int,
+  pub readonly best: List<Int>? = none,
+  pub readonly open: List<Branch>,
+}
+
+// `hope` is an estimate of the most that it could gain.
+pub data Branch { ranges: List<Range>, hope: F64 }
+
+// One side has the column's values up to `below`, and the other has the rest.
+pub data Cut { column: Size, below: Int }
+
+pub fn Frontier.new(take program: Program, to_beat: Int) -> Frontier {
+  open: List<Branch> = [Branch { ranges: program.ranges, hope: 0.0 }]
+  Frontier { program, best_gain: to_beat, open }
+}
+
+// If this is true, no solution gains more than `best_gain`.
+pub fn Frontier.is_finished(self) -> Bool { @open.is_empty() }
+
+pub fn Frontier.current(self) -> read Branch { @open[@open.size - 1] }
+
+pub fn Frontier.make_current(edit self, at: Size) { @open.swap(at, @open.size - 1) }
+
+// Keeps the values if they're a solution, and the best so far.
+pub fn Frontier.consider(edit self, take values: List<Int>) {
+  if @program.gain_of(values) is some(gain) and gain > @best_gain {
+    @best_gain = gain
+    @best = values
+  }
+}
+
+// Narrows the current branch as far as the prices allow. Returns true if that closes it, and
+// otherwise it has a column that can be cut.
+pub fn Frontier.try_to_close(edit self, prices: Prices) -> Bool {
+  last = @open.size - 1
+  if @program.narrow(edit @open[last].ranges, prices, @best_gain) {
+    if @open[last].ranges.any(range => range.low < range.high) { return false }
+    @consider(@open[last].ranges.map(range => range.low))
+  }
+
+  _ = @open.pop()
+  true
+}
+
+// Replaces the current branch with its two sides. The upper one becomes current.
+pub fn Frontier.split(edit self, cut: Cut, hope: F64) {
+  require @current().ranges[cut.column].low <= cut.below < @current().ranges[cut.column].high
+
+  last = @open.size - 1
+  var upper = Branch { ranges: @open[last].ranges, hope }
+  upper.ranges[cut.column].low = cut.below + 1
+  @open[last].ranges[cut.column].high = cut.below
+  @open[last].hope = hope
+  @open.push(upper)
+}
