@@ -11,6 +11,11 @@ import ./program { Prices, Program, Range }
 // solution, the prices should show that, and the values mean nothing.
 pub data Relaxation { values: List<F64>, gain: F64, prices: Prices }
 
+// The nearest whole numbers, which may not be a solution.
+pub fn Relaxation.rounded(self) -> List<Int> {
+  @values.map(value => value.round().to_int_clamped())
+}
+
 // A column that isn't in the basis stays at the end of its range that its net gain favors. `weight`
 // estimates how far the prices move if it leaves the basis (the "steepest edge" rule).
 data Variable {
