@@ -28,3 +28,39 @@ test "with no budget, everything is at its usual price" {
 test "a basket that's too large to add up is refused" {
   expect choose([item(Int.max_value(), 2, "a")], []) fails TooLarge {}
 }
+
+test "the rule that saves most is passed over when two others save more together" {
+  items = [item(10, 1, "a"), item(10, 1, "b"), item(10, 1, "c"), item(10, 1, "d")]
+  rules = [
+    rule(13, [slot(1, "b"), slot(1, "c")]),
+    rule(15, [slot(1, "a"), slot(1, "b")]),
+    rule(15, [slot(1, "c"), slot(1, "d")]),
+  ]
+  quote = choose(items, rules)
+  expect quote.total == 30 and quote.is_best
+  expect quote.bundles.map(bundle => bundle.rule) == [1, 2]
+}
+
+test "an item that fits two slots goes where it's needed" {
+  items = [item(10, 1, "a b"), item(5, 1, "a"), item(1, 1, "b")]
+  quote = choose(items, [rule(12, [slot(1, "a"), slot(1, "b")])])
+  expect quote.total == 13 and quote.is_best
+}
+
+test "a rule with a limit gets the units that it saves most on" {
+  items = [item(100, 3, "a"), item(60, 4, "a")]
+  quote = choose(items, [rule(100, [slot(2, "a")], limit: 2)])
+  expect quote.total == 380 and quote.is_best
+}
+
+test "a billion units take little work" {
+  items = [item(30, 1_000_000_001, "mail"), item(50, 700_000_000, "office")]
+  rules = [
+    rule(60, [slot(1, "mail"), slot(1, "office")]),
+    rule(85, [slot(5, "mail")], limit: 100_000_000),
+  ]
+  quote = choose(items, rules, budget: 10_000)
+
+  // A mail seat saves 20 in a pair and 13 in a pack, so the packs get what the pairs leave.
+  expect quote.saving == 700_000_000 * 20 + 60_000_000 * 65 and quote.is_best
+}

@@ -1,0 +1,173 @@
+// Compares the package with a slow model that tries every grouping, one unit at a time. The model
+// is written from the spec, and calls none of the package's code.
+
+import random
+import ../bundles { Item, Quote, Rule, Slot, choose }
+
+fn accepts(slot: Slot, item: Item) -> Bool {
+  item.categories.any(category => slot.accepts.has(category))
+}
+
+data Model { items: List<Item>, rules: List<Rule>, known: Map<(List<Int>, Int, Int), Int> = Map() }
+
+// The lowest price for the units that are left, using only the rules from `rule` on.
+fn Model.lowest(edit self, left: [Int], rule: Int, uses: Int) -> Int {
+  if rule == @rules.size {
+    return List.filled_by(left.size, at => left[at] * @items[at].price).sum()
+  }
+
+  key = (copy left, rule, uses)
+  if @known.get(key) is some(price) { return price }
+
+  var lowest = @lowest(left, rule + 1, 0)
+  if @rules[rule].limit != uses and not @rules[rule].slots.is_empty() {
+    for rest in ways_to_fill(@rules[rule], @items, left) {
+      lowest = min(lowest, @rules[rule].price + @lowest(rest, rule, uses + 1))
+    }
+  }
+
+  @known[key] = lowest
+  lowest
+}
+
+// What could be left after one bundle.
+fn ways_to_fill(rule: Rule, items: [Item], left: [Int]) -> Set<List<Int>> {
+  var ways = Set<List<Int>>()
+  ways.add(left)
+  for slot in rule.slots {
+    for _ in 0..slot.count {
+      var next = Set<List<Int>>()
+      for way in ways {
+        for at, item in items {
+          if way[at] == 0 or not accepts(slot, item) { continue }
+          var rest = copy way
+          rest[at] -= 1
+          next.add(rest)
+        }
+      }
+
+      ways = next
+    }
+  }
+
+  ways
+}
+
+fn lowest_total(items: [Item], rules: [Rule]) -> Int {
+  var model = Model { items, rules }
+  model.lowest(items.map(item => Int(item.quantity)), 0, 0)
+}
+
+// Rings the quote up as a till would, and expects all of the spec's rules to hold.
+fn expect_sound(items: [Item], rules: [Rule], quote: Quote) {
+  var left = items.map(item => Int(item.quantity)), uses = List.filled(rules.size, 0), total = 0
+  for bundle in quote.bundles {
+    rule = rules[bundle.rule]
+    uses[bundle.rule] += bundle.times
+    expect uses[bundle.rule] <= (rule.limit else Int.max_value())
+    total += rule.price * bundle.times
+    for at, slot in rule.slots {
+      expect bundle.picks.filter(pick => pick.slot == at).sum(pick => pick.units) == slot.count
+    }
+
+    for pick in bundle.picks {
+      expect accepts(rule.slots[pick.slot], items[pick.item])
+      left[pick.item] -= pick.units * bundle.times
+    }
+  }
+
+  for at, item in items {
+    expect left[at] >= 0
+    total += left[at] * item.price
+    expect left[at] * item.price <= quote.shares[at].to_pay <= item.quantity * item.price
+  }
+
+  expect quote.total == total and total <= items.sum(item => item.price * item.quantity)
+  expect quote.shares.sum(share => share.to_pay) == total
+}
+
+fn random_categories(edit rng: random.Rng) -> List<Text> {
+  List.filled_by([0, 1, 1, 1, 1, 1, 2, 2, 2, 3][rng.below(10)], _ => "{rng.below(4)}")
+}
+
+// A small basket in which most rules are worth using, and compete. A price is a multiple of `unit`
+// plus a little.
+fn random_basket(seed: Int, unit: Int) -> (List<Item>, List<Rule>) {
+  var rng = random.new(seed)
+  items = List.filled_by(2 + rng.below(4), _ => Item {
+    name: "",
+    price: rng.below(10) * unit + rng.below(2),
+    quantity: rng.below(5),
+    categories: random_categories(edit rng),
+  })
+
+  rules = List.filled_by(1 + rng.below(6), _ => {
+    slots = List.filled_by(1 + rng.below(3), _ => Slot {
+      accepts: random_categories(edit rng),
+      count: 1 + rng.below(5) / 2,
+    })
+
+    price = rng.below(4 * slots.sum(slot => slot.count)) * unit + rng.below(2)
+    Rule { name: "", price, slots, limit: if rng.chance(0.3) { rng.below(3) } else { none } }
+  })
+
+  (items, rules)
+}
+
+// With the last unit, floats can't tell some of the prices apart.
+test "it finds the lowest total, and knows that it has" (seed: Int) {
+  (items, rules) = random_basket(seed, each(1, 100, 1 << 54))
+  quote = choose(items, rules)
+  expect_sound(items, rules, quote)
+  expect quote.total == lowest_total(items, rules)
+  expect quote.is_best
+}
+
+test "a quote is sound whenever the budget runs out, and is only called best if it is" (seed: Int) {
+  (items, rules) = random_basket(seed, 10)
+  lowest = lowest_total(items, rules)
+  needed = choose(items, rules).steps
+  for tenths in 0..=10 {
+    budget = needed * tenths / 10
+    quote = choose(items, rules, budget)
+    expect_sound(items, rules, quote)
+    expect quote.steps <= budget
+    expect quote.is_best == (budget == needed)
+    expect quote.total == lowest or not quote.is_best
+  }
+}
+
+type Amount = Int where 0 <= it <= 62
+
+// Prices, quantities and counts of every size that fits, where floats lose their accuracy.
+test "a quote is sound however large the numbers are" (seed: Int, price_bits: Amount) {
+  var rng = random.new(seed)
+  var (items, rules) = random_basket(seed, 1)
+  for edit item in items {
+    item.price = rng.below(1 << price_bits)
+    item.quantity = rng.below(1 << (62 - price_bits)) / items.size
+  }
+
+  for edit rule in rules {
+    for edit slot in rule.slots {
+      slot.count = 1 + rng.below(1 << rng.below(63 - price_bits)) / 8
+    }
+
+    rule.price = rng.below(1 + ((rule.slots.sum(slot => slot.count) / 2) << price_bits))
+  }
+
+  expect_sound(items, rules, choose(items, rules, budget: 200_000))
+}
+
+test "any basket at all is quoted soundly, or refused as too large" (
+  items: List<Item>,
+  rules: List<Rule>,
+) {
+  quote = choose(items, rules, budget: 200_000) catch _ {
+    price = items.sum(item => min(i128(item.price) * item.quantity, 1 << 64))
+    expect max(price, items.sum(item => i128(item.quantity))) > Int.max_value()
+    return
+  }
+
+  expect_sound(items, rules, quote)
+}
