@@ -12,14 +12,21 @@ pub type Frontier {
   pub readonly open: List<Branch>,
 }
 
-// `hope` is an estimate of the most that it could gain.
-pub data Branch { ranges: List<Range>, hope: F64 }
+pub data Branch { ranges: List<Range>, origin: Origin = Origin {} }
 
-// One side has the column's values up to `below`, and the other has the rest.
-pub data Cut { column: Size, below: Int }
+// How a branch was made. This only guides the search.
+pub data Origin {
+  hope: F64 = 0.0,        // What the branch that it was cut from could gain, with fractions.
+  cuts: List<Size> = [],  // The columns that were cut on the way to it.
+  move: F64 = 0.0,        // How far the last of those has to move from the value that it had.
+}
+
+// One side has the column's values up to `below`, and the other has the rest. With fractions, the
+// column's value was `below + fraction`.
+pub data Cut { column: Size, below: Int, fraction: F64 }
 
 pub fn Frontier.new(take program: Program, to_beat: Int) -> Frontier {
-  open: List<Branch> = [Branch { ranges: program.ranges, hope: 0.0 }]
+  open: List<Branch> = [Branch { ranges: program.ranges }]
   Frontier { program, best_gain: to_beat, open }
 }
 
@@ -51,14 +58,20 @@ pub fn Frontier.try_to_close(edit self, prices: Prices) -> Bool {
   true
 }
 
-// Replaces the current branch with its two sides. The upper one becomes current.
+// Replaces the current branch with its two sides. The one nearer the old value becomes current.
 pub fn Frontier.split(edit self, cut: Cut, hope: F64) {
   require @current().ranges[cut.column].low <= cut.below < @current().ranges[cut.column].high
 
   last = @open.size - 1
-  var upper = Branch { ranges: @open[last].ranges, hope }
+  cuts = @open[last].origin.cuts + [cut.column]
+  var upper = Branch {
+    ranges: @open[last].ranges,
+    origin: Origin { hope, cuts, move: 1.0 - cut.fraction },
+  }
+
   upper.ranges[cut.column].low = cut.below + 1
   @open[last].ranges[cut.column].high = cut.below
-  @open[last].hope = hope
+  @open[last].origin = Origin { hope, cuts, move: -cut.fraction }
   @open.push(upper)
+  if cut.fraction < 0.5 { @make_current(last) }
 }

@@ -28,7 +28,7 @@ test "a branch with one value for each column is tried, and closed" {
 
 test "the sides of a split cover the branch between them" {
   var frontier = Frontier.new(sample, 0)
-  frontier.split(Cut { column: 0, below: 3 }, 21.0)
+  frontier.split(Cut { column: 0, below: 3, fraction: 0.5 }, 21.0)
   expect frontier.current().ranges[0] == Range { low: 4, high: 7 }
   frontier.make_current(0)
   expect frontier.current().ranges[0] == Range { low: 0, high: 3 }

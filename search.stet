@@ -1,7 +1,7 @@
 // Finds a program's best solution by branch and bound. It solves a branch with fractions, closes it
 // if that shows it can't beat the best so far, and otherwise cuts it in two.
 
-import ./branching { cut_at_fraction, cut_in_half }
+import ./branching { History, cut_in_half }
 import ./budget { Budget }
 import ./frontier { Frontier }
 import ./program { Program }
@@ -14,20 +14,30 @@ const steps_per_column = 20
 // numbers. After this many cuts in a row, it moves to the most hopeful branch.
 const max_descent = 50
 
-pub type Search { pub readonly frontier: Frontier, simplex: Simplex, descent: Size = 0 }
+pub type Search {
+  pub readonly frontier: Frontier,
+  simplex: Simplex,
+  history: History,
+  decisions: List<Size>,
+  descent: Size = 0,
+}
 
 pub fn Search.new(take program: Program, to_beat: Int) -> Search {
   simplex = Simplex.new(program)
-  Search { frontier: Frontier.new(program, to_beat), simplex }
+  decisions = List.filled_by(program.decision_count, column => Size(column))
+  Search { frontier: Frontier.new(program, to_beat), simplex, history: History.new(), decisions }
 }
 
 // Explores one branch. If the budget runs out, that branch stays open.
 pub fn Search.advance(edit self, edit budget: Budget) {
   require not @frontier.is_finished()
 
-  budget.spend(steps_per_column * @frontier.program.columns.size)
   if @descent == 0 { @move_to_most_hopeful(edit budget) }
+  budget.spend(
+    steps_per_column * (@frontier.program.columns.size + @frontier.current().origin.cuts.size)
+  )
   relaxation = @simplex.solve(@frontier.current().ranges, edit budget)
+  if relaxation.is_possible() { @history.learn(@frontier.current().origin, relaxation.gain) }
   @frontier.consider(relaxation.rounded())
   if @frontier.try_to_close(relaxation.prices) {
     @descent = 0
@@ -35,14 +45,13 @@ pub fn Search.advance(edit self, edit budget: Budget) {
   }
 
   ranges = @frontier.current().ranges
-  cut = cut_at_fraction(ranges, relaxation.values, @frontier.program.decision_count)
-    else cut_in_half(ranges)
+  cut = @history.cut_at_fraction(@decisions, ranges, relaxation.values) else cut_in_half(ranges)
   @frontier.split(cut, relaxation.gain)
   @descent = (@descent + 1) % max_descent
 }
 
 fn Search.move_to_most_hopeful(edit self, edit budget: Budget) {
   budget.spend(@frontier.open.size)
-  at = @frontier.open.find_max_by(branch => branch.hope) else panic("no branch is open")
+  at = @frontier.open.find_max_by(branch => branch.origin.hope) else panic("no branch is open")
   @frontier.make_current(at)
 }

@@ -11,6 +11,8 @@ import ./program { Prices, Program, Range }
 // solution, the prices should show that, and the values mean nothing.
 pub data Relaxation { values: List<F64>, gain: F64, prices: Prices }
 
+pub fn Relaxation.is_possible(self) -> Bool { @prices.scale > 0 }
+
 // The nearest whole numbers, which may not be a solution.
 pub fn Relaxation.rounded(self) -> List<Int> {
   @values.map(value => value.round().to_int_clamped())
