@@ -5,6 +5,7 @@ import ./branching { History, cut_in_half }
 import ./budget { Budget }
 import ./frontier { Frontier }
 import ./program { Program }
+import ./rounding { round_off }
 import ./simplex { Simplex }
 
 // For the exact arithmetic and the copies that each branch takes.
@@ -20,6 +21,8 @@ pub type Search {
   history: History,
   decisions: List<Size>,
   descent: Size = 0,
+  cut_count: Size = 0,
+  next_rounding: Size = 0,
 }
 
 pub fn Search.new(take program: Program, to_beat: Int) -> Search {
@@ -46,7 +49,9 @@ pub fn Search.advance(edit self, edit budget: Budget) {
 
   ranges = @frontier.current().ranges
   cut = @history.cut_at_fraction(@decisions, ranges, relaxation.values) else cut_in_half(ranges)
+  if @cut_count >= @next_rounding { @try_rounding(edit budget) }
   @frontier.split(cut, relaxation.gain)
+  @cut_count += 1
   @descent = (@descent + 1) % max_descent
 }
 
@@ -54,4 +59,17 @@ fn Search.move_to_most_hopeful(edit self, edit budget: Budget) {
   budget.spend(@frontier.open.size)
   at = @frontier.open.find_max_by(branch => branch.origin.hope) else panic("no branch is open")
   @frontier.make_current(at)
+}
+
+// This pays most at the start, so it's tried less and less often.
+fn Search.try_rounding(edit self, edit budget: Budget) {
+  found = round_off(
+    edit @simplex,
+    @frontier.current().ranges,
+    @frontier.program.decision_count,
+    @frontier.best_gain,
+    edit budget,
+  )
+  if found is some(values) { @frontier.consider(values) }
+  @next_rounding = 2 * @cut_count + max_descent
 }
