@@ -34,6 +34,16 @@ pub fn Basis.new(program: Program) -> Basis {
   Basis { columns, members, rows, inverse: Inverse.identity() }
 }
 
+// The basis for a program that has had a sum added. The sum's column joins the members.
+pub fn Basis.with_sum(self, program: Program, edit budget: Budget) -> Basis {
+  sum = program.columns.size - 1
+  var basis = Basis.new(program)
+  basis.members = @members.map(column => Size(if column < sum { column } else { column + 1 }))
+  basis.members.push(sum)
+  basis.rebuild(edit budget)
+  basis
+}
+
 // Adds a multiple of a column to a vector that has a number for each row.
 pub fn Basis.add_column(self, column: Size, multiple: F64, edit vector: [F64]) {
   for term in @columns[column] { vector[term.at] += multiple * term.value }

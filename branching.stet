@@ -53,7 +53,7 @@ pub fn History.cut_at_fraction(self, columns: [Size], ranges: [Range], values: [
 }
 
 // Returns none if the range has only one value.
-fn cut_at(column: Size, range: Range, value: F64) -> Cut? {
+pub fn cut_at(column: Size, range: Range, value: F64) -> Cut? {
   if range.low >= range.high { return none }
   below = value.floor().to_int_clamped(range.low, range.high - 1)
   Cut { column, below, fraction: (value - F64(below)).clamp(0.0, 1.0) }

@@ -1,10 +1,11 @@
 // What a search knows for sure: its best solution so far, and the ranges in which there could still
 // be a better one. The search chooses where to look, but only this module can rule anything out.
 
-import ./program { Prices, Program, Range }
+import ./program { Multiple, Prices, Program, Range }
 
 // Any solution that gains more than `best_gain` is in one of the `open` branches, and the last of
 // those is the current one. `best` is none until a solution beats the gain that it started with.
+// It has no values for any sums that were added after it was found.
 pub type Frontier {
   pub readonly program: Program,
   pub readonly best_gain: Int,
@@ -74,4 +75,14 @@ pub fn Frontier.split(edit self, cut: Cut, hope: F64) {
   @open[last].origin = Origin { hope, cuts, move: -cut.fraction }
   @open.push(upper)
   if cut.fraction < 0.5 { @make_current(last) }
+}
+
+// Adds a column to the program and to every branch, as `Program.add_sum` does.
+pub fn Frontier.add_sum(edit self, terms: [Multiple]) -> Bool {
+  if not @program.add_sum(terms) { return false }
+  for edit branch in @open {
+    branch.ranges.push(@program.ranges[@program.ranges.size - 1])
+  }
+
+  true
 }

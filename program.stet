@@ -38,6 +38,36 @@ pub fn Program.gain_of(self, values: [Int]) -> Int? {
   if sums.all(sum => sum == 0) { Int.of(gain) } else { none }
 }
 
+// One term of a sum of columns.
+pub data Multiple { column: Size, factor: Int }
+
+// Adds a column, and a row that makes it equal to a sum of others. Its range is wide enough to rule
+// nothing out. Returns false, and changes nothing, if that range doesn't fit in an Int.
+pub fn Program.add_sum(edit self, terms: [Multiple]) -> Bool {
+  range = range_of_sum(terms, @ranges) else return false
+  row = @row_count
+  for term in terms {
+    @columns[term.column].entries.push(Entry { row, factor: term.factor })
+  }
+
+  @columns.push(Column { gain: 0, entries: [Entry { row, factor: -1 }] })
+  @ranges.push(range)
+  @row_count += 1
+  true
+}
+
+fn range_of_sum(terms: [Multiple], ranges: [Range]) -> Range? {
+  var low: i128 = 0, high: i128 = 0
+  for term in terms {
+    at_low = i128(term.factor) * ranges[term.column].low
+    at_high = i128(term.factor) * ranges[term.column].high
+    low += min(at_low, at_high)
+    high += max(at_low, at_high)
+  }
+
+  Range { low: try Int.of(low), high: try Int.of(high) }
+}
+
 // Shrinks the ranges, keeping every solution in them that gains more than `to_beat`. Returns false
 // if the prices show that there's no such solution.
 pub fn Program.narrow(self, edit ranges: [Range], prices: Prices, to_beat: Int) -> Bool {

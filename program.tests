@@ -37,3 +37,17 @@ test "prices that overflow change nothing" {
   expect huge.narrow(edit ranges, Prices { scale: 1, rows: [Int.min_value()] }, 0)
   expect ranges == huge.ranges
 }
+
+test "an added sum keeps a solution's gain, and has to equal its terms" {
+  var program = copy sample
+  expect program.add_sum([Multiple { column: 0, factor: 3 }, Multiple { column: 1, factor: -1 }])
+  expect program.ranges[3] == Range { low: -7, high: 21 }
+  expect program.gain_of([2, 1, 7, 5]) == 19
+  expect program.gain_of([2, 1, 7, 4]) is none
+}
+
+test "a sum that could overflow isn't added" {
+  var program = copy sample
+  expect not program.add_sum([Multiple { column: 0, factor: Int.max_value() }])
+  expect program == sample
+}

@@ -1,10 +1,10 @@
 // Finds a program's best solution by branch and bound. It solves a branch with fractions, closes it
 // if that shows it can't beat the best so far, and otherwise cuts it in two.
 
-import ./branching { History, cut_in_half }
+import ./branching { History, cut_at, cut_in_half }
 import ./budget { Budget }
-import ./frontier { Frontier }
-import ./program { Program }
+import ./frontier { Cut, Frontier }
+import ./program { Multiple, Program }
 import ./rounding { round_off }
 import ./simplex { Simplex }
 
@@ -15,11 +15,20 @@ const steps_per_column = 20
 // numbers. After this many cuts in a row, it moves to the most hopeful branch.
 const max_descent = 50
 
+// When rules are about as good as each other, a cut in one is made up for by another, and the
+// search can creep through a large quantity a unit at a time. So once a column has been cut this
+// often on the way to a branch, the search cuts a sum of columns instead.
+const max_repeats = 2
+
+// Each sum makes every later solve slower.
+const max_sums = 60
+
 pub type Search {
   pub readonly frontier: Frontier,
   simplex: Simplex,
   history: History,
-  decisions: List<Size>,
+  cuttable: List<Size>,  // The decisions, and the sums that have been added.
+  sum_columns: Map<List<Multiple>, Size> = Map(),
   descent: Size = 0,
   cut_count: Size = 0,
   next_rounding: Size = 0,
@@ -27,32 +36,56 @@ pub type Search {
 
 pub fn Search.new(take program: Program, to_beat: Int) -> Search {
   simplex = Simplex.new(program)
-  decisions = List.filled_by(program.decision_count, column => Size(column))
-  Search { frontier: Frontier.new(program, to_beat), simplex, history: History.new(), decisions }
+  cuttable = List.filled_by(program.decision_count, column => Size(column))
+  Search { frontier: Frontier.new(program, to_beat), simplex, history: History.new(), cuttable }
 }
 
-// Explores one branch. If the budget runs out, that branch stays open.
+// Explores one branch. If the budget runs out, the frontier is still right, but the search can't be
+// advanced again.
 pub fn Search.advance(edit self, edit budget: Budget) {
   require not @frontier.is_finished()
 
   if @descent == 0 { @move_to_most_hopeful(edit budget) }
-  budget.spend(
-    steps_per_column * (@frontier.program.columns.size + @frontier.current().origin.cuts.size)
-  )
-  relaxation = @simplex.solve(@frontier.current().ranges, edit budget)
-  if relaxation.is_possible() { @history.learn(@frontier.current().origin, relaxation.gain) }
+  branch = @frontier.current()
+  budget.spend(steps_per_column * (branch.ranges.size + branch.origin.cuts.size))
+  relaxation = @simplex.solve(branch.ranges, edit budget)
+  if relaxation.is_possible() { @history.learn(branch.origin, relaxation.gain) }
   @frontier.consider(relaxation.rounded())
   if @frontier.try_to_close(relaxation.prices) {
     @descent = 0
     return
   }
 
-  ranges = @frontier.current().ranges
-  cut = @history.cut_at_fraction(@decisions, ranges, relaxation.values) else cut_in_half(ranges)
+  cut = @choose_cut(relaxation.values, edit budget)
   if @cut_count >= @next_rounding { @try_rounding(edit budget) }
   @frontier.split(cut, relaxation.gain)
   @cut_count += 1
   @descent = (@descent + 1) % max_descent
+}
+
+fn Search.choose_cut(edit self, values: [F64], edit budget: Budget) -> Cut {
+  branch = @frontier.current()
+  cut = @history.cut_at_fraction(@cuttable, branch.ranges, values)
+    else return cut_in_half(branch.ranges)
+  if branch.origin.cuts.count(column => column == cut.column) < max_repeats { return cut }
+  @cut_sum_instead(cut.column, values, edit budget) else cut
+}
+
+fn Search.cut_sum_instead(edit self, column: Size, values: [F64], edit budget: Budget) -> Cut? {
+  terms = try @simplex.steady_sum(column, edit budget)
+  if not @sum_columns.has(terms) {
+    if @sum_columns.size == max_sums { return none }
+    budget.spend(@frontier.open.size)
+    if not @frontier.add_sum(terms) { return none }
+    @simplex.add_sum(@frontier.program, edit budget)
+    @sum_columns[terms] = values.size
+    @cuttable.push(values.size)
+  }
+
+  var value = 0.0
+  for term in terms { value += F64(term.factor) * values[term.column] }
+  sum = @sum_columns[terms]
+  cut_at(sum, @frontier.current().ranges[sum], value)
 }
 
 fn Search.move_to_most_hopeful(edit self, edit budget: Budget) {

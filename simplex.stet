@@ -5,7 +5,7 @@
 import random
 import ./basis { Basis, min_pivot }
 import ./budget { Budget, sorting_steps }
-import ./program { Prices, Program, Range }
+import ./program { Multiple, Prices, Program, Range }
 
 // The best values, and prices that should show that none are better. If the ranges have no
 // solution, the prices should show that, and the values mean nothing.
@@ -71,6 +71,37 @@ pub fn Simplex.solve(edit self, ranges: [Range], edit budget: Budget) -> Relaxat
     gain: @gain(),
     prices: impossible else in_whole_numbers(@prices(edit budget)),
   }
+}
+
+// A sum of columns that has the same fraction as this one in the last solution, and that moves by
+// at most a half when any column outside the basis moves by 1. So where other columns could make up
+// for a cut in this one, they can't as easily make up for a cut in the sum. (This is the split
+// behind Gomory's cuts.) Returns none if it would have no other terms, or very large ones.
+pub fn Simplex.steady_sum(self, column: Size, edit budget: Budget) -> List<Multiple>? {
+  var targets = @basis.zeros()
+  targets[try @basis.members.find(column)] = 1.0
+  effects = @basis.costs_at(@basis.prices_for(targets, edit budget), edit budget)
+
+  var terms = List<Multiple>()
+  for at, variable in @variables {
+    if variable.low == variable.high { continue }
+
+    // Halves always round up, whatever their rounding errors, so that the same sum is found again.
+    factor = try (effects[at] + 1e-6).round().to_int(-max_factor, max_factor)
+    if factor != 0 { terms.push(Multiple { column: at, factor }) }
+  }
+
+  if terms.size > 1 { terms } else { none }
+}
+
+// Larger factors would cost the floats too much of their accuracy.
+const max_factor = 1000
+
+// Catches up with a program that has had a sum added.
+pub fn Simplex.add_sum(edit self, program: Program, edit budget: Budget) {
+  @basis = @basis.with_sum(program, edit budget)
+  @variables.insert(program.columns.size - 1, Variable { gain: 0.0 })
+  @variables.push(Variable { gain: 0.0 })
 }
 
 fn Simplex.gain(self) -> F64 {
