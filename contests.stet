@@ -69,7 +69,34 @@ pub fn split(items: [Item], rules: [Rule]) -> List<Contest> {
     contest.items.push(item)
   }
 
+  for _, edit contest in contests { contest.merge_categories() }
   contests.values()
+}
+
+// Categories that are accepted by just the same slots all get the first one's name. So a slot that
+// lists a thousand product codes is as easy to search as one that names a single category.
+fn Contest.merge_categories(edit self) {
+  var accepted_by = Map<Text, List<(Size, Size)>>()
+  for at, rule in @rules {
+    for position, slot in rule.slots {
+      for category in slot.accepts { accepted_by.get_or_insert(category, []).push((at, position)) }
+    }
+  }
+
+  var first_for_slots = Map<List<(Size, Size)>, Text>(), names = Map<Text, Text>()
+  for category, slots in accepted_by {
+    names[category] = first_for_slots.get_or_insert(slots, category)
+  }
+
+  for edit item in @items {
+    item.categories = tidy(item.categories.map(category => names[category]))
+  }
+
+  for edit rule in @rules {
+    for edit slot in rule.slots {
+      slot.accepts = tidy(slot.accepts.map(category => names[category]))
+    }
+  }
 }
 
 fn stock_by_category(items: [Item]) -> Map<Text, Stock> {
@@ -87,10 +114,13 @@ fn stock_by_category(items: [Item]) -> Map<Text, Stock> {
 }
 
 fn only_those_in<V>(known: Map<Text, V>, categories: [Text]) -> List<Text> {
-  var kept = categories.filter(category => known.has(category))
-  kept.sort()
-  kept.dedup()
-  kept
+  tidy(categories.filter(category => known.has(category)))
+}
+
+fn tidy(take categories: List<Text>) -> List<Text> {
+  categories.sort()
+  categories.dedup()
+  categories
 }
 
 // False if there are too few units for the rule, or if even the dearest cost no more than its

@@ -32,10 +32,18 @@ test "a rule that can't save anything is left out, and joins nothing" {
 }
 
 test "categories are tidied" {
+  rules = [rule(1, [slot(1, "y b a a"), slot(1, "b")])]
+  [contest] = split([item(5, 2, "b x a b")], rules) else panic("one contest")
+  expect contest.items == [item(5, 2, "a b")]
+  expect contest.rules == [rule(1, [slot(1, "a b"), slot(1, "b")])]
+}
+
+test "categories that the same slots accept are merged" {
+  items = [item(5, 1, "a"), item(5, 1, "b"), item(5, 1, "c d")]
   [contest] =
-    split([item(5, 1, "b x a b")], [rule(1, [slot(1, "y b a a")])]) else panic("one contest")
-  expect contest.items == [item(5, 1, "a b")]
-  expect contest.rules == [rule(1, [slot(1, "a b")])]
+    split(items, [rule(1, [slot(1, "a b c d"), slot(1, "c d")])]) else panic("one contest")
+  expect contest.items == [item(5, 1, "a"), item(5, 1, "a"), item(5, 1, "c")]
+  expect contest.rules == [rule(1, [slot(1, "a c"), slot(1, "c")])]
 }
 
 test "a contest's bundle is renumbered for the basket" {
