@@ -9,7 +9,8 @@ import ./rounding { round_off }
 import ./simplex { Simplex }
 
 // For the exact arithmetic and the copies that each branch takes.
-const steps_per_column = 20
+const steps_per_column = 16
+const steps_per_entry = 3
 
 // The search goes on into one side of a cut, since that's quick to solve and leads toward whole
 // numbers. After this many cuts in a row, it moves to the most hopeful branch.
@@ -48,6 +49,7 @@ pub fn Search.advance(edit self, edit budget: Budget) {
   if @descent == 0 { @move_to_most_hopeful(edit budget) }
   branch = @frontier.current()
   budget.spend(steps_per_column * (branch.ranges.size + branch.origin.cuts.size))
+  budget.spend(steps_per_entry * @frontier.program.columns.sum(column => column.entries.size))
   relaxation = @simplex.solve(branch.ranges, edit budget)
   if relaxation.is_possible() { @history.learn(branch.origin, relaxation.gain) }
   @frontier.consider(relaxation.rounded())

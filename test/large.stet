@@ -1,0 +1,81 @@
+// Quotes baskets that are very large in each direction, with the default budget. Work that the
+// budget doesn't count would show here as a long wait. `choose` checks each grouping itself.
+
+import random
+import ../bundles { Item, Quote, Rule, Slot }
+
+// This is many times what any of these takes, so that a busy machine passes.
+const patience = 20s
+
+data Failed { basket: Text }
+
+fn quote(name: Str, items: [Item], rules: [Rule], is_right: fn(Quote) -> Bool) {
+  start = Clock.monotonic()
+  result = bundles.choose(items, rules)
+  took = Clock.monotonic() - start
+  Console.print(
+    "{name}: saved {result.saving} in {result.steps} steps and {took}, best: {result.is_best}"
+  )
+  if took > patience or not is_right(result) { fail Failed { basket: name } }
+}
+
+fn item(price: Int, quantity: Int, categories: [Text]) -> Item {
+  Item { name: "", price, quantity, categories }
+}
+
+fn rule(price: Int, slots: [Slot]) -> Rule { Rule { name: "", price, slots } }
+
+fn many_lines() {
+  items = List.filled_by(200_000, at => item(1000 + at % 500, 1, ["a"]))
+  rules = [rule(1000, [Slot { accepts: ["a"], count: 2 }])]
+  quote("many lines", items, rules, result => result.total == 100_000_000 and result.is_best)
+}
+
+fn many_contests() {
+  items = List.filled_by(20_000, at => item(10, 7, ["{at}"]))
+  rules = List.filled_by(40_000, at => rule(15 + at % 2 * 8, [
+    Slot { accepts: ["{at / 2}"], count: 2 + at % 2 },
+  ]))
+  quote("many contests", items, rules, result => result.saving == 20_000 * 17 and result.is_best)
+}
+
+fn one_wide_slot() {
+  codes = List.filled_by(50_000, at => "{at}")
+  items = codes.map(code => item(10, 1, [code]))
+  quote(
+    "one wide slot",
+    items,
+    [rule(15, [Slot { accepts: codes, count: 2 }])],
+    result => result.saving == 125_000 and result.is_best,
+  )
+}
+
+// Every rule saves 1 a unit. The greedy answer leaves one unit over, and the budget may not be
+// enough to place it.
+fn many_rules_for_one_item() {
+  rules = List.filled_by(50_000, at => rule(9 * (2 + at), [Slot { accepts: ["a"], count: 2 + at }]))
+  quote(
+    "many rules for one item",
+    [item(10, 1_000_003, ["a"])],
+    rules,
+    result => result.saving == 1_000_003 or (result.saving == 1_000_002 and not result.is_best),
+  )
+}
+
+fn many_slots() {
+  var rng = random.new(1)
+  items = List.filled_by(400, at => item(50 + rng.below(50), 20 + rng.below(20), ["{at}"]))
+  rules = List.filled_by(400, _ => {
+    rule(15_000 + rng.below(3000), List.filled_by(300, _ => Slot { accepts: ["{rng.below(400)}"] }))
+  })
+
+  quote("many slots", items, rules, result => result.saving > 0)
+}
+
+fn main() {
+  many_lines()
+  many_contests()
+  one_wide_slot()
+  many_rules_for_one_item()
+  many_slots()
+}
