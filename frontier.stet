@@ -41,7 +41,7 @@ pub fn Frontier.make_current(edit self, at: Size) { @open.swap(at, @open.size - 
 // Keeps the values if they're a solution, and the best so far.
 pub fn Frontier.consider(edit self, take values: List<Int>) {
   if @program.gain_of(values) is some(gain) and gain > @best_gain {
-    @best_gain = gain
+    @best_gain = Int(gain)
     @best = values
   }
 }

@@ -1,6 +1,8 @@
 // An integer program, and the exact arithmetic that decides what's a solution and what can be ruled
 // out. The search uses floats for hints, but it only believes what it's told here.
 
+part program_proofs
+
 // A solution has a whole number in each column's range, such that every row adds up to zero. The
 // best has the largest gain. The first `decision_count` columns are those worth branching on.
 pub data Program {
@@ -23,19 +25,84 @@ pub data Range { low: Int, high: Int }
 // scale of 0 the gains don't count, and a bound below zero shows that there's no solution at all.
 pub data Prices { scale: Size, rows: List<Int> }
 
-// Returns none if the values aren't a solution, or if they're too large to add up.
-pub fn Program.gain_of(self, values: [Int]) -> Int? {
-  require values.size == @columns.size, values.size == @ranges.size
+pub spec fn is_inside(values: [Int], ranges: [Range]) -> Bool {
+  values.size == ranges.size and every at, range in ranges { range.low <= values[at] <= range.high }
+}
 
-  var sums = List.filled(@row_count, i128(0)), gain: i128 = 0
-  for at, column in @columns {
-    value = values[at]
-    if not (@ranges[at].low <= value <= @ranges[at].high) { return none }
-    gain += i128(column.gain) * value
-    for entry in column.entries { sums[entry.row] += i128(entry.factor) * value }
+pub spec fn Program.balances(self, values: [Int]) -> Bool {
+  values.size == @columns.size
+    and every row in 0..@row_count { row_sum(@columns, values, row) == 0 }
+}
+
+// Whether the values balance every row, and gain more than `to_beat`.
+pub spec fn Program.is_better(self, values: [Int], to_beat: Int) -> Bool {
+  @balances(values) and total_gain(@columns, values) > to_beat
+}
+
+pub spec fn total_gain(columns: [Column], values: [Int]) -> Int {
+  last = columns.size - 1
+  if last < 0 or last >= values.size { return 0 }
+  total_gain(columns[..last], values) + columns[last].gain * values[last]
+}
+
+pub spec fn row_sum(columns: [Column], values: [Int], row: Int) -> Int {
+  last = columns.size - 1
+  if last < 0 or last >= values.size { return 0 }
+  row_sum(columns[..last], values, row) + factor_in(columns[last].entries, row) * values[last]
+}
+
+pub spec fn factor_in(entries: [Entry], row: Int) -> Int {
+  entries.sum(entry => if entry.row == row { entry.factor } else { 0 })
+}
+
+// Returns none if the values aren't a solution.
+pub fn Program.gain_of(self, values: [Int]) -> i128? {
+  require values.size == @columns.size, values.size == @ranges.size
+  claim (result is not none) == (is_inside(values, @ranges) and @balances(values))
+  claim if result is some(gain) { gain == total_gain(@columns, values) }
+
+  for at, range in @ranges {
+    if not (range.low <= values[at] <= range.high) { return none }
   }
 
-  if sums.all(sum => sum == 0) { Int.of(gain) } else { none }
+  if @row_sums(values).any(sum => sum != 0) { return none }
+
+  var gain: i128 = 0
+  for at, column in @columns {
+    invariant gain == total_gain(@columns[..at], values)
+
+    gain += i128(column.gain) * values[at]
+  }
+
+  gain
+}
+
+fn Program.row_sums(self, values: [Int]) -> List<i128> {
+  require values.size == @columns.size
+  claim result.size == @row_count
+  claim every row in 0..@row_count { result[row] == row_sum(@columns, values, row) }
+
+  var sums = List.filled(@row_count, i128(0))
+  for at, column in @columns {
+    invariant sums.size == @row_count
+    invariant every row in 0..@row_count { sums[row] == row_sum(@columns[..at], values, row) }
+
+    column.add_to(edit sums, values[at])
+  }
+
+  sums
+}
+
+fn Column.add_to(self, edit sums: [i128], value: Int) {
+  claim every row, sum in old sums { sums[row] == sum + factor_in(@entries, row) * value }
+
+  for done, entry in @entries {
+    invariant every row, sum in old sums {
+      sums[row] == sum + factor_in(@entries[..done], row) * value
+    }
+
+    sums[entry.row] += i128(entry.factor) * value
+  }
 }
 
 // One term of a sum of columns.
@@ -71,24 +138,50 @@ fn range_of_sum(terms: [Multiple], ranges: [Range]) -> Range? {
 // Shrinks the ranges, keeping every solution in them that gains more than `to_beat`. Returns false
 // if the prices show that there's no such solution.
 pub fn Program.narrow(self, edit ranges: [Range], prices: Prices, to_beat: Int) -> Bool {
+  require ranges.size == @columns.size, prices.rows.size == @row_count
+  claim every values: List<Int> {
+    if @is_better(values, to_beat) and is_inside(values, old ranges) {
+      result and is_inside(values, ranges)
+    }
+  }
+
   // Prices that overflow show nothing.
   net_gains = @net_gains(prices) else return true
   spare = spare_gain(net_gains, ranges, i128(prices.scale) * (i128(to_beat) + 1)) else return true
+  prove every values: List<Int> {
+    if @is_better(values, to_beat) and is_inside(values, ranges) {
+      spare >= 0 and is_affordable(values, net_gains, ranges, spare)
+    }
+  } by {
+    better_solutions_are_affordable(self, values, ranges, prices, net_gains, to_beat, spare)
+  }
+
   if spare < 0 { return false }
-  for at in 0..ranges.size { ranges[at] = ranges[at].affordable(net_gains[at], spare) }
+  keep_affordable(edit ranges, net_gains, spare)
   true
 }
 
 // Each column's gain, less the price of its entries.
 fn Program.net_gains(self, prices: Prices) -> List<i128>? {
+  claim if result is some(net_gains) { are_net_gains(net_gains, @columns, prices) }
+
   var net_gains = List<i128>()
-  for column in @columns { net_gains.push(try column.net_gain(prices)) }
+  for at, column in @columns {
+    invariant are_net_gains(net_gains, @columns[..at], prices)
+
+    net_gains.push(try column.net_gain(prices))
+  }
+
   net_gains
 }
 
 fn Column.net_gain(self, prices: Prices) -> i128? {
+  claim if result is some(net) { net == prices.scale * @gain - cost(@entries, prices.rows) }
+
   var net = i128(prices.scale) * @gain
-  for entry in @entries {
+  for done, entry in @entries {
+    invariant net == prices.scale * @gain - cost(@entries[..done], prices.rows)
+
     net = try net.checked_sub(i128(prices.rows[entry.row]) * entry.factor)
   }
 
@@ -97,8 +190,13 @@ fn Column.net_gain(self, prices: Prices) -> i128? {
 
 // How far the bound is above the target.
 fn spare_gain(net_gains: [i128], ranges: [Range], target: i128) -> i128? {
+  require net_gains.size == ranges.size
+  claim if result is some(spare) { spare == bound(net_gains, ranges) - target }
+
   var spare = -target
   for at, range in ranges {
+    invariant spare == bound(net_gains[..at], ranges) - target
+
     spare = try spare.checked_add(try net_gains[at].checked_mul(range.better_end(net_gains[at])))
   }
 
@@ -109,8 +207,29 @@ fn Range.better_end(self, net_gain: i128) -> Int {
   if net_gain > 0 { @high } else { @low }
 }
 
+fn keep_affordable(edit ranges: [Range], net_gains: [i128], spare: i128) {
+  require net_gains.size == ranges.size, spare >= 0
+  claim every values: List<Int> {
+    if is_inside(values, old ranges) and is_affordable(values, net_gains, old ranges, spare) {
+      is_inside(values, ranges)
+    }
+  }
+
+  for at in 0..ranges.size {
+    invariant every later in at..ranges.size { ranges[later] == (old ranges)[later] }
+    invariant every done in 0..at {
+      keeps(ranges[done], (old ranges)[done], net_gains[done], spare)
+    }
+
+    ranges[at] = ranges[at].affordable(net_gains[at], spare)
+  }
+}
+
 // The values that lose no more than `spare`, compared with the better end.
 fn Range.affordable(self, net_gain: i128, spare: i128) -> Range {
+  require spare >= 0
+  claim keeps(result, self, net_gain, spare)
+
   if net_gain == 0 or @low == @high { return self }
   reach = spare / net_gain  // It has the gain's sign.
   if reach.abs() >= i128(@high) - @low { return self }

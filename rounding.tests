@@ -1,7 +1,7 @@
 import ./helpers { knapsack }
 
 // The gain that rounding reaches for a knapsack, in a budget that's too small for much else.
-fn rounded_gain(capacity: Int, choices: [(Int, Int)], to_beat: Int = 0) -> Int? {
+fn rounded_gain(capacity: Int, choices: [(Int, Int)], to_beat: Int = 0) -> i128? {
   program = knapsack(capacity, choices)
   var simplex = Simplex.new(program), budget = Budget.new(2000)
   values = try round_off(edit simplex, program.ranges, choices.size, to_beat, edit budget)
