@@ -1,7 +1,7 @@
 // What a search knows for sure: its best solution so far, and the ranges in which there could still
 // be a better one. The search chooses where to look, but only this module can rule anything out.
 
-import ./program { Multiple, Prices, Program, Range }
+import ./program { Multiple, Prices, Program, Range, is_inside, total_gain }
 
 // Any solution that gains more than `best_gain` is in one of the `open` branches, and the last of
 // those is the current one. `best` is none until a solution beats the gain that it started with.
@@ -11,6 +11,15 @@ pub type Frontier {
   pub readonly best_gain: Int,
   pub readonly best: List<Int>? = none,
   pub readonly open: List<Branch>,
+}
+  claim every values: List<Int> {
+    if @program.is_better(values, @best_gain) and is_inside(values, @program.ranges) {
+      is_covered(values, @open)
+    }
+  }
+
+pub spec fn is_covered(values: [Int], open: [Branch]) -> Bool {
+  any branch in open { is_inside(values, branch.ranges) }
 }
 
 pub data Branch { ranges: List<Range>, origin: Origin = Origin {} }
@@ -32,7 +41,15 @@ pub fn Frontier.new(take program: Program, to_beat: Int) -> Frontier {
 }
 
 // If this is true, no solution gains more than `best_gain`.
-pub fn Frontier.is_finished(self) -> Bool { @open.is_empty() }
+pub fn Frontier.is_finished(self) -> Bool {
+  claim if result {
+    every values: List<Int> {
+      not (@program.is_better(values, @best_gain) and is_inside(values, @program.ranges))
+    }
+  }
+
+  @open.is_empty()
+}
 
 pub fn Frontier.current(self) -> read Branch { @open[@open.size - 1] }
 
@@ -40,6 +57,13 @@ pub fn Frontier.make_current(edit self, at: Size) { @open.swap(at, @open.size - 
 
 // Keeps the values if they're a solution, and the best so far.
 pub fn Frontier.consider(edit self, take values: List<Int>) {
+  claim if @program.is_better(old values, old @best_gain)
+      and is_inside(old values, @program.ranges) {
+    @best == old values and @best_gain == total_gain(@program.columns, old values)
+  } else {
+    @best == old @best and @best_gain == old @best_gain
+  }
+
   if @program.gain_of(values) is some(gain) and gain > @best_gain {
     @best_gain = Int(gain)
     @best = values
@@ -79,6 +103,7 @@ pub fn Frontier.split(edit self, cut: Cut, hope: F64) {
 
 // Adds a column to the program and to every branch, as `Program.add_sum` does.
 pub fn Frontier.add_sum(edit self, terms: [Multiple]) -> Bool {
+  // allow(slow-guard): A search adds few sums, and each is followed by slower work than this check.
   if not @program.add_sum(terms) { return false }
   for edit branch in @open {
     branch.ranges.push(@program.ranges[@program.ranges.size - 1])

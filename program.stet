@@ -1,7 +1,7 @@
 // An integer program, and the exact arithmetic that decides what's a solution and what can be ruled
 // out. The search uses floats for hints, but it only believes what it's told here.
 
-part program_proofs
+part program_proofs, sum_proofs
 
 // A solution has a whole number in each column's range, such that every row adds up to zero. The
 // best has the largest gain. The first `decision_count` columns are those worth branching on.
@@ -111,21 +111,76 @@ pub data Multiple { column: Size, factor: Int }
 // Adds a column, and a row that makes it equal to a sum of others. Its range is wide enough to rule
 // nothing out. Returns false, and changes nothing, if that range doesn't fit in an Int.
 pub fn Program.add_sum(edit self, terms: [Multiple]) -> Bool {
-  range = range_of_sum(terms, @ranges) else return false
-  row = @row_count
-  for term in terms {
-    @columns[term.column].entries.push(Entry { row, factor: term.factor })
+  require @ranges.size == @columns.size
+  require @columns.all(column => column.entries.all(entry => entry.row < @row_count))
+  claim if not result { self == old self }
+  claim if result {
+    @ranges.size == @columns.size == old @columns.size + 1 and (old @ranges).is_prefix_of(@ranges)
   }
 
+  // The solutions and their gains are just the old ones, each with its sum as a last value.
+  claim if result {
+    every values: List<Int> {
+      if values.size == @columns.size { @matches_without_sum(old self, terms, values) }
+    }
+  }
+
+  range = range_of_sum(terms, @ranges) else return false
+  row = @row_count
+  add_row(edit @columns, row, terms)
   @columns.push(Column { gain: 0, entries: [Entry { row, factor: -1 }] })
   @ranges.push(range)
   @row_count += 1
+  prove every values: List<Int> {
+    if values.size == @columns.size { @matches_without_sum(old self, terms, values) }
+  } by {
+    sum_keeps_solutions(self, old self, terms, values)
+  }
+
   true
 }
 
+pub spec fn Program.matches_without_sum(
+  self,
+  before: Program,
+  terms: [Multiple],
+  values: [Int],
+) -> Bool {
+  sum = values.last() else return false
+  rest = values[..values.size - 1]
+  was_solution = before.balances(rest) and is_inside(rest, before.ranges)
+  (@balances(values) and is_inside(values, @ranges))
+      == (was_solution and sum == value_of(terms, rest))
+    and total_gain(@columns, values) == total_gain(before.columns, rest)
+}
+
+pub spec fn value_of(terms: [Multiple], values: [Int]) -> Int {
+  terms.sum(term => term.factor * (values.get(term.column) else 0))
+}
+
+fn add_row(edit columns: [Column], row: Size, terms: [Multiple]) {
+  claim has_added_row(columns, old columns, row, terms)
+
+  for done, term in terms {
+    invariant has_added_row(columns, old columns, row, terms[..done])
+
+    columns[term.column].entries.push(Entry { row, factor: term.factor })
+  }
+}
+
 fn range_of_sum(terms: [Multiple], ranges: [Range]) -> Range? {
+  claim if result is some(range) {
+    every values: List<Int> {
+      if is_inside(values, ranges) { range.low <= value_of(terms, values) <= range.high }
+    }
+  }
+
   var low: i128 = 0, high: i128 = 0
-  for term in terms {
+  for done, term in terms {
+    invariant every values: List<Int> {
+      if is_inside(values, ranges) { low <= value_of(terms[..done], values) <= high }
+    }
+
     at_low = i128(term.factor) * ranges[term.column].low
     at_high = i128(term.factor) * ranges[term.column].high
     low += min(at_low, at_high)

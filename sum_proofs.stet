@@ -1,0 +1,96 @@
+// Why `Program.add_sum` neither loses a solution nor makes one up.
+
+part of program
+
+spec fn factor_of(terms: [Multiple], column: Int) -> Int {
+  terms.sum(term => if term.column == column { term.factor } else { 0 })
+}
+
+spec fn has_added_row(columns: [Column], before: [Column], added: Int, terms: [Multiple]) -> Bool {
+  columns.size == before.size and every at, column in columns {
+    column.gain == before[at].gain and every row: Int {
+      factor_in(column.entries, row)
+        == factor_in(before[at].entries, row) + if row == added { factor_of(terms, at) } else { 0 }
+    }
+  }
+}
+
+proof fn value_of_last_column(terms: [Multiple], values: [Int]) {
+  require values.size > 0
+
+  spec last = values.size - 1
+  claim value_of(terms, values)
+    == value_of(terms, values[..last]) + factor_of(terms, last) * values[last]
+
+  if terms.size > 0 { value_of_last_column(terms[..terms.size - 1], values) }
+}
+
+proof fn sums_with_added_row(
+  columns: [Column],
+  before: [Column],
+  added: Int,
+  terms: [Multiple],
+  values: [Int],
+  rest: [Int],
+  row: Int,
+) {
+  require has_added_row(columns, before, added, terms),
+    rest.is_prefix_of(values),
+    columns.size <= rest.size
+  claim total_gain(columns, values) == total_gain(before, rest)
+  claim row_sum(columns, values, row)
+    == row_sum(before, rest, row)
+      + if row == added { value_of(terms, rest[..columns.size]) } else { 0 }
+
+  last = columns.size - 1
+  if last >= 0 {
+    sums_with_added_row(columns[..last], before[..last], added, terms, values, rest, row)
+    value_of_last_column(terms, rest[..columns.size])
+    prove rest[..columns.size][..last] == rest[..last]
+  }
+}
+
+proof fn unused_row_is_zero(columns: [Column], values: [Int], row: Int) {
+  require every column in columns {
+    every entry in column.entries { entry.row < row }
+  }
+
+  claim row_sum(columns, values, row) == 0
+
+  if columns.size > 0 { unused_row_is_zero(columns[..columns.size - 1], values, row) }
+}
+
+proof fn sum_keeps_solutions(program: Program, before: Program, terms: [Multiple], values: [Int]) {
+  spec last = before.columns.size
+  spec added = before.row_count
+  spec rest = values[..last]
+
+  require values.size == last + 1, program.columns.size == last + 1, program.row_count == added + 1
+  require before.ranges.size == last,
+    program.ranges.size == last + 1,
+    before.ranges.is_prefix_of(program.ranges)
+  require every column in before.columns {
+    every entry in column.entries { entry.row < added }
+  }
+
+  require has_added_row(program.columns[..last], before.columns, added, terms)
+  require program.columns[last].gain == 0
+  require every row: Int {
+    factor_in(program.columns[last].entries, row) == if row == added { -1 } else { 0 }
+  }
+
+  require if is_inside(rest, before.ranges) {
+    program.ranges[last].low <= value_of(terms, rest) <= program.ranges[last].high
+  }
+
+  claim program.matches_without_sum(before, terms, values)
+
+  unused_row_is_zero(before.columns, rest, added)
+  sums_with_added_row(program.columns[..last], before.columns, added, terms, values, rest, added)
+  prove row_sum(program.columns, values, added) == value_of(terms, rest) - values[last]
+  prove every row in 0..added {
+    row_sum(program.columns, values, row) == row_sum(before.columns, rest, row)
+  } by {
+    sums_with_added_row(program.columns[..last], before.columns, added, terms, values, rest, row)
+  }
+}
