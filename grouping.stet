@@ -107,7 +107,6 @@ fn match_counts(picks: [Pick], slots: [Slot]) -> Bool {
 
   var missing: List<Int> = slots.map(slot => Int(slot.count))
   for done, pick in picks {
-    invariant missing.size == slots.size
     invariant every at, slot in slots {
       missing[at] == slot.count - units_in_slot(picks[..done], at)
     }
@@ -125,7 +124,6 @@ fn are_in_stock(items: [Item], bundles: [Bundle]) -> Bool {
 
   var left: List<Int> = items.map(item => Int(item.quantity))
   for done, bundle in bundles {
-    invariant left.size == items.size
     invariant every at, item in items {
       left[at] == item.quantity - units_bundled(bundles[..done], at)
     }
@@ -140,13 +138,7 @@ fn are_in_stock(items: [Item], bundles: [Bundle]) -> Bool {
 pub fn Bundle.take_from(self, edit left: [Int]) {
   claim every at, units in old left { left[at] == units - units_picked(@picks, @times, at) }
 
-  for done, pick in @picks {
-    invariant every at, units in old left {
-      left[at] == units - units_picked(@picks[..done], @times, at)
-    }
-
-    left[pick.item] -= pick.units * @times
-  }
+  for pick in @picks { left[pick.item] -= pick.units * @times }
 }
 
 fn keep_limits(rules: [Rule], bundles: [Bundle]) -> Bool {
@@ -158,7 +150,6 @@ fn keep_limits(rules: [Rule], bundles: [Bundle]) -> Bool {
 
   var uses = List.filled(rules.size, 0)
   for done, bundle in bundles {
-    invariant uses.size == rules.size
     invariant every at in 0..rules.size { uses[at] == times_used(bundles[..done], at) }
 
     uses[bundle.rule] += bundle.times

@@ -68,11 +68,7 @@ pub fn Program.gain_of(self, values: [Int]) -> i128? {
   if @row_sums(values).any(sum => sum != 0) { return none }
 
   var gain: i128 = 0
-  for at, column in @columns {
-    invariant gain == total_gain(@columns[..at], values)
-
-    gain += i128(column.gain) * values[at]
-  }
+  for at, column in @columns { gain += i128(column.gain) * values[at] }
 
   gain
 }
@@ -83,12 +79,7 @@ fn Program.row_sums(self, values: [Int]) -> List<i128> {
   claim every row in 0..@row_count { result[row] == row_sum(@columns, values, row) }
 
   var sums = List.filled(@row_count, i128(0))
-  for at, column in @columns {
-    invariant sums.size == @row_count
-    invariant every row in 0..@row_count { sums[row] == row_sum(@columns[..at], values, row) }
-
-    column.add_to(edit sums, values[at])
-  }
+  for at, column in @columns { column.add_to(edit sums, values[at]) }
 
   sums
 }
@@ -161,9 +152,7 @@ pub spec fn value_of(terms: [Multiple], values: [Int]) -> Int {
 fn add_row(edit columns: [Column], row: Size, terms: [Multiple]) {
   claim has_added_row(columns, old columns, row, terms)
 
-  for done, term in terms {
-    invariant has_added_row(columns, old columns, row, terms[..done])
-
+  for term in terms {
     columns[term.column].entries.push(Entry { row, factor: term.factor })
   }
 }
@@ -221,11 +210,7 @@ fn Program.net_gains(self, prices: Prices) -> List<i128>? {
   claim if result is some(net_gains) { are_net_gains(net_gains, @columns, prices) }
 
   var net_gains = List<i128>()
-  for at, column in @columns {
-    invariant are_net_gains(net_gains, @columns[..at], prices)
-
-    net_gains.push(try column.net_gain(prices))
-  }
+  for column in @columns { net_gains.push(try column.net_gain(prices)) }
 
   net_gains
 }
@@ -234,9 +219,7 @@ fn Column.net_gain(self, prices: Prices) -> i128? {
   claim if result is some(net) { net == prices.scale * @gain - cost(@entries, prices.rows) }
 
   var net = i128(prices.scale) * @gain
-  for done, entry in @entries {
-    invariant net == prices.scale * @gain - cost(@entries[..done], prices.rows)
-
+  for entry in @entries {
     net = try net.checked_sub(i128(prices.rows[entry.row]) * entry.factor)
   }
 
@@ -250,8 +233,6 @@ fn spare_gain(net_gains: [i128], ranges: [Range], target: i128) -> i128? {
 
   var spare = -target
   for at, range in ranges {
-    invariant spare == bound(net_gains[..at], ranges) - target
-
     spare = try spare.checked_add(try net_gains[at].checked_mul(range.better_end(net_gains[at])))
   }
 
@@ -270,14 +251,7 @@ fn keep_affordable(edit ranges: [Range], net_gains: [i128], spare: i128) {
     }
   }
 
-  for at in 0..ranges.size {
-    invariant every later in at..ranges.size { ranges[later] == (old ranges)[later] }
-    invariant every done in 0..at {
-      keeps(ranges[done], (old ranges)[done], net_gains[done], spare)
-    }
-
-    ranges[at] = ranges[at].affordable(net_gains[at], spare)
-  }
+  for at in 0..ranges.size { ranges[at] = ranges[at].affordable(net_gains[at], spare) }
 }
 
 // The values that lose no more than `spare`, compared with the better end.

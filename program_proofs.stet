@@ -72,23 +72,12 @@ proof fn total_cost_of_last_row(columns: [Column], values: [Int], prices: [Int])
   }
 }
 
-proof fn no_prices_cost_nothing(columns: [Column], values: [Int], prices: [Int]) {
-  require prices.size == 0
-  claim total_cost(columns, values, prices) == 0
-
-  if columns.size > 0 {
-    no_prices_cost_nothing(columns[..columns.size - 1], values, prices)
-  }
-}
-
 proof fn balanced_rows_cost_nothing(columns: [Column], values: [Int], prices: [Int]) {
   require columns.size <= values.size
   require every row in 0..prices.size { row_sum(columns, values, row) == 0 }
   claim total_cost(columns, values, prices) == 0
 
-  if prices.size == 0 {
-    no_prices_cost_nothing(columns, values, prices)
-  } else {
+  if prices.size > 0 {
     balanced_rows_cost_nothing(columns, values, prices[..prices.size - 1])
     total_cost_of_last_row(columns, values, prices)
   }
@@ -120,7 +109,6 @@ proof fn each_loss_is_within_the_total(net_gains: [i128], ranges: [Range], value
   last = net_gains.size - 1
   if last >= 0 {
     each_loss_is_within_the_total(net_gains[..last], ranges, values)
-    prove loss(ranges[last], net_gains[last], values[last]) >= 0
   }
 }
 
@@ -140,6 +128,8 @@ proof fn better_solutions_are_affordable(
 
   balanced_rows_cost_nothing(program.columns, values, prices.rows)
   net_gain_is_gain_less_cost(net_gains, program.columns, values, prices)
+
+  // So a better solution's net gain reaches the target, and it can only lose what's spare.
   prove total_net_gain(net_gains, values) >= prices.scale * (to_beat + 1)
   each_loss_is_within_the_total(net_gains, ranges, values)
 }

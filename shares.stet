@@ -18,7 +18,6 @@ pub fn share_out(items: [Item], rules: [Rule], bundles: [Bundle]) -> List<Share>
 
   var savings = List.filled(items.size, 0)
   for done, bundle in bundles {
-    invariant savings.size == items.size
     invariant savings.sum() == bundles[..done].sum(each => each.saving)
     invariant every at, item in items {
       0 <= savings[at] <= item.price * units_bundled(bundles[..done], at)
@@ -29,11 +28,6 @@ pub fn share_out(items: [Item], rules: [Rule], bundles: [Bundle]) -> List<Share>
 
   var shares = List<Share>()
   for at, item in items {
-    invariant shares.size == at
-    invariant shares.sum(share => share.saving) == savings[..at].sum()
-    invariant shares.sum(share => share.to_pay) == usual_price(items[..at]) - savings[..at].sum()
-    invariant is_share_for_each(shares, items[..at], bundles)
-
     shares.push(Share { saving: savings[at], to_pay: item.price * item.quantity - savings[at] })
   }
 
@@ -63,7 +57,6 @@ fn add_saving(edit savings: [Int], bundle: Bundle, items: [Item]) {
 
   parts = split(bundle.saving, bundle.usual_prices(items))
   for done, pick in bundle.picks {
-    invariant savings.sum() == (old savings).sum() + parts[..done].sum()
     invariant every at, item in items {
       0
         <= savings[at] - (old savings)[at]

@@ -46,7 +46,6 @@ proof fn sums_with_added_row(
   if last >= 0 {
     sums_with_added_row(columns[..last], before[..last], added, terms, values, rest, row)
     value_of_last_column(terms, rest[..columns.size])
-    prove rest[..columns.size][..last] == rest[..last]
   }
 }
 
@@ -90,7 +89,5 @@ proof fn sum_keeps_solutions(program: Program, before: Program, terms: [Multiple
   prove row_sum(program.columns, values, added) == value_of(terms, rest) - values[last]
   prove every row in 0..added {
     row_sum(program.columns, values, row) == row_sum(before.columns, rest, row)
-  } by {
-    sums_with_added_row(program.columns[..last], before.columns, added, terms, values, rest, row)
   }
 }
