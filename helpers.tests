@@ -1,7 +1,7 @@
 // Short ways to write baskets and programs in tests. Categories are separated by spaces.
 
 import ./basket { Count, Item, Money, Quantity, Rule, Slot }
-import ./program { Column, Entry, Program, Range }
+import ./solver/program { Column, Entry, Program, Range }
 
 pub fn item(price: Money, quantity: Quantity, categories: Str) -> Item {
   Item { name: "", price, quantity, categories: categories.words().map(word => Text(word)) }

@@ -8,7 +8,7 @@
 import ./basket { Rule }
 import ./contests { Contest }
 import ./grouping { Bundle, Pick, bundle_if_cheaper }
-import ./program { Column, Entry, Program, Range }
+import ./solver/program { Column, Entry, Program, Range }
 
 // Links into a category's pool come before the links out of it.
 pub type Network {

@@ -6,7 +6,7 @@ import ./contests { Contest }
 import ./greedy
 import ./grouping { Bundle }
 import ./network { Network }
-import ./search { Search }
+import ./solver/search { Search }
 
 pub data Plan { bundles: List<Bundle>, is_best: Bool, steps: Quantity }
 

@@ -1,4 +1,4 @@
-import ./helpers { knapsack }
+import ../helpers { knapsack }
 
 // With fractions, the best is 3.5 of the first choice, which gains 21. Without, it's 2 and 1,
 // for 19.

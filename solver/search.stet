@@ -2,7 +2,7 @@
 // if that shows it can't beat the best so far, and otherwise cuts it in two.
 
 import ./branching { History, cut_at, cut_in_half }
-import ./budget { Budget }
+import ../budget { Budget }
 import ./frontier { Cut, Frontier }
 import ./program { Multiple, Program }
 import ./rounding { round_off }

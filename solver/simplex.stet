@@ -4,7 +4,7 @@
 
 import random
 import ./basis { Basis, min_pivot }
-import ./budget { Budget, sorting_steps }
+import ../budget { Budget, sorting_steps }
 import ./program { Multiple, Prices, Program, Range }
 
 // The best values, and prices that should show that none are better. If the ranges have no

@@ -1,7 +1,7 @@
 // A program's matrix in floats, and a basis: one column for each row, whose values can be solved
 // for to balance the rows, whatever the other columns' values are.
 
-import ./budget { Budget }
+import ../budget { Budget }
 import ./inverse { Inverse, Term }
 import ./program { Program }
 

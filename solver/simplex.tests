@@ -1,5 +1,5 @@
-import ./budget { OutOfBudget }
-import ./helpers { knapsack }
+import ../budget { OutOfBudget }
+import ../helpers { knapsack }
 
 const sample = knapsack(7, [(6, 2), (7, 3)])
 

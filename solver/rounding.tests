@@ -1,4 +1,4 @@
-import ./helpers { knapsack }
+import ../helpers { knapsack }
 
 // The gain that rounding reaches for a knapsack, in a budget that's too small for much else.
 fn rounded_gain(capacity: Int, choices: [(Int, Int)], to_beat: Int = 0) -> i128? {

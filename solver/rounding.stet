@@ -1,7 +1,7 @@
 // Turns a solution with fractions into a good one without, long before the search would reach one.
 
 import ./branching { min_fraction }
-import ./budget { Budget }
+import ../budget { Budget }
 import ./program { Range }
 import ./simplex { Simplex }
 

@@ -1,4 +1,4 @@
-import ./helpers { knapsack }
+import ../helpers { knapsack }
 
 const sample = knapsack(7, [(6, 2), (7, 3)])
 const no_prices = Prices { scale: 0, rows: [0] }

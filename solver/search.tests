@@ -1,5 +1,5 @@
-import ./budget { OutOfBudget }
-import ./helpers { knapsack }
+import ../budget { OutOfBudget }
+import ../helpers { knapsack }
 
 fn searched(program: Program, to_beat: Int, steps: Size) -> Frontier {
   var search = Search.new(program, to_beat), budget = Budget.new(steps)
