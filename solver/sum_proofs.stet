@@ -46,6 +46,9 @@ proof fn sums_with_added_row(
   if last >= 0 {
     sums_with_added_row(columns[..last], before[..last], added, terms, values, rest, row)
     value_of_last_column(terms, rest[..columns.size])
+
+    // This joins the two facts above.
+    prove rest[..columns.size][..last] == rest[..last]
   }
 }
 
@@ -87,7 +90,12 @@ proof fn sum_keeps_solutions(program: Program, before: Program, terms: [Multiple
   unused_row_is_zero(before.columns, rest, added)
   sums_with_added_row(program.columns[..last], before.columns, added, terms, values, rest, added)
   prove row_sum(program.columns, values, added) == value_of(terms, rest) - values[last]
+
+  // The old rows add up as they did.
   prove every row in 0..added {
     row_sum(program.columns, values, row) == row_sum(before.columns, rest, row)
+  } by {
+    // The same lemma, for any other row.
+    sums_with_added_row(program.columns[..last], before.columns, added, terms, values, rest, row)
   }
 }
