@@ -12,3 +12,13 @@
 4. The items' shares add up to the total exactly, in whole units of money, and no item pays less than nothing or more than its usual price.
 5. An answer that's called the best can't be beaten by any grouping.
 6. The search stops when its budget is spent, and rules 1 to 5 hold however small that is.
+
+## Other rules that a user would notice
+- A bundle is only used if it saves something. One that costs the same as its items isn't.
+- When groupings tie for the lowest total, any of them may be returned. Reordering the items or the rules can change which, and so change the shares.
+- Identical bundles are listed once, with their saving split as one amount. Each pick's part is rounded down, and the odd units go to those that lost most by that, and then to the earlier pick.
+- Categories match only if they're spelled exactly alike. Names are never read, and needn't be unique.
+- A rule with no slots, a slot that accepts nothing, an item with no categories and a quantity or limit of 0 are all allowed, and are never part of a bundle.
+- A negative price, quantity, limit or budget, or a slot's count under 1, is the caller's mistake, which the types refuse.
+- With a budget of 0, nothing is bundled.
+- Amounts too large for a float to hold exactly still give exact quotes, but proving one best can take much more of the budget.
