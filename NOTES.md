@@ -12,6 +12,7 @@
 4. The items' shares add up to the total exactly, in whole units of money, and no item pays less than nothing or more than its usual price.
 5. An answer that's called the best can't be beaten by any grouping.
 6. The search stops when its budget is spent, and rules 1 to 5 hold however small that is.
+7. The search keeps the cheapest grouping that it has found, so a larger budget never gives a higher total.
 
 ## Other rules that a user would notice
 - A bundle is only used if it saves something. One that costs the same as its items isn't.

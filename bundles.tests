@@ -64,3 +64,22 @@ test "a billion units take little work" {
   // A mail seat saves 20 in a pair and 13 in a pack, so the packs get what the pairs leave.
   expect quote.saving == 700_000_000 * 20 + 60_000_000 * 65 and quote.is_best
 }
+
+// The first solution here has a bundle that loses money. Without that bundle, it's cheaper than the
+// next solution, which the search takes to be better.
+test "a cheap grouping isn't replaced by a dearer one that's found later" {
+  items = [
+    item(19, 3, "c d"),
+    item(17, 4, "c"),
+    item(7, 3, "a d"),
+    item(14, 5, "b"),
+    item(11, 2, "c"),
+  ]
+  rules = [rule(55, [slot(2, "b"), slot(3, "c b")]), rule(20, [slot(2, "b d")])]
+  expect choose(items, rules, budget: 3500).total == 171
+  expect choose(items, rules, budget: 3600).total == 171
+
+  totals =
+    List.filled_by(choose(items, rules).steps + 1, budget => choose(items, rules, budget).total)
+  expect totals.reversed().is_sorted()
+}

@@ -4,12 +4,12 @@
 import ./program { Multiple, Prices, Program, Range, is_inside, total_gain }
 
 // Any solution that gains more than `best_gain` is in one of the `open` branches, and the last of
-// those is the current one. `best` is none until a solution beats the gain that it started with.
-// It has no values for any sums that were added after it was found.
+// those is the current one. `finds` has each solution that was the best when it was found, until
+// they're taken. One has no values for any sums that were added after it.
 pub type Frontier {
   pub readonly program: Program,
   pub readonly best_gain: Int,
-  pub readonly best: List<Int>? = none,
+  pub readonly finds: List<List<Int>> = [],
   pub readonly open: List<Branch>,
 }
   claim every values: List<Int> {
@@ -59,16 +59,18 @@ pub fn Frontier.make_current(edit self, at: Size) { @open.swap(at, @open.size - 
 pub fn Frontier.consider(edit self, take values: List<Int>) {
   claim if @program.is_better(old values, old @best_gain)
       and is_inside(old values, @program.ranges) {
-    @best == old values and @best_gain == total_gain(@program.columns, old values)
+    @finds == old @finds + [old values] and @best_gain == total_gain(@program.columns, old values)
   } else {
-    @best == old @best and @best_gain == old @best_gain
+    @finds == old @finds and @best_gain == old @best_gain
   }
 
   if @program.gain_of(values) is some(gain) and gain > @best_gain {
     @best_gain = Int(gain)
-    @best = values
+    @finds.push(values)
   }
 }
+
+pub fn Frontier.take_finds(edit self) -> List<List<Int>> { replace(edit @finds, []) }
 
 // Narrows the current branch as far as the prices allow. Returns true if that closes it, and
 // otherwise it has a column that can be cut.

@@ -7,11 +7,19 @@ test "only a solution that beats the best so far is kept" {
   var frontier = Frontier.new(sample, 14)
   frontier.consider([0, 2, 6])
   frontier.consider([4, 0, 8])
-  expect frontier.best_gain == 14 and frontier.best is none
+  expect frontier.best_gain == 14 and frontier.finds.is_empty()
 
   frontier.consider([2, 1, 7])
   frontier.consider([3, 0, 6])
-  expect frontier.best_gain == 19 and frontier.best is some(values) and values == [2, 1, 7]
+  expect frontier.best_gain == 19 and frontier.finds == [[2, 1, 7]]
+}
+
+test "each improvement is kept until it's taken" {
+  var frontier = Frontier.new(sample, 14)
+  frontier.consider([3, 0, 6])
+  frontier.consider([2, 1, 7])
+  expect frontier.take_finds() == [[3, 0, 6], [2, 1, 7]]
+  expect frontier.finds.is_empty() and frontier.best_gain == 19
 }
 
 test "a branch stays open unless the prices rule it out" {

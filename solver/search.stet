@@ -65,6 +65,9 @@ pub fn Search.advance(edit self, edit budget: Budget) {
   @descent = (@descent + 1) % max_descent
 }
 
+// The better and better solutions that have been found since this was last called.
+pub fn Search.take_finds(edit self) -> List<List<Int>> { @frontier.take_finds() }
+
 fn Search.choose_cut(edit self, values: [F64], edit budget: Budget) -> Cut {
   branch = @frontier.current()
   cut = @history.cut_at_fraction(@cuttable, branch.ranges, values)

@@ -19,12 +19,12 @@ fn finished(program: Program, to_beat: Int = 0) -> Frontier {
 test "the best solution in whole numbers is found" {
   found = finished(knapsack(7, [(6, 2), (7, 3)]))
   expect found.best_gain == 19
-  expect found.best is some(values) and values == [2, 1, 7]
+  expect found.finds.last() is some(values) and values == [2, 1, 7]
 }
 
 test "a solution that only ties with the gain to beat isn't kept" {
   found = finished(knapsack(7, [(6, 2), (7, 3)]), to_beat: 19)
-  expect found.best_gain == 19 and found.best is none
+  expect found.best_gain == 19 and found.finds.is_empty()
 }
 
 test "gains that floats can't tell apart are still compared exactly" {

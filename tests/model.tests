@@ -3,6 +3,7 @@
 
 import random
 import ../bundles { Item, Quote, Rule, Slot, choose }
+import ../helpers
 
 fn accepts(slot: Slot, item: Item) -> Bool {
   item.categories.any(category => slot.accepts.has(category))
@@ -134,6 +135,30 @@ test "a quote is sound whenever the budget runs out, and is only called best if 
     expect quote.steps <= budget
     expect quote.is_best == (budget == needed)
     expect quote.total == lowest or not quote.is_best
+  }
+}
+
+// A basket whose solutions often have a bundle that loses money, which `random_basket`'s seldom do.
+fn marginal_basket(seed: Int) -> (List<Item>, List<Rule>) {
+  var rng = random.new(seed)
+  lines = [(19, 3, "c d"), (17, 4, "c"), (7, 3, "d"), (14, 5, "b"), (11, 2, "c")]
+  items = lines.map(((price, quantity, categories)) => {
+    helpers.item(10 * price - 10 + rng.below(20), quantity + rng.below(5) / 4, categories)
+  })
+
+  five = helpers.rule(530 + rng.below(40), [helpers.slot(2, "b"), helpers.slot(3, "c b")])
+  (items, [five, helpers.rule(190 + rng.below(20), [helpers.slot(2, "b d")])])
+}
+
+// Each budget is one step short of what the last quote spent, so this tries every place at which
+// the search can stop.
+test "a larger budget never gives a higher total" (seed: Int) {
+  (items, rules) = each(marginal_basket(seed), random_basket(seed, 10))
+  var quote = choose(items, rules, budget: 20_000)
+  while quote.steps > 0 {
+    earlier = choose(items, rules, budget: quote.steps - 1)
+    expect quote.total <= earlier.total
+    quote = earlier
   }
 }
 
