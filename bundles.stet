@@ -6,7 +6,7 @@ pub module
 import ./basket { is_too_large, unbundled_total, usual_price }
 import ./grouping { is_allowed, passes_check }
 import ./planner
-import ./shares { is_share_for_each, share_out }
+import ./shares { is_in_proportion, is_share_for_each, share_out }
 
 pub type Money = basket.Money
 pub type Quantity = basket.Quantity
@@ -48,6 +48,9 @@ export fn choose(items: [Item], rules: [Rule], budget: Quantity = default_budget
   claim if succeeds { result.shares.sum(share => share.to_pay) == result.total }
   claim if succeeds { result.shares.sum(share => share.saving) == result.saving }
   claim if succeeds { is_share_for_each(result.shares, items, result.bundles) }
+  claim if succeeds { is_in_proportion(result.shares, items, result.bundles) }
+
+  claim if succeeds { result.steps <= budget }
 
   unbundled = unbundled_total(items)
   plan = planner.plan(items, rules, budget)

@@ -85,6 +85,22 @@ fn expect_sound(items: [Item], rules: [Rule], quote: Quote) {
 
   expect quote.total == total and total <= items.sum(item => item.price * item.quantity)
   expect quote.shares.sum(share => share.to_pay) == total
+  expect_in_proportion(items, quote)
+}
+
+// Rounding can only add a unit for each of an item's picks whose exact part has a fraction.
+fn expect_in_proportion(items: [Item], quote: Quote) {
+  var extra = quote.shares.map(share => i128(share.saving)), fractions = List.filled(items.size, 0)
+  for bundle in quote.bundles {
+    usual = bundle.picks.sum(pick => items[pick.item].price * pick.units)
+    for pick in bundle.picks {
+      weighted = i128(bundle.saving) * items[pick.item].price * pick.units
+      extra[pick.item] -= weighted / usual
+      if weighted % usual != 0 { fractions[pick.item] += 1 }
+    }
+  }
+
+  for at, units in extra { expect 0 <= units <= fractions[at] }
 }
 
 fn random_categories(edit rng: random.Rng) -> List<Text> {
