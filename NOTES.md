@@ -23,3 +23,4 @@
 - A negative price, quantity, limit or budget, or a slot's count under 1, is the caller's mistake, which the types refuse.
 - With a budget of 0, nothing is bundled.
 - Amounts too large for a float to hold exactly still give exact quotes, but proving one best can take much more of the budget.
+- The same goes for a slot that takes about a billion units or more in each bundle. Even a small basket with one may not be proven best.
