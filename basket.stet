@@ -12,6 +12,12 @@ pub data Item { name: Text, price: Money, quantity: Quantity = 1, categories: Li
 // the accepted categories.
 pub data Slot { accepts: List<Text>, count: Count = 1 }
 
+pub spec fn Slot.takes(self, item: Item) -> Bool { overlap(item.categories, @accepts) }
+
+pub spec fn overlap(categories: [Text], others: [Text]) -> Bool {
+  categories.any(category => others.has(category))
+}
+
 // Offers one price for whatever fills all of its slots, at most `limit` times in a basket.
 pub data Rule { name: Text, price: Money, slots: List<Slot>, limit: Quantity? = none }
 

@@ -1,34 +1,83 @@
 // A quick first answer. It gives the search something to beat, and the caller something to use if
 // the budget is too small for a search.
 
-import ./basket { Slot }
+import ./basket { Item, Slot }
 import ./budget { Budget, sorting_steps }
 import ./contests { Contest }
-import ./grouping { Bundle, Pick, bundle_if_cheaper }
+import ./grouping {
+  Bundle, Pick, bundle_if_cheaper, is_allowed, picks_repeat, times_used, units_bundled,
+  units_in_slot, units_picked,
+}
 
 // `shelves` has the items of each category, and `left` has each item's units that aren't bundled.
 type Basket { contest: read Contest, shelves: Map<Str, List<Size>>, left: List<Int> }
+  claim @left.size == @contest.items.size and @left.all(units => units >= 0)
+  claim are_shelved(@shelves, @contest.items)
+
+spec fn are_shelved(shelves: Map<Str, List<Size>>, items: [Item]) -> Bool {
+  every category, shelf in shelves {
+    every at in shelf { at < items.size and items[at].categories.has(category) }
+  }
+}
 
 // The items that a slot accepts and that may have units left, with the dearest last.
 data Candidates { slot: Size, count: Int, items: List<Size> }
 
+// There's one list for each slot, in any order.
+spec fn are_candidates(all: [Candidates], slots: [Slot], items: [Item]) -> Bool {
+  (every candidates in all { candidates.are_accepted(slots, items) })
+    and every at, slot in slots { units_wanted(all, at) == slot.count }
+}
+
+spec fn Candidates.are_accepted(self, slots: [Slot], items: [Item]) -> Bool {
+  @slot < slots.size
+    and @count > 0
+    and every at in @items { at < items.size and slots[@slot].takes(items[at]) }
+}
+
+spec fn units_wanted(all: [Candidates], slot: Int) -> Int {
+  all.sum(candidates => if candidates.slot == slot { candidates.count } else { 0 })
+}
+
 // Takes the rules in order of the fraction that they save, and uses each as often as it can, on the
 // dearest items that are left. If the budget runs out, `bundles` has those that were made so far.
 pub fn add_bundles(contest: Contest, edit bundles: List<Bundle>, edit budget: Budget) {
+  require bundles.is_empty()
+  claim is_allowed(contest.items, contest.rules, bundles)
+
   var basket = Basket.new(contest)
   var ranking = List<(F64, Size)>()
   for at, rule in contest.rules {
+    invariant every entry in ranking { entry.1 < at }
+    invariant ranking.all_distinct(entry => entry.1)
+
     var candidates = basket.candidates(rule.slots, edit budget)
     bundle = basket.next_bundle(at, edit candidates, 1, edit budget) else continue
     ranking.push((F64(rule.price) / F64(bundle.saving), at))
   }
 
   ranking.sort_by(((price_per_saving, _)) => price_per_saving)
-  for (_, at) in ranking {
+  for done, (_, at) in ranking {
+    invariant is_allowed(contest.items, contest.rules, bundles)
+    invariant every position, item in contest.items {
+      basket.left[position] == item.quantity - units_bundled(bundles, position)
+    }
+
+    invariant every later in done..ranking.size { times_used(bundles, ranking[later].1) == 0 }
+
     rule = contest.rules[at]
     var candidates = basket.candidates(rule.slots, edit budget)
     var uses_left: Int = rule.limit else Int.max_value()
     while uses_left > 0 {
+      invariant is_allowed(contest.items, contest.rules, bundles)
+      invariant every position, item in contest.items {
+        basket.left[position] == item.quantity - units_bundled(bundles, position)
+      }
+
+      invariant every later in done + 1..ranking.size { times_used(bundles, ranking[later].1) == 0 }
+      invariant if rule.limit is some(limit) { times_used(bundles, at) + uses_left == limit }
+      invariant are_candidates(candidates, rule.slots, contest.items)
+
       bundle = basket.next_bundle(at, edit candidates, uses_left, edit budget) else break
       bundle.take_from(edit basket.left)
       uses_left -= bundle.times
@@ -48,10 +97,21 @@ fn Basket.new(contest: Contest) -> Basket {
 
 // The slots with the least choice come first, so that others don't take the items that they need.
 fn Basket.candidates(self, slots: [Slot], edit budget: Budget) -> List<Candidates> {
+  claim if succeeds { are_candidates(result, slots, @contest.items) }
+
   var all = List<Candidates>()
   for at, slot in slots {
+    invariant every candidates in all { candidates.are_accepted(slots, @contest.items) }
+    invariant every other in 0..slots.size {
+      units_wanted(all, other) == if other < at { slots[other].count } else { 0 }
+    }
+
     var items = List<Size>()
     for category in slot.accepts {
+      invariant every item in items {
+        item < @contest.items.size and slot.takes(@contest.items[item])
+      }
+
       budget.spend(@shelves[category].size)
       items.extend(@shelves[category])
     }
@@ -79,10 +139,43 @@ fn Basket.next_bundle(
   max_times: Int,
   edit budget: Budget,
 ) -> Bundle? {
+  spec wanted = @contest.rules[rule].slots
+
+  proved require rule < @contest.rules.size, are_candidates(slots, wanted, @contest.items)
+  claim if succeeds and result is some(bundle) {
+    are_candidates(slots, wanted, @contest.items)
+      and bundle.is_complete(@contest.items, @contest.rules)
+      and bundle.rule == rule
+      and bundle.times <= max_times
+      and every at, units in @left { units_picked(bundle.picks, bundle.times, at) <= units }
+  }
+
   var picks = List<Pick>(), picked = Map<Size, Int>()
-  for edit candidates in slots {
+  for done, edit candidates in slots {
+    invariant are_candidates(slots, wanted, @contest.items)
+    invariant every later in done..slots.size { identical(slots[later], (old slots)[later]) }
+    invariant every at, taken in picked { at < @left.size and taken > 0 }
+    invariant every pick in picks { pick.fits(@contest.items, wanted) }
+    invariant every at in 0..wanted.size {
+      units_in_slot(picks, at) == units_wanted((old slots)[..done], at)
+    }
+
+    invariant every at in 0..@left.size { units_picked(picks, 1, at) == (picked.get(at) else 0) }
+
     var missing = candidates.count
+    spec earlier = picks
     while missing > 0 {
+      invariant missing >= 0 and candidates.are_accepted(wanted, @contest.items)
+      invariant every at, taken in picked { at < @left.size and taken > 0 }
+      invariant every pick in picks { pick.fits(@contest.items, wanted) }
+      invariant every at in 0..wanted.size {
+        units_in_slot(picks, at)
+          == units_in_slot(earlier, at)
+            + if at == candidates.slot { candidates.count - missing } else { 0 }
+      }
+
+      invariant every at in 0..@left.size { units_picked(picks, 1, at) == (picked.get(at) else 0) }
+
       budget.spend(steps_per_pick)
       item = try candidates.items.last()
       units = min(missing, @left[item] - (picked.get(item) else 0))
@@ -98,7 +191,17 @@ fn Basket.next_bundle(
   }
 
   var times = max_times
-  for item, units in picked { times = min(times, @left[item] / units) }
+  for item, units in picked {
+    invariant times <= max_times
+    invariant every at, taken in picked { _rest.has(at) or times <= @left[at] / taken }
+
+    times = min(times, @left[item] / units)
+  }
+
+  prove every at, units in @left { units_picked(picks, times, at) <= units } by {
+    picks_repeat(picks, times, at)
+  }
+
   picks.sort_by(pick => pick.slot)
   bundle_if_cheaper(@contest.items, @contest.rules, rule, times, picks)
 }

@@ -18,7 +18,18 @@ pub fn bundle_if_cheaper(
   times: Count,
   take picks: List<Pick>,
 ) -> Bundle? {
+  spec total = usual_price_of(old picks, times, items) - rules[rule].price * times
+
+  claim (result is none) == (total <= 0)
+  claim if result is some(bundle) {
+    bundle.rule == rule
+      and bundle.times == times
+      and bundle.picks == old picks
+      and bundle.saving == total
+  }
+
   saving = picks.sum(pick => items[pick.item].price * pick.units) - rules[rule].price
+  prove total == saving * times
   if saving > 0 { Bundle { rule, times, picks, saving: saving * times } } else { none }
 }
 
@@ -30,6 +41,8 @@ pub spec fn is_allowed(items: [Item], rules: [Rule], bundles: [Bundle]) -> Bool 
       if rule.limit is some(limit) { times_used(bundles, at) <= limit }
     }
 }
+
+pub spec fn saving_of(bundles: [Bundle]) -> Int { bundles.sum(bundle => bundle.saving) }
 
 pub spec fn units_bundled(bundles: [Bundle], item: Int) -> Int {
   bundles.sum(bundle => units_picked(bundle.picks, bundle.times, item))
@@ -53,11 +66,12 @@ pub spec fn Bundle.is_complete(self, items: [Item], rules: [Rule]) -> Bool {
 
 // Each slot has exactly as many units as it asks for, and all are of items that it accepts.
 pub spec fn fills(picks: [Pick], items: [Item], slots: [Slot]) -> Bool {
-  (every at, slot in slots { units_in_slot(picks, at) == slot.count }) and every pick in picks {
-    pick.slot < slots.size
-      and pick.item < items.size
-      and items[pick.item].categories.any(category => slots[pick.slot].accepts.has(category))
-  }
+  (every at, slot in slots { units_in_slot(picks, at) == slot.count })
+    and every pick in picks { pick.fits(items, slots) }
+}
+
+pub spec fn Pick.fits(self, items: [Item], slots: [Slot]) -> Bool {
+  @slot < slots.size and @item < items.size and slots[@slot].takes(items[@item])
 }
 
 pub spec fn units_in_slot(picks: [Pick], slot: Int) -> Int {
@@ -66,6 +80,12 @@ pub spec fn units_in_slot(picks: [Pick], slot: Int) -> Int {
 
 pub spec fn usual_price_of(picks: [Pick], times: Int, items: [Item]) -> Int {
   picks.sum(pick => (items.get(pick.item)?.price else 0) * pick.units * times)
+}
+
+pub proof fn picks_repeat(picks: [Pick], times: Int, item: Int) {
+  claim units_picked(picks, times, item) == units_picked(picks, 1, item) * times
+
+  if picks.size > 0 { picks_repeat(picks[..picks.size - 1], times, item) }
 }
 
 // Tests a grouping against the caller's own items and rules, so it doesn't rely on the search.
