@@ -1,13 +1,18 @@
 // What a search knows for sure: its best solution so far, and the ranges in which there could still
 // be a better one. The search chooses where to look, but only this module can rule anything out.
 
-import ./program { Multiple, Prices, Program, Range, is_inside, total_gain }
+import ./program {
+  Multiple, Prices, Program, Range, is_inside, stands_for_is_transitive, stands_for_itself,
+  total_gain,
+}
 
 // Any solution that gains more than `best_gain` is in one of the `open` branches, and the last of
 // those is the current one. `finds` has each solution that was the best when it was found, until
-// they're taken. One has no values for any sums that were added after it.
+// they're taken. They're solutions of the `original` program, from before any sums were added.
 pub type Frontier {
   pub readonly program: Program,
+  pub readonly original: ProofOnly<Program>,
+  pub readonly original_size: Size,
   pub readonly best_gain: Int,
   pub readonly finds: List<List<Int>> = [],
   pub readonly open: List<Branch>,
@@ -17,6 +22,18 @@ pub type Frontier {
       is_covered(values, @open)
     }
   }
+
+  claim @program.stands_for(@original) and @original_size == @original.columns.size
+  claim every values in @finds { @original.is_solution(values) }
+  claim if @finds.last() is some(values) { total_gain(@original.columns, values) == @best_gain }
+  claim every method except [take_finds] { @follows(old self) }
+
+// It has the same program to solve, no find has been lost, and the gain has only risen by a find.
+pub spec fn Frontier.follows(self, earlier: Frontier) -> Bool {
+  identical(@original, earlier.original)
+    and earlier.finds.is_prefix_of(@finds)
+    and (@finds.size > earlier.finds.size or @best_gain == earlier.best_gain)
+}
 
 pub spec fn is_covered(values: [Int], open: [Branch]) -> Bool {
   any branch in open { is_inside(values, branch.ranges) }
@@ -36,8 +53,19 @@ pub data Origin {
 pub data Cut { column: Size, below: Int, fraction: F64 }
 
 pub fn Frontier.new(take program: Program, to_beat: Int) -> Frontier {
+  claim identical(result.original, old program)
+    and result.best_gain == to_beat
+    and result.finds.is_empty()
+
+  proof stands_for_itself(program)
   open: List<Branch> = [Branch { ranges: program.ranges }]
-  Frontier { program, best_gain: to_beat, open }
+  Frontier {
+    original: proof_only(program),
+    original_size: program.columns.size,
+    program,
+    best_gain: to_beat,
+    open,
+  }
 }
 
 // If this is true, no solution gains more than `best_gain`.
@@ -47,6 +75,8 @@ pub fn Frontier.is_finished(self) -> Bool {
       not (@program.is_better(values, @best_gain) and is_inside(values, @program.ranges))
     }
   }
+
+  claim if result { @original.cannot_beat(@best_gain) }
 
   @open.is_empty()
 }
@@ -59,13 +89,15 @@ pub fn Frontier.make_current(edit self, at: Size) { @open.swap(at, @open.size - 
 pub fn Frontier.consider(edit self, take values: List<Int>) {
   claim if @program.is_better(old values, old @best_gain)
       and is_inside(old values, @program.ranges) {
-    @finds == old @finds + [old values] and @best_gain == total_gain(@program.columns, old values)
+    @finds == old @finds + [(old values)[..@original_size]]
+      and @best_gain == total_gain(@program.columns, old values)
   } else {
     @finds == old @finds and @best_gain == old @best_gain
   }
 
   if @program.gain_of(values) is some(gain) and gain > @best_gain {
     @best_gain = Int(gain)
+    values.truncate(@original_size)
     @finds.push(values)
   }
 }
@@ -107,6 +139,7 @@ pub fn Frontier.split(edit self, cut: Cut, hope: F64) {
 pub fn Frontier.add_sum(edit self, terms: [Multiple]) -> Bool {
   // allow(slow-guard): A search adds few sums, and each is followed by slower work than this check.
   if not @program.add_sum(terms) { return false }
+  proof stands_for_is_transitive(@program, old @program, @original)
   for edit branch in @open {
     branch.ranges.push(@program.ranges[@program.ranges.size - 1])
   }

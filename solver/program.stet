@@ -39,6 +39,31 @@ pub spec fn Program.is_better(self, values: [Int], to_beat: Int) -> Bool {
   @balances(values) and total_gain(@columns, values) > to_beat
 }
 
+pub spec fn Program.is_solution(self, values: [Int]) -> Bool {
+  @balances(values) and is_inside(values, @ranges)
+}
+
+pub spec fn Program.cannot_beat(self, gain: Int) -> Bool {
+  every values: List<Int> {
+    not (@is_better(values, gain) and is_inside(values, @ranges))
+  }
+}
+
+// Solving this program is as good as solving the original, which has only its first columns.
+pub spec fn Program.stands_for(self, original: Program) -> Bool {
+  size = original.columns.size
+  size <= @columns.size
+    and (every gain: Int {
+      if @cannot_beat(gain) { original.cannot_beat(gain) }
+    })
+    and every values: List<Int> {
+      if @is_solution(values) {
+        original.is_solution(values[..size])
+          and total_gain(original.columns, values[..size]) == total_gain(@columns, values)
+      }
+    }
+}
+
 pub spec fn total_gain(columns: [Column], values: [Int]) -> Int {
   last = columns.size - 1
   if last < 0 or last >= values.size { return 0 }
@@ -116,6 +141,9 @@ pub fn Program.add_sum(edit self, terms: [Multiple]) -> Bool {
     }
   }
 
+  claim @stands_for(old self)
+
+  proof stands_for_itself(self)
   range = range_of_sum(terms, @ranges) else return false
   row = @row_count
   add_row(edit @columns, row, terms)
@@ -128,6 +156,7 @@ pub fn Program.add_sum(edit self, terms: [Multiple]) -> Bool {
     sum_keeps_solutions(self, old self, terms, values)
   }
 
+  proof sum_stands_for_program(self, old self, terms, range)
   true
 }
 

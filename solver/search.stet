@@ -45,6 +45,7 @@ pub fn Search.new(take program: Program, to_beat: Int) -> Search {
 // advanced again.
 pub fn Search.advance(edit self, edit budget: Budget) {
   require not @frontier.is_finished()
+  claim @frontier.follows(old @frontier)
 
   if @descent == 0 { @move_to_most_hopeful(edit budget) }
   branch = @frontier.current()
@@ -69,6 +70,8 @@ pub fn Search.advance(edit self, edit budget: Budget) {
 pub fn Search.take_finds(edit self) -> List<List<Int>> { @frontier.take_finds() }
 
 fn Search.choose_cut(edit self, values: [F64], edit budget: Budget) -> Cut {
+  claim @frontier.follows(old @frontier)
+
   branch = @frontier.current()
   cut = @history.cut_at_fraction(@cuttable, branch.ranges, values)
     else return cut_in_half(branch.ranges)
@@ -77,6 +80,8 @@ fn Search.choose_cut(edit self, values: [F64], edit budget: Budget) -> Cut {
 }
 
 fn Search.cut_sum_instead(edit self, column: Size, values: [F64], edit budget: Budget) -> Cut? {
+  claim @frontier.follows(old @frontier)
+
   terms = try @simplex.steady_sum(column, edit budget)
   if not @sum_columns.has(terms) {
     if @sum_columns.size == max_sums { return none }
@@ -101,6 +106,8 @@ fn Search.move_to_most_hopeful(edit self, edit budget: Budget) {
 
 // This pays most at the start, so it's tried less and less often.
 fn Search.try_rounding(edit self, edit budget: Budget) {
+  claim @frontier.follows(old @frontier)
+
   found = round_off(
     edit @simplex,
     @frontier.current().ranges,

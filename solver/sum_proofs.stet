@@ -99,3 +99,52 @@ proof fn sum_keeps_solutions(program: Program, before: Program, terms: [Multiple
     sums_with_added_row(program.columns[..last], before.columns, added, terms, values, rest, row)
   }
 }
+
+proof fn sum_stands_for_program(
+  program: Program,
+  before: Program,
+  terms: [Multiple],
+  range: Range,
+) {
+  require program.columns.size == before.columns.size + 1
+  require every values: List<Int> {
+    if values.size == program.columns.size { program.matches_without_sum(before, terms, values) }
+  }
+
+  require every values: List<Int> {
+    if is_inside(values, before.ranges) { range.low <= value_of(terms, values) <= range.high }
+  }
+
+  claim program.stands_for(before)
+
+  prove every gain: Int {
+    if program.cannot_beat(gain) { before.cannot_beat(gain) }
+  } by {
+    prove every values: List<Int> {
+      if before.is_solution(values) { total_gain(before.columns, values) <= gain }
+    } by {
+      spec longer = values + [value_of(terms, values)]
+      prove longer[..longer.size - 1] == values
+      prove program.matches_without_sum(before, terms, longer)
+      prove not (program.is_better(longer, gain) and is_inside(longer, program.ranges))
+    }
+  }
+}
+
+pub proof fn stands_for_itself(program: Program) { claim program.stands_for(program) }
+
+pub proof fn stands_for_is_transitive(last: Program, middle: Program, first: Program) {
+  require last.stands_for(middle), middle.stands_for(first)
+  claim last.stands_for(first)
+
+  prove every values: List<Int> {
+    if last.is_solution(values) {
+      first.is_solution(values[..first.columns.size])
+        and total_gain(first.columns, values[..first.columns.size])
+          == total_gain(last.columns, values)
+    }
+  } by {
+    prove middle.is_solution(values[..middle.columns.size])
+    prove values[..middle.columns.size][..first.columns.size] == values[..first.columns.size]
+  }
+}
