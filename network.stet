@@ -7,7 +7,8 @@
 
 import ./basket { Rule }
 import ./contests { Contest }
-import ./grouping { Bundle, Pick, bundle_if_cheaper }
+import ./grouping { Bundle }
+import ./lots { Lot, deal, dearest_last, take_units }
 import ./solver/program { Column, Entry, Program, Range }
 
 // Links into a category's pool come before the links out of it.
@@ -104,9 +105,6 @@ fn rule_entries(rule: Rule, pools: [Size]) -> List<Entry> {
   taken.map((row, units) => Entry { row, factor: -units })
 }
 
-// Some units of one item. In a pile of these, the last is taken first.
-data Lot { item: Size, units: Int }
-
 // Follows a solution's units from the items to the slots. Any bundle that saves nothing is left
 // out, which can only lower the total.
 pub fn Network.bundles(self, contest: Contest, solution: [Int]) -> List<Bundle> {
@@ -131,53 +129,7 @@ pub fn Network.bundles(self, contest: Contest, solution: [Int]) -> List<Bundle> 
       slots.push(dearest_last(take_units(edit piles[pool], rule.slots[slot].count * uses)))
     }
 
-    bundles.append(deal(contest, at, slots))
-  }
-
-  bundles
-}
-
-fn take_units(edit pile: List<Lot>, units: Int) -> List<Lot> {
-  var taken = List<Lot>(), missing = units
-  while missing > 0 {
-    lot = pile.pop() else panic("as many units enter a pool as leave it")
-    if lot.units > missing { pile.push(Lot { ..lot, units: lot.units - missing }) }
-    taken.push(Lot { ..lot, units: min(lot.units, missing) })
-    missing -= min(lot.units, missing)
-  }
-
-  taken
-}
-
-// Sorts a pile, and joins the lots of an item that came by different routes.
-fn dearest_last(take pile: List<Lot>) -> List<Lot> {
-  pile.sort_by(lot => -lot.item)
-  pile
-    .chunks_by(lot => lot.item)
-    .map(lots => Lot { item: lots[0].item, units: lots.sum(lot => lot.units) })
-}
-
-// Makes bundles from a pile for each of a rule's slots, with the dearest units in the first.
-fn deal(contest: Contest, rule: Size, take piles: List<List<Lot>>) -> List<Bundle> {
-  slots = contest.rules[rule].slots
-  var bundles = List<Bundle>()
-  while not piles[0].is_empty() {
-    // A bundle can be repeated while each slot is filled from a single lot.
-    var times = Int.max_value()
-    for at, pile in piles {
-      times = min(times, max(pile[pile.size - 1].units / slots[at].count, 1))
-    }
-
-    var picks = List<Pick>()
-    for at, slot in slots {
-      for lot in take_units(edit piles[at], slot.count * times) {
-        picks.push(Pick { slot: at, item: lot.item, units: lot.units / times })
-      }
-    }
-
-    if bundle_if_cheaper(contest.items, contest.rules, rule, times, picks) is some(bundle) {
-      bundles.push(bundle)
-    }
+    bundles.append(deal(contest.items, contest.rules, at, uses, slots))
   }
 
   bundles
