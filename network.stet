@@ -1,60 +1,85 @@
 // Writes a contest as an integer program, and reads a solution back as bundles.
 //
-// Units flow through pools, and each pool is a row: as many units leave it as enter. There's a pool
-// for each category. An item with several categories has a pool that feeds each of theirs, and a
-// slot that accepts several has one that each of theirs feeds. Items or slots with the same
-// categories share a pool, so the program's size doesn't depend on how many ways they can combine.
+// Units flow through pools, and each pool is a row: as many units leave it as enter.
 
-import ./basket { Rule }
+import ./basket { Item, Rule, Slot }
 import ./contests { Contest }
 import ./grouping { Bundle }
 import ./lots { Lot, deal, dearest_last, take_units }
+import ./pools {
+  Link, Pool, Pools, all_feed, are_connected, are_in_order, has_no_demand, is_pool_for,
+}
 import ./solver/program { Column, Entry, Program, Range }
 
-// Links into a category's pool come before the links out of it.
 pub type Network {
   pool_count: Size,
+  pools: ProofOnly<List<Pool>>,
   item_pools: List<Size>,
   slot_pools: List<List<Size>>,
   links: List<Link>,
 }
+  claim @pools.size == @pool_count and all_feed(@links, @pools) and are_in_order(@links)
 
-data Link { from: Size, to: Size }
+// An item's units can get to a slot's pool just if the slot accepts them.
+pub spec fn Network.is_for(self, contest: Contest) -> Bool {
+  are_item_pools(@item_pools, contest.items, @pools)
+    and @slot_pools.size == contest.rules.size
+    and (every at, rule in contest.rules { are_slot_pools(@slot_pools[at], rule.slots, @pools) })
+    and are_connected(@pools, @links)
+}
+
+pub spec fn are_item_pools(numbers: [Size], items: [Item], all: [Pool]) -> Bool {
+  numbers.size == items.size
+    and every at, item in items { is_pool_for(all, numbers[at], :supply, item.categories) }
+}
+
+pub spec fn are_slot_pools(numbers: [Size], slots: [Slot], all: [Pool]) -> Bool {
+  numbers.size == slots.size
+    and every at, slot in slots { is_pool_for(all, numbers[at], :demand, slot.accepts) }
+}
 
 pub fn Network.new(contest: Contest) -> Network {
-  var pools = Pools {}
+  claim result.is_for(contest)
+
+  var known = Pools.new()
   var item_pools = List<Size>(), slot_pools = List<List<Size>>()
-  for item in contest.items { item_pools.push(pools.find_or_add(:supply, item.categories)) }
-  for rule in contest.rules {
-    slot_pools.push(rule.slots.map(slot => pools.find_or_add(:demand, slot.accepts)))
+  for done, item in contest.items {
+    invariant are_item_pools(item_pools, contest.items[..done], known.all)
+      and has_no_demand(known.all)
+
+    item_pools.push(known.find_or_add(:supply, item.categories))
   }
 
-  Network { pool_count: pools.numbers.size, item_pools, slot_pools, links: pools.links }
-}
+  for done, rule in contest.rules {
+    invariant are_item_pools(item_pools, contest.items, known.all)
+    invariant slot_pools.size == done and every at in 0..done {
+      are_slot_pools(slot_pools[at], contest.rules[at].slots, known.all)
+    }
 
-type Role = supply | category | demand
-data Pools { numbers: Map<(Role, List<Text>), Size> = Map(), links: List<Link> = [] }
-
-fn Pools.find_or_add(edit self, role: Role, categories: [Text]) -> Size {
-  if categories is [only] { return @of_category(only) }
-  key = (role, copy categories)
-  if @numbers.get(key) is some(known) { return known }
-
-  pool = @numbers.size
-  @numbers[key] = pool
-  for category in categories {
-    other = @of_category(category)
-    @links.push(
-      if role is :supply { Link { from: pool, to: other } } else { Link { from: other, to: pool } }
-    )
+    slot_pools.push(pools_for(rule.slots, edit known))
   }
 
-  pool
+  Network {
+    pool_count: known.count(),
+    pools: proof_only(known.all),
+    item_pools,
+    slot_pools,
+    links: known.links,
+  }
 }
 
-fn Pools.of_category(edit self, category: Str) -> Size {
-  next = @numbers.size
-  @numbers.get_or_insert((:category, [category]), next)
+fn pools_for(slots: [Slot], edit known: Pools) -> List<Size> {
+  claim (old known.all).is_prefix_of(known.all) and are_slot_pools(result, slots, known.all)
+
+  var numbers = List<Size>()
+  for done, slot in slots {
+    invariant (old known.all).is_prefix_of(known.all)
+      and are_slot_pools(numbers, slots[..done], known.all)
+
+    numbers.push(known.find_or_add(:demand, slot.accepts))
+  }
+
+  numbers
 }
 
 // The gain is the saving. There's a column for the times that each rule is used, then one for each
