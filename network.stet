@@ -2,6 +2,8 @@
 //
 // Units flow through pools, and each pool is a row: as many units leave it as enter.
 
+part proofs/flows
+
 import ./basket { Item, Rule, Slot }
 import ./contests { Contest }
 import ./grouping { Bundle }
@@ -9,7 +11,7 @@ import ./lots { Lot, deal, dearest_last, take_units }
 import ./pools {
   Link, Pool, Pools, all_feed, are_connected, are_in_order, has_no_demand, is_pool_for,
 }
-import ./solver/program { Column, Entry, Program, Range }
+import ./solver/program { Column, Entry, Program, Range, factor_in, row_sum, total_gain }
 
 pub type Network {
   pool_count: Size,
@@ -85,9 +87,14 @@ fn pools_for(slots: [Slot], edit known: Pools) -> List<Size> {
 // The gain is the saving. There's a column for the times that each rule is used, then one for each
 // item's units that are bundled, and then one for the units that cross each link.
 pub fn Network.program(self, contest: Contest) -> Program {
+  proved require @is_for(contest)
+  claim @is_written_as(contest, result)
+
   var columns = List<Column>(), ranges = List<Range>()
   capacities = @capacities(contest)
   for at, rule in contest.rules {
+    invariant columns.size == at and @are_columns(contest, columns, ranges)
+
     entries = rule_entries(rule, @slot_pools[at])
     var most: Int = rule.limit else Int.max_value()
     for entry in entries { most = min(most, capacities[entry.row] / -entry.factor) }
@@ -96,11 +103,16 @@ pub fn Network.program(self, contest: Contest) -> Program {
   }
 
   for at, item in contest.items {
+    invariant columns.size == contest.rules.size + at and @are_columns(contest, columns, ranges)
+
     columns.push(Column { gain: item.price, entries: [Entry { row: @item_pools[at], factor: 1 }] })
     ranges.push(Range { low: 0, high: item.quantity })
   }
 
-  for link in @links {
+  for at, link in @links {
+    invariant columns.size == contest.rules.size + contest.items.size + at
+      and @are_columns(contest, columns, ranges)
+
     entries: List<Entry> = [Entry { row: link.from, factor: -1 }, Entry { row: link.to, factor: 1 }]
     columns.push(Column { gain: 0, entries })
     ranges.push(Range { low: 0, high: capacities[link.from] })
@@ -124,10 +136,28 @@ fn Network.capacities(self, contest: Contest) -> List<Int> {
 }
 
 // What one use of a rule takes from each pool.
-fn rule_entries(rule: Rule, pools: [Size]) -> List<Entry> {
+fn rule_entries(rule: Rule, owners: [Size]) -> List<Entry> {
+  claim every pool: Size { factor_in(result, pool) == -need(rule.slots, owners, pool) }
+
   var taken = Map<Size, Int>()
-  for at, slot in rule.slots { taken.get_or_insert(pools[at], 0) += slot.count }
-  taken.map((row, units) => Entry { row, factor: -units })
+  for at, slot in rule.slots {
+    invariant every pool: Size {
+      (taken.get(pool) else 0) == at_pool(owners, counts(rule.slots), pool, at)
+    }
+
+    taken.get_or_insert(owners[at], 0) += slot.count
+  }
+
+  var entries = List<Entry>()
+  for row, units in taken {
+    invariant every pool: Size {
+      factor_in(entries, pool) == if _rest.has(pool) { 0 } else { -(taken.get(pool) else 0) }
+    }
+
+    entries.push(Entry { row, factor: -units })
+  }
+
+  entries
 }
 
 // Follows a solution's units from the items to the slots. Any bundle that saves nothing is left

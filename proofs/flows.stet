@@ -1,0 +1,226 @@
+// What a contest's program means: its solutions are flows of units, and its gain is their saving.
+
+part of network
+
+// A solution's values, by rule, by item and by link.
+spec data Flow { uses: List<Int>, supplied: List<Int>, crossing: List<Int> }
+
+spec fn Flow.values(self) -> List<Int> { @uses + @supplied + @crossing }
+
+spec fn flow_in(values: [Int], contest: Contest) -> Flow {
+  claim result.values() == values
+
+  first_item = min(contest.rules.size, values.size)
+  first_link = min(first_item + contest.items.size, values.size)
+  Flow {
+    uses: values[..first_item],
+    supplied: values[first_item..first_link],
+    crossing: values[first_link..],
+  }
+}
+
+// The total of those of the first `count` amounts that belong to this pool.
+spec fn at_pool(owners: [Size], amounts: [Int], pool: Int, count: Int) -> Int {
+  if count <= 0 { return 0 }
+  last = count - 1
+  at_pool(owners, amounts, pool, last)
+    + if owners.get(last) is some(owner) and owner == pool { amounts.get(last) else 0 } else { 0 }
+}
+
+// The total of the first `count` amounts, each multiplied by its weight.
+spec fn weighted(weights: [Int], amounts: [Int], count: Int) -> Int {
+  if count <= 0 { return 0 }
+  last = count - 1
+  weighted(weights, amounts, last) + (weights.get(last) else 0) * (amounts.get(last) else 0)
+}
+
+spec fn item_prices(contest: Contest) -> List<Int> { contest.items.map(item => Int(item.price)) }
+spec fn rule_prices(contest: Contest) -> List<Int> { contest.rules.map(rule => Int(rule.price)) }
+spec fn counts(slots: [Slot]) -> List<Int> { slots.map(slot => Int(slot.count)) }
+spec fn Network.starts(self) -> List<Size> { @links.map(link => link.from) }
+spec fn Network.ends(self) -> List<Size> { @links.map(link => link.to) }
+
+// What one use of a rule takes from a pool.
+spec fn need(slots: [Slot], owners: [Size], pool: Int) -> Int {
+  at_pool(owners, counts(slots), pool, slots.size)
+}
+
+spec fn Network.needs(self, contest: Contest, pool: Int) -> List<Int> {
+  claim result.size == contest.rules.size
+  claim every at, rule in contest.rules {
+    if at < @slot_pools.size { result[at] == need(rule.slots, @slot_pools[at], pool) }
+  }
+
+  range_list(0, contest.rules.size).map(at => {
+    if contest.rules.get(at) is some(rule) and @slot_pools.get(at) is some(owners) {
+      need(rule.slots, owners, pool)
+    } else {
+      0
+    }
+  })
+}
+
+// The units that enter a pool from its items, and by the first `count` links.
+spec fn Network.entering(self, flow: Flow, pool: Int, count: Int) -> Int {
+  at_pool(@item_pools, flow.supplied, pool, @item_pools.size)
+    + at_pool(@ends(), flow.crossing, pool, count)
+}
+
+// What a pool has for its slots, once units have crossed the first `count` links.
+spec fn Network.surplus(self, flow: Flow, pool: Int, count: Int) -> Int {
+  @entering(flow, pool, count) - at_pool(@starts(), flow.crossing, pool, count)
+}
+
+spec fn Network.has_shape(self, contest: Contest, flow: Flow) -> Bool {
+  flow.uses.size == contest.rules.size
+    and flow.supplied.size == contest.items.size
+    and flow.crossing.size == @links.size
+}
+
+spec fn Network.balances(self, contest: Contest, flow: Flow) -> Bool {
+  every pool in 0..@pool_count {
+    @surplus(flow, pool, @links.size)
+      == weighted(@needs(contest, pool), flow.uses, contest.rules.size)
+  }
+}
+
+spec fn Flow.keeps_limits(self, contest: Contest) -> Bool {
+  (every at, item in contest.items { 0 <= (@supplied.get(at) else 0) <= item.quantity })
+    and every at, rule in contest.rules {
+      0 <= (@uses.get(at) else 0) <= (rule.limit else Int.max_value())
+    }
+}
+
+spec fn Flow.gain(self, contest: Contest) -> Int {
+  weighted(item_prices(contest), @supplied, contest.items.size)
+    - weighted(rule_prices(contest), @uses, contest.rules.size)
+}
+
+spec fn is_rule_column(column: Column, range: Range, rule: Rule, owners: [Size]) -> Bool {
+  column.gain == -rule.price
+    and range.low == 0
+    and range.high <= (rule.limit else Int.max_value())
+    and every pool: Size {
+      factor_in(column.entries, pool) == -need(rule.slots, owners, pool)
+    }
+}
+
+spec fn is_item_column(column: Column, range: Range, item: Item, owner: Size) -> Bool {
+  column.gain == item.price
+    and range.low == 0
+    and range.high == item.quantity
+    and every pool: Size { factor_in(column.entries, pool) == Int(pool == owner) }
+}
+
+spec fn is_link_column(column: Column, range: Range, link: Link) -> Bool {
+  column.gain == 0 and range.low == 0 and every pool: Size {
+    factor_in(column.entries, pool) == Int(pool == link.to) - Int(pool == link.from)
+  }
+}
+
+// These are the program's first columns, or all of them.
+pub spec fn Network.are_columns(
+  self,
+  contest: Contest,
+  columns: [Column],
+  ranges: [Range],
+) -> Bool {
+  first_item = contest.rules.size
+  first_link = first_item + contest.items.size
+  @slot_pools.size == contest.rules.size
+    and @item_pools.size == contest.items.size
+    and columns.size == ranges.size
+    and columns.size <= first_link + @links.size
+    and every at, column in columns {
+      if at < first_item {
+        is_rule_column(column, ranges[at], contest.rules[at], @slot_pools[at])
+      } else if at < first_link {
+        is_item_column(
+          column,
+          ranges[at],
+          contest.items[at - first_item],
+          @item_pools[at - first_item],
+        )
+      } else {
+        is_link_column(column, ranges[at], @links[at - first_link])
+      }
+    }
+}
+
+pub spec fn Network.is_written_as(self, contest: Contest, written: Program) -> Bool {
+  written.row_count == @pool_count
+    and written.columns.size == contest.rules.size + contest.items.size + @links.size
+    and @are_columns(contest, written.columns, written.ranges)
+}
+
+proof fn first_columns_add_up(
+  network: Network,
+  contest: Contest,
+  written: Program,
+  flow: Flow,
+  pool: Size,
+  count: Int,
+) {
+  spec rules = min(count, contest.rules.size)
+  spec items = min(count - rules, contest.items.size)
+  spec links = count - rules - items
+
+  require network.is_written_as(contest, written),
+    network.has_shape(contest, flow),
+    0 <= count <= written.columns.size
+
+  claim total_gain(written.columns[..count], flow.values())
+    == weighted(item_prices(contest), flow.supplied, items)
+      - weighted(rule_prices(contest), flow.uses, rules)
+  claim row_sum(written.columns[..count], flow.values(), pool)
+    == at_pool(network.item_pools, flow.supplied, pool, items)
+      + at_pool(network.ends(), flow.crossing, pool, links)
+      - at_pool(network.starts(), flow.crossing, pool, links)
+      - weighted(network.needs(contest, pool), flow.uses, rules)
+
+  if count > 0 {
+    first_columns_add_up(network, contest, written, flow, pool, count - 1)
+    prove written.columns[..count][..count - 1] == written.columns[..count - 1]
+  }
+}
+
+proof fn program_describes_flow(network: Network, contest: Contest, written: Program, flow: Flow) {
+  require network.is_written_as(contest, written), network.has_shape(contest, flow)
+  claim written.balances(flow.values()) == network.balances(contest, flow)
+  claim total_gain(written.columns, flow.values()) == flow.gain(contest)
+
+  first_columns_add_up(network, contest, written, flow, 0, written.columns.size)
+  prove every pool in 0..network.pool_count {
+    row_sum(written.columns, flow.values(), pool)
+      == network.surplus(flow, pool, network.links.size)
+        - weighted(network.needs(contest, pool), flow.uses, contest.rules.size)
+  } by {
+    first_columns_add_up(network, contest, written, flow, pool, written.columns.size)
+  }
+}
+
+pub spec fn Network.is_flow(self, contest: Contest, values: [Int]) -> Bool {
+  flow = flow_in(values, contest)
+  @has_shape(contest, flow) and @balances(contest, flow) and flow.keeps_limits(contest)
+}
+
+pub spec fn gain_of_flow(contest: Contest, values: [Int]) -> Int {
+  flow_in(values, contest).gain(contest)
+}
+
+pub proof fn solution_is_flow(network: Network, contest: Contest, written: Program, values: [Int]) {
+  require network.is_written_as(contest, written), written.is_solution(values)
+  claim network.is_flow(contest, values)
+    and gain_of_flow(contest, values) == total_gain(written.columns, values)
+
+  flow = flow_in(values, contest)
+  program_describes_flow(network, contest, written, flow)
+  prove every at, item in contest.items { 0 <= flow.supplied[at] <= item.quantity } by {
+    prove is_item_column(
+      written.columns[contest.rules.size + at],
+      written.ranges[contest.rules.size + at],
+      item,
+      network.item_pools[at],
+    )
+  }
+}
