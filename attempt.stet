@@ -3,17 +3,29 @@
 import ./budget { Budget, OutOfBudget }
 import ./contests { Contest }
 import ./greedy
-import ./grouping { Bundle }
-import ./network { Network }
+import ./grouping { Bundle, is_allowed, saving_of }
+import ./network { Network, gain_of_flow, solution_is_flow }
+import ./solver/program { total_gain }
 import ./solver/search { Search }
 
 // The search starts once the greedy answer is complete.
 pub type Attempt {
   pub readonly contest: Contest,
   network: Network,
-  cheapest: List<Bundle> = [],
+  pub readonly cheapest: List<Bundle> = [],
   search: Search? = none,
 }
+  claim @network.is_for(@contest) and is_allowed(@contest.items, @contest.rules, @cheapest)
+  claim if @search is some(search) {
+    @network.is_written_as(@contest, search.frontier.original)
+      and search.frontier.finds.is_empty()
+      and saving_of(@cheapest) >= search.frontier.best_gain
+  }
+
+  // More work never gives a higher total.
+  claim every method {
+    identical(@contest, old @contest) and saving_of(@cheapest) >= saving_of(old @cheapest)
+  }
 
 pub fn Attempt.new(take contest: Contest) -> Attempt {
   network = Network.new(contest)
@@ -21,6 +33,8 @@ pub fn Attempt.new(take contest: Contest) -> Attempt {
 }
 
 pub fn Attempt.start(edit self, edit budget: Budget) {
+  require @cheapest.is_empty(), @search is none
+
   greedy.add_bundles(@contest, edit @cheapest, edit budget)
   @search = Search.new(@network.program(@contest), @cheapest.sum(bundle => bundle.saving))
 }
@@ -31,17 +45,47 @@ pub fn Attempt.advance(edit self, edit budget: Budget) {
   var stop: OutOfBudget? = none
   search.advance(edit budget) catch failure { stop = failure }
 
-  // A solution's bundles save more than it gains if any that lose money are left out. So the one
-  // that gains most may not be the cheapest, and each has to be read.
-  for solution in search.take_finds() {
-    keep_cheaper(edit @cheapest, @network.bundles(@contest, solution))
+  prove every solution in search.frontier.finds {
+    @network.is_flow(@contest, solution)
+      and gain_of_flow(@contest, solution) == total_gain(search.frontier.original.columns, solution)
+  } by {
+    solution_is_flow(@network, @contest, search.frontier.original, solution)
   }
 
+  keep_cheapest(edit @cheapest, search.take_finds(), @network, @contest)
   if stop is some(failure) { fail failure }
 }
 
-fn keep_cheaper(edit kept: List<Bundle>, take found: List<Bundle>) {
-  if found.sum(bundle => bundle.saving) >= kept.sum(bundle => bundle.saving) { kept = found }
+// A solution's bundles save more than it gains if any that lose money are left out. So the one that
+// gains most may not be the cheapest, and each has to be read.
+fn keep_cheapest(
+  edit kept: List<Bundle>,
+  solutions: [List<Int>],
+  network: Network,
+  contest: Contest,
+) {
+  proved require network.is_for(contest),
+    every solution in solutions { network.is_flow(contest, solution) }
+  proved require is_allowed(contest.items, contest.rules, kept)
+  claim is_allowed(contest.items, contest.rules, kept) and saving_of(kept) >= saving_of(old kept)
+  claim every solution in solutions {
+    saving_of(kept) >= saving_of(network.bundles(contest, solution))
+  }
+
+  claim every solution in solutions { saving_of(kept) >= gain_of_flow(contest, solution) }
+
+  for done, solution in solutions {
+    invariant is_allowed(contest.items, contest.rules, kept)
+      and saving_of(kept) >= saving_of(old kept)
+    invariant every at in 0..done {
+      saving_of(kept) >= saving_of(network.bundles(contest, solutions[at]))
+    }
+
+    invariant every at in 0..done { saving_of(kept) >= gain_of_flow(contest, solutions[at]) }
+
+    found = network.bundles(contest, solution)
+    if found.sum(bundle => bundle.saving) >= kept.sum(bundle => bundle.saving) { kept = found }
+  }
 }
 
 pub fn Attempt.is_finished(self) -> Bool {

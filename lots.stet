@@ -99,6 +99,18 @@ pub spec fn total_worth(piles: [List<Lot>], items: [Item]) -> Int {
   piles.sum(pile => worth(pile, items))
 }
 
+pub spec fn are_divided(
+  whole: [List<Lot>],
+  part: [List<Lot>],
+  rest: [List<Lot>],
+  items: [Item],
+) -> Bool {
+  total_worth(whole, items) == total_worth(part, items) + total_worth(rest, items)
+    and every at in 0..items.size {
+      total_units_of(whole, at) == total_units_of(part, at) + total_units_of(rest, at)
+    }
+}
+
 // Makes `uses` bundles from a pile for each of a rule's slots, with the dearest units in the first,
 // and returns those that save something.
 pub fn deal(

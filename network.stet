@@ -4,10 +4,13 @@
 
 part proofs/flows
 
-import ./basket { Item, Rule, Slot }
+import ./basket { Item, Quantity, Rule, Slot }
 import ./contests { Contest }
-import ./grouping { Bundle }
-import ./lots { Lot, deal, dearest_last, take_units }
+import ./grouping { Bundle, is_allowed, saving_of, times_used, units_bundled }
+import ./lots {
+  Lot, are_divided, are_ready, deal, dearest_last, empty_piles_are_worthless, take_units,
+  total_units_of, total_worth, units_in, units_of,
+}
 import ./pools {
   Link, Pool, Pools, all_feed, are_connected, are_in_order, has_no_demand, is_pool_for,
 }
@@ -163,29 +166,137 @@ fn rule_entries(rule: Rule, owners: [Size]) -> List<Entry> {
 // Follows a solution's units from the items to the slots. Any bundle that saves nothing is left
 // out, which can only lower the total.
 pub fn Network.bundles(self, contest: Contest, solution: [Int]) -> List<Bundle> {
-  first_item = contest.rules.size
-  first_link = first_item + contest.items.size
+  proved require @is_for(contest), @is_flow(contest, solution)
+  claim is_allowed(contest.items, contest.rules, result)
+  claim saving_of(result) >= gain_of_flow(contest, solution)
 
-  var piles = List.filled(@pool_count, List<Lot>())
-  for item, units in solution[first_item..first_link] {
-    if units > 0 { piles[@item_pools[item]].push(Lot { item, units }) }
-  }
-
-  for at, link in @links {
-    moved = take_units(edit piles[link.from], solution[first_link + at])
-    piles[link.to].append(moved)
-  }
+  spec flow = flow_in(solution, contest)
+  var piles = @supply(contest, solution)
+  spec supplied = piles
+  @cross_links(edit piles, contest, solution)
 
   var bundles = List<Bundle>()
-  for at, rule in contest.rules {
-    uses = solution[at]
-    var slots = List<List<Lot>>()
-    for slot, pool in @slot_pools[at] {
-      slots.push(dearest_last(take_units(edit piles[pool], rule.slots[slot].count * uses)))
+  for at in 0..contest.rules.size {
+    invariant @may_hold(piles, contest.items)
+    invariant every pool, pile in piles {
+      units_in(pile)
+        == @surplus(flow, pool, @links.size) - weighted(@needs(contest, pool), flow.uses, at)
     }
 
-    bundles.append(deal(contest.items, contest.rules, at, uses, slots))
+    invariant every bundle in bundles { bundle.is_complete(contest.items, contest.rules) }
+    invariant every rule, uses in flow.uses {
+      times_used(bundles, rule) <= if rule < at { uses } else { 0 }
+    }
+
+    invariant every item, units in flow.supplied {
+      units_bundled(bundles, item) + total_units_of(piles, item) <= units
+    }
+
+    invariant saving_of(bundles) + total_worth(piles, contest.items)
+      >= total_worth(supplied, contest.items) - weighted(rule_prices(contest), flow.uses, at)
+
+    slots = @take_for_slots(edit piles, contest, at, solution[at])
+    dealt = deal(contest.items, contest.rules, at, solution[at], slots)
+    prove every rule in 0..contest.rules.size { rule == at or times_used(dealt, rule) == 0 }
+    bundles.append(dealt)
   }
 
+  proof empty_piles_are_worthless(piles, contest.items)
   bundles
+}
+
+// There's a pile for each pool, which only has items of that pool's categories.
+spec fn Network.may_hold(self, piles: [List<Lot>], items: [Item]) -> Bool {
+  piles.size == @pools.size and every at, pool in @pools { may_be_in(piles[at], pool, items) }
+}
+
+spec fn may_be_in(pile: [Lot], pool: Pool, items: [Item]) -> Bool {
+  every item: Size {
+    if units_of(pile, item) > 0 { item < items.size and pool.may_hold(items[item]) }
+  }
+}
+
+// Returns a pile for each pool, with the bundled units of its items.
+fn Network.supply(self, contest: Contest, solution: [Int]) -> List<List<Lot>> {
+  spec flow = flow_in(solution, contest)
+
+  proved require @is_for(contest), @has_shape(contest, flow), flow.keeps_limits(contest)
+  claim @may_hold(result, contest.items)
+  claim every pool, pile in result { units_in(pile) == @surplus(flow, pool, 0) }
+  claim every item, units in flow.supplied { total_units_of(result, item) == units }
+  claim total_worth(result, contest.items)
+    == weighted(item_prices(contest), flow.supplied, contest.items.size)
+
+  var piles = List.filled(@pool_count, List<Lot>())
+  for item, owner in @item_pools {
+    invariant @may_hold(piles, contest.items)
+    invariant every pool, pile in piles {
+      units_in(pile) == at_pool(@item_pools, flow.supplied, pool, item)
+    }
+
+    invariant every other, amount in flow.supplied {
+      total_units_of(piles, other) == if other < item { amount } else { 0 }
+    }
+
+    invariant total_worth(piles, contest.items)
+      == weighted(item_prices(contest), flow.supplied, item)
+
+    units = solution[contest.rules.size + item]
+    if units > 0 { piles[owner].push(Lot { item, units }) }
+  }
+
+  piles
+}
+
+fn Network.cross_links(self, edit piles: [List<Lot>], contest: Contest, solution: [Int]) {
+  spec flow = flow_in(solution, contest)
+
+  proved require @has_shape(contest, flow), @may_hold(piles, contest.items)
+  proved require every pool, pile in piles { units_in(pile) == @surplus(flow, pool, 0) }
+  claim @may_hold(piles, contest.items) and are_divided(old piles, piles, [], contest.items)
+  claim every pool, pile in piles { units_in(pile) == @surplus(flow, pool, @links.size) }
+
+  first_link = contest.rules.size + contest.items.size
+  for at, link in @links {
+    invariant @may_hold(piles, contest.items) and are_divided(old piles, piles, [], contest.items)
+    invariant every pool, pile in piles { units_in(pile) == @surplus(flow, pool, at) }
+
+    moved = take_units(edit piles[link.from], solution[first_link + at])
+    prove may_be_in(moved, @pools[link.from], contest.items)
+    prove may_be_in(moved, @pools[link.to], contest.items)
+    piles[link.to].append(moved)
+  }
+}
+
+// Returns a pile for each of a rule's slots.
+fn Network.take_for_slots(
+  self,
+  edit piles: [List<Lot>],
+  contest: Contest,
+  rule: Size,
+  uses: Quantity,
+) -> List<List<Lot>> {
+  spec slots = contest.rules[rule].slots
+
+  proved require @is_for(contest), rule < contest.rules.size, @may_hold(piles, contest.items)
+  claim @may_hold(piles, contest.items) and are_divided(old piles, piles, result, contest.items)
+  claim are_ready(result, contest.items, slots, uses)
+  claim every pool, pile in old piles {
+    units_in(piles[pool]) == units_in(pile) - need(slots, @slot_pools[rule], pool) * uses
+  }
+
+  var taken = List<List<Lot>>()
+  for at, slot in contest.rules[rule].slots {
+    invariant @may_hold(piles, contest.items)
+      and are_divided(old piles, piles, taken, contest.items)
+    invariant are_ready(taken, contest.items, slots[..at], uses)
+    invariant every pool, pile in old piles {
+      units_in(piles[pool])
+        == units_in(pile) - at_pool(@slot_pools[rule], counts(slots), pool, at) * uses
+    }
+
+    taken.push(dearest_last(take_units(edit piles[@slot_pools[rule][at]], slot.count * uses)))
+  }
+
+  taken
 }

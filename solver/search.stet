@@ -36,6 +36,9 @@ pub type Search {
 }
 
 pub fn Search.new(take program: Program, to_beat: Int) -> Search {
+  claim identical(result.frontier.original, old program)
+  claim result.frontier.best_gain == to_beat and result.frontier.finds.is_empty()
+
   simplex = Simplex.new(program)
   cuttable = List.filled_by(program.decision_count, column => Size(column))
   Search { frontier: Frontier.new(program, to_beat), simplex, history: History.new(), cuttable }
