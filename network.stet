@@ -2,7 +2,7 @@
 //
 // Units flow through pools, and each pool is a row: as many units leave it as enter.
 
-part proofs/flows
+part proofs/capacities, proofs/flows
 
 import ./basket { Item, Quantity, Rule, Slot }
 import ./contests { Contest }
@@ -91,22 +91,30 @@ fn pools_for(slots: [Slot], edit known: Pools) -> List<Size> {
 // item's units that are bundled, and then one for the units that cross each link.
 pub fn Network.program(self, contest: Contest) -> Program {
   proved require @is_for(contest)
-  claim @is_written_as(contest, result)
+  claim @is_written_as(contest, result) and @are_wide_enough(contest, result.ranges)
 
   var columns = List<Column>(), ranges = List<Range>()
   capacities = @capacities(contest)
   for at, rule in contest.rules {
     invariant columns.size == at and @are_columns(contest, columns, ranges)
+    invariant @are_wide_enough(contest, ranges)
 
     entries = rule_entries(rule, @slot_pools[at])
     var most: Int = rule.limit else Int.max_value()
-    for entry in entries { most = min(most, capacities[entry.row] / -entry.factor) }
+    for entry in entries {
+      invariant most <= (rule.limit else Int.max_value())
+        and @is_most_uses(contest, rule, @slot_pools[at], most)
+
+      most = min(most, capacities[entry.row] / -entry.factor)
+    }
+
     columns.push(Column { gain: -rule.price, entries })
     ranges.push(Range { low: 0, high: most })
   }
 
   for at, item in contest.items {
     invariant columns.size == contest.rules.size + at and @are_columns(contest, columns, ranges)
+    invariant @are_wide_enough(contest, ranges)
 
     columns.push(Column { gain: item.price, entries: [Entry { row: @item_pools[at], factor: 1 }] })
     ranges.push(Range { low: 0, high: item.quantity })
@@ -115,6 +123,7 @@ pub fn Network.program(self, contest: Contest) -> Program {
   for at, link in @links {
     invariant columns.size == contest.rules.size + contest.items.size + at
       and @are_columns(contest, columns, ranges)
+    invariant @are_wide_enough(contest, ranges)
 
     entries: List<Entry> = [Entry { row: link.from, factor: -1 }, Entry { row: link.to, factor: 1 }]
     columns.push(Column { gain: 0, entries })
@@ -126,12 +135,26 @@ pub fn Network.program(self, contest: Contest) -> Program {
 
 // For each pool, a number of units that can't be exceeded.
 fn Network.capacities(self, contest: Contest) -> List<Int> {
+  require @item_pools.size == contest.items.size
+  claim result.size == @pool_count
+  claim every pool, units in result { units == @capacity(contest, pool, @links.size) }
+
   var capacities = List.filled(@pool_count, 0)
-  for at, item in contest.items { capacities[@item_pools[at]] += item.quantity }
+  for at, item in contest.items {
+    invariant every pool, units in capacities {
+      units == at_pool(@item_pools, quantities(contest), pool, at)
+    }
+
+    invariant capacities.sum() == quantities(contest)[..at].sum()
+
+    capacities[@item_pools[at]] += item.quantity
+  }
 
   // A unit that can reach a pool by two routes is counted twice, but there are only so many in all.
   all_units = capacities.sum()
-  for link in @links {
+  for done, link in @links {
+    invariant every pool, units in capacities { units == @capacity(contest, pool, done) }
+
     capacities[link.to] += min(capacities[link.from], all_units - capacities[link.to])
   }
 
@@ -141,12 +164,17 @@ fn Network.capacities(self, contest: Contest) -> List<Int> {
 // What one use of a rule takes from each pool.
 fn rule_entries(rule: Rule, owners: [Size]) -> List<Entry> {
   claim every pool: Size { factor_in(result, pool) == -need(rule.slots, owners, pool) }
+  claim every entry in result {
+    entry.factor == -need(rule.slots, owners, entry.row) and entry.factor < 0
+  }
 
   var taken = Map<Size, Int>()
   for at, slot in rule.slots {
     invariant every pool: Size {
       (taken.get(pool) else 0) == at_pool(owners, counts(rule.slots), pool, at)
     }
+
+    invariant every _, units in taken { units > 0 }
 
     taken.get_or_insert(owners[at], 0) += slot.count
   }
@@ -155,6 +183,10 @@ fn rule_entries(rule: Rule, owners: [Size]) -> List<Entry> {
   for row, units in taken {
     invariant every pool: Size {
       factor_in(entries, pool) == if _rest.has(pool) { 0 } else { -(taken.get(pool) else 0) }
+    }
+
+    invariant every entry in entries {
+      entry.factor == -need(rule.slots, owners, entry.row) and entry.factor < 0
     }
 
     entries.push(Entry { row, factor: -units })
