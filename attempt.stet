@@ -3,8 +3,8 @@
 import ./budget { Budget, OutOfBudget }
 import ./contests { Contest }
 import ./greedy
-import ./grouping { Bundle, is_allowed, saving_of }
-import ./network { Network, gain_of_flow, solution_is_flow }
+import ./grouping { Bundle, is_allowed, none_saves_more, saving_of }
+import ./network { Network, gain_of_flow, program_misses_no_grouping, solution_is_flow }
 import ./solver/program { total_gain }
 import ./solver/search { Search }
 
@@ -18,6 +18,7 @@ pub type Attempt {
   claim @network.is_for(@contest) and is_allowed(@contest.items, @contest.rules, @cheapest)
   claim if @search is some(search) {
     @network.is_written_as(@contest, search.frontier.original)
+      and @network.are_wide_enough(@contest, search.frontier.original.ranges)
       and search.frontier.finds.is_empty()
       and saving_of(@cheapest) >= search.frontier.best_gain
   }
@@ -89,7 +90,16 @@ fn keep_cheapest(
 }
 
 pub fn Attempt.is_finished(self) -> Bool {
-  @search is some(search) and search.frontier.is_finished()
+  claim if result {
+    none_saves_more(@contest.items, @contest.rules, saving_of(@cheapest))
+  }
+
+  search = @search else return false
+  if not search.frontier.is_finished() { return false }
+  proof program_misses_no_grouping(
+    @network, @contest, search.frontier.original, search.frontier.best_gain,
+  )
+  true
 }
 
 pub fn Attempt.bundles_in_basket(self) -> List<Bundle> {

@@ -42,6 +42,13 @@ pub spec fn is_allowed(items: [Item], rules: [Rule], bundles: [Bundle]) -> Bool 
     }
 }
 
+// There's no way at all to group the basket that saves more than this.
+pub spec fn none_saves_more(items: [Item], rules: [Rule], saving: Int) -> Bool {
+  every other: List<Bundle> {
+    if is_allowed(items, rules, other) { saving_of(other) <= saving }
+  }
+}
+
 pub spec fn saving_of(bundles: [Bundle]) -> Int { bundles.sum(bundle => bundle.saving) }
 
 pub spec fn units_bundled(bundles: [Bundle], item: Int) -> Int {

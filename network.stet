@@ -2,19 +2,22 @@
 //
 // Units flow through pools, and each pool is a row: as many units leave it as enter.
 
-part proofs/capacities, proofs/flows
+part proofs/capacities, proofs/flows, proofs/routes
 
 import ./basket { Item, Quantity, Rule, Slot }
 import ./contests { Contest }
-import ./grouping { Bundle, is_allowed, saving_of, times_used, units_bundled }
+import ./grouping {
+  Bundle, Pick, is_allowed, none_saves_more, saving_of, times_used, units_bundled, units_in_slot,
+  units_picked, usual_price_of,
+}
 import ./lots {
   Lot, are_divided, are_ready, deal, dearest_last, empty_piles_are_worthless, take_units,
   total_units_of, total_worth, units_in, units_of,
 }
 import ./pools {
-  Link, Pool, Pools, all_feed, are_connected, are_in_order, has_no_demand, is_pool_for,
+  Link, Pool, Pools, all_feed, are_connected, are_in_order, has_no_demand, is_linked, is_pool_for,
 }
-import ./solver/program { Column, Entry, Program, Range, factor_in, row_sum, total_gain }
+import ./solver/program { Column, Entry, Program, Range, factor_in, is_inside, row_sum, total_gain }
 
 pub type Network {
   pool_count: Size,
@@ -136,7 +139,7 @@ pub fn Network.program(self, contest: Contest) -> Program {
 // For each pool, a number of units that can't be exceeded.
 fn Network.capacities(self, contest: Contest) -> List<Int> {
   require @item_pools.size == contest.items.size
-  claim result.size == @pool_count
+  claim result.size == @pool_count and quantities(contest).sum() <= Int.max_value()
   claim every pool, units in result { units == @capacity(contest, pool, @links.size) }
 
   var capacities = List.filled(@pool_count, 0)

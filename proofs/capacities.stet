@@ -33,6 +33,7 @@ spec fn Network.is_most_uses(
 pub spec fn Network.are_wide_enough(self, contest: Contest, ranges: [Range]) -> Bool {
   first_link = contest.rules.size + contest.items.size
   @slot_pools.size == contest.rules.size
+    and quantities(contest).sum() <= Int.max_value()
     and ranges.size <= first_link + @links.size
     and every at, range in ranges {
       if at < contest.rules.size {
@@ -170,7 +171,7 @@ proof fn uses_are_in_range(network: Network, contest: Contest, flow: Flow, rule:
   }
 }
 
-pub proof fn flow_is_solution(network: Network, contest: Contest, written: Program, flow: Flow) {
+proof fn flow_is_solution(network: Network, contest: Contest, written: Program, flow: Flow) {
   require network.is_written_as(contest, written), network.are_wide_enough(contest, written.ranges)
   require network.is_possible(contest, flow)
   claim written.is_solution(flow.values())

@@ -3,7 +3,7 @@
 part of network
 
 // A solution's values, by rule, by item and by link.
-pub spec data Flow { uses: List<Int>, supplied: List<Int>, crossing: List<Int> }
+spec data Flow { uses: List<Int>, supplied: List<Int>, crossing: List<Int> }
 
 spec fn Flow.values(self) -> List<Int> { @uses + @supplied + @crossing }
 
