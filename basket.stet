@@ -21,6 +21,14 @@ pub spec fn overlap(categories: [Text], others: [Text]) -> Bool {
 // Offers one price for whatever fills all of its slots, at most `limit` times in a basket.
 pub data Rule { name: Text, price: Money, slots: List<Slot>, limit: Quantity? = none }
 
+// They differ in nothing that matters but what their slots accept.
+pub spec fn Rule.has_terms_of(self, other: Rule) -> Bool {
+  @price == other.price
+    and @limit == other.limit
+    and @slots.size == other.slots.size
+    and every at, slot in @slots { slot.count == other.slots[at].count }
+}
+
 // The basket's unbundled price, or its number of units, doesn't fit in an Int.
 pub data TooLarge {}
 

@@ -56,6 +56,8 @@ pub spec fn units_bundled(bundles: [Bundle], item: Int) -> Int {
 }
 
 pub spec fn units_picked(picks: [Pick], times: Int, item: Int) -> Int {
+  claim if times >= 0 { result >= 0 }
+
   picks.sum(pick => if pick.item == item { pick.units * times } else { 0 })
 }
 
@@ -93,6 +95,10 @@ pub proof fn picks_repeat(picks: [Pick], times: Int, item: Int) {
   claim units_picked(picks, times, item) == units_picked(picks, 1, item) * times
 
   if picks.size > 0 { picks_repeat(picks[..picks.size - 1], times, item) }
+}
+
+pub proof fn picked_items_have_units(picks: [Pick], times: Count) {
+  claim every pick in picks { units_picked(picks, times, pick.item) > 0 }
 }
 
 // Tests a grouping against the caller's own items and rules, so it doesn't rely on the search.
