@@ -8,6 +8,11 @@ pub type Count = Int where it >= 1
 // A line of the basket. The price is for one unit. The name is only for the caller's own use.
 pub data Item { name: Text, price: Money, quantity: Quantity = 1, categories: List<Text> }
 
+// They differ in nothing that matters but their categories.
+pub spec fn Item.has_terms_of(self, other: Item) -> Bool {
+  @price == other.price and @quantity == other.quantity
+}
+
 // A place in a bundle for `count` units. They may be any mix of the items that have at least one of
 // the accepted categories.
 pub data Slot { accepts: List<Text>, count: Count = 1 }

@@ -3,8 +3,9 @@
 
 import graph
 import ./basket { Item, Rule }
+import ./categories { merge_categories, only_those_in }
 import ./grouping { Bundle, Pick }
-import ./useful { only_those_in, tidy, useful_rules }
+import ./useful { useful_rules }
 
 // Rules that compete for the same items, as a small basket of its own. The dearest items come
 // first. Each list of categories is sorted, has no repeats, and has only those that an item and a
@@ -59,32 +60,6 @@ pub fn split(items: [Item], rules: [Rule]) -> List<Contest> {
     contest.items.push(item)
   }
 
-  for _, edit contest in contests { contest.merge_categories() }
+  for _, edit contest in contests { merge_categories(edit contest.items, edit contest.rules) }
   contests.values()
-}
-
-// Categories that are accepted by just the same slots all get the first one's name. So a slot that
-// lists a thousand product codes is as easy to search as one that names a single category.
-fn Contest.merge_categories(edit self) {
-  var accepted_by = Map<Text, List<(Size, Size)>>()
-  for at, rule in @rules {
-    for position, slot in rule.slots {
-      for category in slot.accepts { accepted_by.get_or_insert(category, []).push((at, position)) }
-    }
-  }
-
-  var first_for_slots = Map<List<(Size, Size)>, Text>(), names = Map<Text, Text>()
-  for category, slots in accepted_by {
-    names[category] = first_for_slots.get_or_insert(slots, category)
-  }
-
-  for edit item in @items {
-    item.categories = tidy(item.categories.map(category => names[category]))
-  }
-
-  for edit rule in @rules {
-    for edit slot in rule.slots {
-      slot.accepts = tidy(slot.accepts.map(category => names[category]))
-    }
-  }
 }

@@ -1,9 +1,9 @@
-// Leaves out the rules that plainly can't save anything, and the items and categories that no other
-// rule accepts.
+// Leaves out the rules that plainly can't save anything.
 
 part proofs/stock
 
 import ./basket { Item, Rule, Slot, overlap }
+import ./categories { only_those_in }
 import ./grouping {
   Pick, fills, picked_items_have_units, units_in_slot, units_picked, usual_price_of,
 }
@@ -130,20 +130,4 @@ fn might_save(rule: Rule, items: [Item], stock: Map<Text, Stock>, basket_units: 
   }
 
   dearest > rule.price
-}
-
-pub fn only_those_in<V>(known: Map<Text, V>, categories: [Text]) -> List<Text> {
-  claim every category: Text {
-    result.has(category) == (categories.has(category) and known.has(category))
-  }
-
-  tidy(categories.filter(category => known.has(category)))
-}
-
-pub fn tidy(take categories: List<Text>) -> List<Text> {
-  claim every category: Text { result.has(category) == (old categories).has(category) }
-
-  categories.sort()
-  categories.dedup()
-  categories
 }
