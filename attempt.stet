@@ -103,5 +103,7 @@ pub fn Attempt.is_finished(self) -> Bool {
 }
 
 pub fn Attempt.bundles_in_basket(self) -> List<Bundle> {
+  claim @contest.are_same_bundles(@cheapest, result)
+
   @cheapest.map(bundle => @contest.in_basket(bundle))
 }

@@ -1,13 +1,16 @@
 // Splits a basket into parts that can be searched separately, which is far less work than searching
 // every combination of their answers.
 
-part proofs/groups
+part proofs/groups, proofs/renumbering
 
 import ./basket { Item, Rule, Slot }
 import ./categories { merge_categories, only_those_in }
-import ./grouping { Bundle, Pick }
+import ./grouping {
+  Bundle, Pick, fills, is_allowed, none_saves_more, picked_items_have_units, picks_repeat,
+  prices_repeat, saving_of, times_used, units_bundled, units_in_slot, units_picked, usual_price_of,
+}
 import ./rivals { Rivals }
-import ./useful { are_useful_rules, cannot_save, useful_rules }
+import ./useful { are_useful_rules, can_be_picked, cannot_save, useful_rules }
 
 // Rules that compete for the same items, as a small basket of its own. The dearest items come
 // first. Each list of categories is sorted, has no repeats, and has only those that an item and a
@@ -21,6 +24,8 @@ pub data Contest {
 
 // Renumbers one of the contest's bundles to refer to the whole basket.
 pub fn Contest.in_basket(self, bundle: Bundle) -> Bundle {
+  claim @is_same_bundle(bundle, result)
+
   picks = bundle.picks.map(pick => Pick { ..pick, item: @item_positions[pick.item] })
   Bundle { ..bundle, rule: @rule_positions[bundle.rule], picks }
 }

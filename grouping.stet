@@ -97,6 +97,12 @@ pub proof fn picks_repeat(picks: [Pick], times: Int, item: Int) {
   if picks.size > 0 { picks_repeat(picks[..picks.size - 1], times, item) }
 }
 
+pub proof fn prices_repeat(picks: [Pick], times: Int, items: [Item]) {
+  claim usual_price_of(picks, times, items) == usual_price_of(picks, 1, items) * times
+
+  if picks.size > 0 { prices_repeat(picks[..picks.size - 1], times, items) }
+}
+
 pub proof fn picked_items_have_units(picks: [Pick], times: Count) {
   claim every pick in picks { units_picked(picks, times, pick.item) > 0 }
 }
