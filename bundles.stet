@@ -4,7 +4,7 @@
 pub module
 
 import ./basket { is_too_large, unbundled_total, usual_price }
-import ./grouping { is_allowed, passes_check }
+import ./grouping { is_allowed, none_saves_more, passes_check }
 import ./planner
 import ./shares { is_in_proportion, is_share_for_each, share_out }
 
@@ -50,6 +50,8 @@ export fn choose(items: [Item], rules: [Rule], budget: Quantity = default_budget
   claim if succeeds { is_share_for_each(result.shares, items, result.bundles) }
   claim if succeeds { is_in_proportion(result.shares, items, result.bundles) }
 
+  // A quote that's called the best can't be beaten by any grouping.
+  claim if succeeds and result.is_best { none_saves_more(items, rules, result.saving) }
   claim if succeeds { result.steps <= budget }
 
   unbundled = unbundled_total(items)

@@ -3,36 +3,98 @@
 import ./attempt { Attempt }
 import ./basket { Item, Quantity, Rule }
 import ./budget { Budget, OutOfBudget }
-import ./contests
-import ./grouping { Bundle }
+import ./contests { Contest, best_of_each_is_best, is_split, same_bundles_are_allowed, split }
+import ./grouping { Bundle, is_allowed, none_saves_more, saving_of }
 
 pub data Plan { bundles: List<Bundle>, is_best: Bool, steps: Quantity }
 
 // The bundles are in the order of their rules.
 pub fn plan(items: [Item], rules: [Rule], max_steps: Quantity) -> Plan {
-  var attempts = List<Attempt>()
-  for contest in take contests.split(items, rules) { attempts.push(Attempt.new(contest)) }
+  claim is_allowed(items, rules, result.bundles)
+  claim if result.is_best { none_saves_more(items, rules, saving_of(result.bundles)) }
 
-  attempts.sort_by(attempt => attempt.contest.items.size + attempt.contest.rules.size)
+  var parts = split(items, rules)
+  parts.sort_by(contest => contest.items.size + contest.rules.size)
+  prove is_split(parts, items, rules)
+
+  spec all_parts = parts
+  var attempts = List<Attempt>()
+  for done, contest in take parts {
+    invariant are_for(attempts, all_parts[..done])
+
+    attempts.push(Attempt.new(contest))
+  }
 
   var budget = Budget.new(max_steps)
   work_on(edit attempts, edit budget) catch OutOfBudget {}
+  prove identical(contests_of(attempts), all_parts)
 
-  var bundles = attempts.flat_map(attempt => attempt.bundles_in_basket())
+  var bundles = cheapest_bundles(attempts, items, rules)
   bundles.sort_by(bundle => bundle.rule)
   is_best = attempts.all(attempt => attempt.is_finished())
+  prove if is_best { none_saves_more(items, rules, savings_of(attempts).sum()) } by {
+    best_of_each_is_best(all_parts, items, rules, savings_of(attempts))
+  }
+
   Plan { bundles, is_best, steps: max_steps - budget.left }
+}
+
+spec fn are_for(attempts: [Attempt], parts: [Contest]) -> Bool {
+  attempts.size == parts.size
+    and every at, contest in parts { identical(attempts[at].contest, contest) }
+}
+
+spec fn contests_of(attempts: [Attempt]) -> List<Contest> {
+  attempts.map(attempt => attempt.contest)
+}
+
+spec fn savings_of(attempts: [Attempt]) -> List<Int> {
+  attempts.map(attempt => saving_of(attempt.cheapest))
 }
 
 // Every contest gets a greedy answer before any is searched. Then the searches take turns, so that
 // a hard one can't keep the budget from the others.
 fn work_on(edit attempts: [Attempt], edit budget: Budget) {
-  for edit attempt in attempts { attempt.start(edit budget) }
+  claim are_for(attempts, contests_of(old attempts))
+
+  for edit attempt in attempts {
+    invariant are_for(attempts, contests_of(old attempts))
+
+    attempt.start(edit budget)
+  }
 
   var unfinished = List.filled_by(attempts.size, at => at)
   while not unfinished.is_empty() {
-    for at in unfinished { attempts[at].advance(edit budget) }
+    invariant are_for(attempts, contests_of(old attempts))
+
+    for at in unfinished {
+      invariant are_for(attempts, contests_of(old attempts))
+
+      attempts[at].advance(edit budget)
+    }
 
     unfinished.retain(at => not attempts[at].is_finished())
   }
+}
+
+// Joins the contests' groupings into one for the basket.
+fn cheapest_bundles(attempts: [Attempt], items: [Item], rules: [Rule]) -> List<Bundle> {
+  proved require is_split(contests_of(attempts), items, rules)
+  claim is_allowed(items, rules, result) and saving_of(result) == savings_of(attempts).sum()
+
+  var bundles = List<Bundle>()
+  for done, attempt in attempts {
+    invariant is_allowed(items, rules, bundles)
+      and saving_of(bundles) == savings_of(attempts)[..done].sum()
+    invariant every later in done..attempts.size {
+      attempts[later].contest.is_untouched_by(bundles)
+    }
+
+    found = attempt.bundles_in_basket()
+    proof same_bundles_are_allowed(attempt.contest, items, rules, attempt.cheapest, found)
+    prove every later in done + 1..attempts.size { attempts[later].contest.is_untouched_by(found) }
+    bundles.append(found)
+  }
+
+  bundles
 }
