@@ -56,7 +56,7 @@ export fn choose(items: [Item], rules: [Rule], budget: Quantity = default_budget
 
   unbundled = unbundled_total(items)
   plan = planner.plan(items, rules, budget)
-  if not passes_check(items, rules, plan.bundles) { panic("the search broke a rule of grouping") }
+  check(items, rules, plan.bundles)
 
   saving = plan.bundles.sum(bundle => bundle.saving)
   item_shares = share_out(items, rules, plan.bundles)
@@ -69,4 +69,11 @@ export fn choose(items: [Item], rules: [Rule], budget: Quantity = default_budget
     is_best: plan.is_best,
     steps: plan.steps,
   }
+}
+
+// Every plan is proved to pass this. It's still run, since a build can be made without the proofs.
+fn check(items: [Item], rules: [Rule], bundles: [Bundle]) {
+  passed = passes_check(items, rules, bundles)
+  proved require passed
+  if not passed { panic("the search broke a rule of grouping") }
 }

@@ -109,7 +109,7 @@ pub proof fn picked_items_have_units(picks: [Pick], times: Count) {
 
 // Tests a grouping against the caller's own items and rules, so it doesn't rely on the search.
 pub fn passes_check(items: [Item], rules: [Rule], bundles: [Bundle]) -> Bool {
-  claim if result { is_allowed(items, rules, bundles) }
+  claim result == is_allowed(items, rules, bundles)
 
   are_complete(items, rules, bundles)
     and are_in_stock(items, bundles)
@@ -117,18 +117,30 @@ pub fn passes_check(items: [Item], rules: [Rule], bundles: [Bundle]) -> Bool {
 }
 
 fn are_complete(items: [Item], rules: [Rule], bundles: [Bundle]) -> Bool {
-  claim if result {
-    every bundle in bundles { bundle.is_complete(items, rules) }
-  }
+  claim result == every bundle in bundles { bundle.is_complete(items, rules) }
 
   accepted = rules.map(rule => rule.slots.map(slot => Set.of(slot.accepts)))
   bundles.all(bundle => {
-    rule = rules.get(bundle.rule) else return false
-    are_accepted(bundle.picks, items, accepted[bundle.rule])
-      and match_counts(bundle.picks, rule.slots)
-      and bundle.saving > 0
-      and bundle.saving == bundle.usual_prices(items).sum() - rule.price * bundle.times
+    bundle.rule < rules.size and bundle.follows(rules[bundle.rule], items, accepted[bundle.rule])
   })
+}
+
+// `accepted` has the categories of each of the rule's slots.
+fn Bundle.follows(self, rule: Rule, items: [Item], accepted: [Set<Text>]) -> Bool {
+  proved require accepted.size == rule.slots.size
+  proved require every at, slot in rule.slots {
+    every category: Text { accepted[at].has(category) == slot.accepts.has(category) }
+  }
+
+  claim result
+    == (fills(@picks, items, rule.slots)
+      and @saving > 0
+      and @saving == usual_price_of(@picks, @times, items) - rule.price * @times)
+
+  are_accepted(@picks, items, accepted)
+    and match_counts(@picks, rule.slots)
+    and @saving > 0
+    and @saving == @usual_prices(items).sum() - rule.price * @times
 }
 
 fn are_accepted(picks: [Pick], items: [Item], accepted: [Set<Text>]) -> Bool {
@@ -140,9 +152,7 @@ fn are_accepted(picks: [Pick], items: [Item], accepted: [Set<Text>]) -> Bool {
 }
 
 fn match_counts(picks: [Pick], slots: [Slot]) -> Bool {
-  claim if result {
-    every at, slot in slots { units_in_slot(picks, at) == slot.count }
-  }
+  claim result == every at, slot in slots { units_in_slot(picks, at) == slot.count }
 
   var missing: List<Int> = slots.map(slot => Int(slot.count))
   for done, pick in picks {
@@ -157,9 +167,7 @@ fn match_counts(picks: [Pick], slots: [Slot]) -> Bool {
 }
 
 fn are_in_stock(items: [Item], bundles: [Bundle]) -> Bool {
-  claim if result {
-    every at, item in items { units_bundled(bundles, at) <= item.quantity }
-  }
+  claim result == every at, item in items { units_bundled(bundles, at) <= item.quantity }
 
   var left: List<Int> = items.map(item => Int(item.quantity))
   for done, bundle in bundles {
@@ -181,10 +189,8 @@ pub fn Bundle.take_from(self, edit left: [Int]) {
 }
 
 fn keep_limits(rules: [Rule], bundles: [Bundle]) -> Bool {
-  claim if result {
-    every at, rule in rules {
-      if rule.limit is some(limit) { times_used(bundles, at) <= limit }
-    }
+  claim result == every at, rule in rules {
+    if rule.limit is some(limit) { times_used(bundles, at) <= limit }
   }
 
   var uses = List.filled(rules.size, 0)
