@@ -41,6 +41,7 @@ pub spec fn is_divided(whole: [Lot], part: [Lot], rest: [Lot]) -> Bool {
 }
 
 pub fn take_units(edit pile: List<Lot>, units: Quantity) -> List<Lot> {
+  proved require units <= units_in(pile)
   claim units_in(result) == units and is_divided(old pile, result, pile)
   claim if (old pile).last() is some(top) and top.units >= units {
     result.all(lot => lot.units == units)
@@ -173,7 +174,9 @@ fn repeats(piles: [List<Lot>], slots: [Slot], most: Count) -> Count {
 fn take_picks(edit piles: [List<Lot>], slots: [Slot], times: Count, items: [Item]) -> List<Pick> {
   require piles.size == slots.size
   proved require every at, slot in slots {
-    can_repeat(piles[at], slot, times) and has_only(piles[at], items, slot.accepts)
+    slot.count * times <= units_in(piles[at])
+      and can_repeat(piles[at], slot, times)
+      and has_only(piles[at], items, slot.accepts)
   }
 
   claim fills(result, items, slots)

@@ -2,7 +2,7 @@
 //
 // Units flow through pools, and each pool is a row: as many units leave it as enter.
 
-part proofs/capacities, proofs/flows, proofs/routes
+part proofs/capacities, proofs/flows, proofs/routes, proofs/shortages
 
 import ./basket { Item, Quantity, Rule, Slot }
 import ./contests { Contest }
@@ -230,6 +230,12 @@ pub fn Network.bundles(self, contest: Contest, solution: [Int]) -> List<Bundle> 
     invariant saving_of(bundles) + total_worth(piles, contest.items)
       >= total_worth(supplied, contest.items) - weighted(rule_prices(contest), flow.uses, at)
 
+    prove every pool, pile in piles {
+      @needs(contest, pool)[at] * flow.uses[at] <= units_in(pile)
+    } by {
+      rules_have_enough(self, contest, solution, pool, at + 1)
+    }
+
     slots = @take_for_slots(edit piles, contest, at, solution[at])
     dealt = deal(contest.items, contest.rules, at, solution[at], slots)
     prove every rule in 0..contest.rules.size { rule == at or times_used(dealt, rule) == 0 }
@@ -286,7 +292,7 @@ fn Network.supply(self, contest: Contest, solution: [Int]) -> List<List<Lot>> {
 fn Network.cross_links(self, edit piles: [List<Lot>], contest: Contest, solution: [Int]) {
   spec flow = flow_in(solution, contest)
 
-  proved require @has_shape(contest, flow), @may_hold(piles, contest.items)
+  proved require @is_for(contest), @is_flow(contest, solution), @may_hold(piles, contest.items)
   proved require every pool, pile in piles { units_in(pile) == @surplus(flow, pool, 0) }
   claim @may_hold(piles, contest.items) and are_divided(old piles, piles, [], contest.items)
   claim every pool, pile in piles { units_in(pile) == @surplus(flow, pool, @links.size) }
@@ -296,6 +302,7 @@ fn Network.cross_links(self, edit piles: [List<Lot>], contest: Contest, solution
     invariant @may_hold(piles, contest.items) and are_divided(old piles, piles, [], contest.items)
     invariant every pool, pile in piles { units_in(pile) == @surplus(flow, pool, at) }
 
+    proof link_has_enough(self, contest, solution, at)
     moved = take_units(edit piles[link.from], solution[first_link + at])
     prove may_be_in(moved, @pools[link.from], contest.items)
     prove may_be_in(moved, @pools[link.to], contest.items)
@@ -314,6 +321,10 @@ fn Network.take_for_slots(
   spec slots = contest.rules[rule].slots
 
   proved require @is_for(contest), rule < contest.rules.size, @may_hold(piles, contest.items)
+  proved require every pool, pile in piles {
+    need(slots, @slot_pools[rule], pool) * uses <= units_in(pile)
+  }
+
   claim @may_hold(piles, contest.items) and are_divided(old piles, piles, result, contest.items)
   claim are_ready(result, contest.items, slots, uses)
   claim every pool, pile in old piles {
@@ -330,6 +341,7 @@ fn Network.take_for_slots(
         == units_in(pile) - at_pool(@slot_pools[rule], counts(slots), pool, at) * uses
     }
 
+    proof slot_is_within_need(slots, @slot_pools[rule], at, uses)
     taken.push(dearest_last(take_units(edit piles[@slot_pools[rule][at]], slot.count * uses)))
   }
 

@@ -201,7 +201,10 @@ proof fn program_describes_flow(network: Network, contest: Contest, written: Pro
 
 pub spec fn Network.is_flow(self, contest: Contest, values: [Int]) -> Bool {
   flow = flow_in(values, contest)
-  @has_shape(contest, flow) and @balances(contest, flow) and flow.keeps_limits(contest)
+  @has_shape(contest, flow)
+    and @balances(contest, flow)
+    and flow.keeps_limits(contest)
+    and flow.crossing.all(units => units >= 0)
 }
 
 pub spec fn gain_of_flow(contest: Contest, values: [Int]) -> Int {
@@ -215,6 +218,11 @@ pub proof fn solution_is_flow(network: Network, contest: Contest, written: Progr
 
   flow = flow_in(values, contest)
   program_describes_flow(network, contest, written, flow)
+  prove every at, units in flow.crossing { units >= 0 } by {
+    spec column = contest.rules.size + contest.items.size + at
+    prove is_link_column(written.columns[column], written.ranges[column], network.links[at])
+  }
+
   prove every at, item in contest.items { 0 <= flow.supplied[at] <= item.quantity } by {
     prove is_item_column(
       written.columns[contest.rules.size + at],
