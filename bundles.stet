@@ -7,6 +7,7 @@ import ./basket { is_too_large, unbundled_total, usual_price }
 import ./grouping { is_allowed, none_saves_more, passes_check }
 import ./planner
 import ./shares { is_in_proportion, is_share_for_each, share_out }
+import ./till { most_saved_is_least_paid, none_costs_less, savings_come_off_total, till_total }
 
 pub type Money = basket.Money
 pub type Quantity = basket.Quantity
@@ -44,6 +45,9 @@ export fn choose(items: [Item], rules: [Rule], budget: Quantity = default_budget
   claim if succeeds { result.total == result.unbundled - result.saving }
   claim if succeeds { 0 <= result.total <= usual_price(items) }
 
+  // It's also just what a till would charge for the bundles and the units that are left over.
+  claim if succeeds { result.total == till_total(items, rules, result.bundles) }
+
   // The shares account for every unit of money.
   claim if succeeds { result.shares.sum(share => share.to_pay) == result.total }
   claim if succeeds { result.shares.sum(share => share.saving) == result.saving }
@@ -52,6 +56,8 @@ export fn choose(items: [Item], rules: [Rule], budget: Quantity = default_budget
 
   // A quote that's called the best can't be beaten by any grouping.
   claim if succeeds and result.is_best { none_saves_more(items, rules, result.saving) }
+  claim if succeeds and result.is_best { none_costs_less(items, rules, result.total) }
+
   claim if succeeds { result.steps <= budget }
 
   unbundled = unbundled_total(items)
@@ -59,6 +65,11 @@ export fn choose(items: [Item], rules: [Rule], budget: Quantity = default_budget
   check(items, rules, plan.bundles)
 
   saving = plan.bundles.sum(bundle => bundle.saving)
+  proof savings_come_off_total(items, rules, plan.bundles)
+  prove if plan.is_best { none_costs_less(items, rules, unbundled - saving) } by {
+    most_saved_is_least_paid(items, rules, saving)
+  }
+
   item_shares = share_out(items, rules, plan.bundles)
   Quote {
     unbundled,

@@ -88,6 +88,8 @@ pub spec fn units_in_slot(picks: [Pick], slot: Int) -> Int {
 }
 
 pub spec fn usual_price_of(picks: [Pick], times: Int, items: [Item]) -> Int {
+  claim if times >= 0 { result >= 0 }
+
   picks.sum(pick => (items.get(pick.item)?.price else 0) * pick.units * times)
 }
 
