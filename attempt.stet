@@ -75,15 +75,7 @@ fn keep_cheapest(
 
   claim every solution in solutions { saving_of(kept) >= gain_of_flow(contest, solution) }
 
-  for done, solution in solutions {
-    invariant is_allowed(contest.items, contest.rules, kept)
-      and saving_of(kept) >= saving_of(old kept)
-    invariant every at in 0..done {
-      saving_of(kept) >= saving_of(network.bundles(contest, solutions[at]))
-    }
-
-    invariant every at in 0..done { saving_of(kept) >= gain_of_flow(contest, solutions[at]) }
-
+  for solution in solutions {
     found = network.bundles(contest, solution)
     if found.sum(bundle => bundle.saving) >= kept.sum(bundle => bundle.saving) { kept = found }
   }

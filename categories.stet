@@ -50,8 +50,6 @@ pub fn merge_categories(edit items: [Item], edit rules: [Rule]) {
         rules[at].slots[place].takes(items[line]) == slot.takes(item)
       }
     }
-  } by {
-    renaming_keeps_matches(rules[at].slots[place], slot, items[line], item, names)
   }
 }
 
@@ -82,18 +80,6 @@ spec fn are_renamed(after: [Text], before: [Text], names: Map<Text, Text>) -> Bo
 // The slot accepts all of the categories that share a name, or none of them.
 spec fn treats_alike(slot: Slot, names: Map<Text, Text>) -> Bool {
   every category, name in names { slot.accepts.has(category) == slot.accepts.has(name) }
-}
-
-proof fn renaming_keeps_matches(
-  slot: Slot,
-  old_slot: Slot,
-  item: Item,
-  old_item: Item,
-  names: Map<Text, Text>,
-) {
-  require treats_alike(old_slot, names), are_renamed(slot.accepts, old_slot.accepts, names)
-  require are_renamed(item.categories, old_item.categories, names)
-  claim slot.takes(item) == old_slot.takes(old_item)
 }
 
 fn merged_names(rules: [Rule]) -> Map<Text, Text> {
@@ -138,12 +124,6 @@ fn places_by_category(rules: [Rule]) -> Map<Text, List<Place>> {
 
   var accepted_by = Map<Text, List<Place>>()
   for at, rule in rules {
-    invariant every name: Text {
-      every place: Place {
-        lists(accepted_by, name, place) == (accepts(rules, name, place) and place.0 < at)
-      }
-    }
-
     for position, slot in rule.slots {
       invariant every name: Text {
         every place: Place {

@@ -147,10 +147,7 @@ fn link_items(edit linked: Rivals, wanted: [(Size, Item)]) -> List<Size> {
   claim every at, taker in result { linked.are_with(taker, wanted[at].1.categories) }
 
   var takers = List<Size>()
-  for done, (_, item) in wanted {
-    invariant linked.includes(old linked) and takers.size == done
-    invariant every at, taker in takers { linked.are_with(taker, wanted[at].1.categories) }
-
+  for (_, item) in wanted {
     first = linked.first_rule[item.categories[0]]
     linked.join(first, item.categories)
     takers.push(first)
@@ -164,12 +161,7 @@ fn find_groups(edit linked: Rivals, rules: [Size]) -> List<Size> {
   claim every at, group in result { group == linked.group(rules[at]) }
 
   var groups = List<Size>()
-  for done, rule in rules {
-    invariant linked.is_same_as(old linked) and groups.size == done
-    invariant every at, group in groups { group == linked.group(rules[at]) }
-
-    groups.push(linked.find_group(rule))
-  }
+  for rule in rules { groups.push(linked.find_group(rule)) }
 
   groups
 }

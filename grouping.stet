@@ -29,7 +29,6 @@ pub fn bundle_if_cheaper(
   }
 
   saving = picks.sum(pick => items[pick.item].price * pick.units) - rules[rule].price
-  prove total == saving * times
   if saving > 0 { Bundle { rule, times, picks, saving: saving * times } } else { none }
 }
 

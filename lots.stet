@@ -131,7 +131,6 @@ pub fn deal(
   var bundles = List<Bundle>(), uses_left = uses
   while uses_left > 0 {
     invariant are_ready(piles, items, slots, uses_left)
-    invariant every bundle in bundles { bundle.rule == rule and bundle.is_complete(items, rules) }
     invariant times_used(bundles, rule) + uses_left <= uses
     invariant every at in 0..items.size {
       units_bundled(bundles, at) + total_units_of(piles, at) <= total_units_of(old piles, at)
@@ -161,9 +160,6 @@ fn repeats(piles: [List<Lot>], slots: [Slot], most: Count) -> Count {
 
   var times = most
   for at, pile in piles {
-    invariant times <= most
-      and every earlier in 0..at { can_repeat(piles[earlier], slots[earlier], times) }
-
     times = min(times, max(pile[pile.size - 1].units / slots[at].count, 1))
   }
 
@@ -199,8 +195,6 @@ fn take_picks(edit piles: [List<Lot>], slots: [Slot], times: Count, items: [Item
     invariant every other in 0..slots.size {
       units_in_slot(picks, other) == if other < at { slots[other].count } else { 0 }
     }
-
-    invariant are_picked_from(old piles, piles, picks, times, items)
 
     taken = take_units(edit piles[at], slot.count * times)
     prove every lot in taken { units_of(taken, lot.item) > 0 }
@@ -240,6 +234,4 @@ fn as_picks(lots: [Lot], slot: Size, times: Count) -> List<Pick> {
 pub proof fn empty_piles_are_worthless(piles: [List<Lot>], items: [Item]) {
   require every pile in piles { units_in(pile) == 0 }
   claim total_worth(piles, items) == 0
-
-  prove every pile in piles { pile.size == 0 }
 }

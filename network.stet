@@ -80,12 +80,7 @@ fn pools_for(slots: [Slot], edit known: Pools) -> List<Size> {
   claim (old known.all).is_prefix_of(known.all) and are_slot_pools(result, slots, known.all)
 
   var numbers = List<Size>()
-  for done, slot in slots {
-    invariant (old known.all).is_prefix_of(known.all)
-      and are_slot_pools(numbers, slots[..done], known.all)
-
-    numbers.push(known.find_or_add(:demand, slot.accepts))
-  }
+  for slot in slots { numbers.push(known.find_or_add(:demand, slot.accepts)) }
 
   numbers
 }
@@ -100,7 +95,6 @@ pub fn Network.program(self, contest: Contest) -> Program {
   capacities = @capacities(contest)
   for at, rule in contest.rules {
     invariant columns.size == at and @are_columns(contest, columns, ranges)
-    invariant @are_wide_enough(contest, ranges)
 
     entries = rule_entries(rule, @slot_pools[at])
     var most: Int = rule.limit else Int.max_value()
@@ -117,7 +111,6 @@ pub fn Network.program(self, contest: Contest) -> Program {
 
   for at, item in contest.items {
     invariant columns.size == contest.rules.size + at and @are_columns(contest, columns, ranges)
-    invariant @are_wide_enough(contest, ranges)
 
     columns.push(Column { gain: item.price, entries: [Entry { row: @item_pools[at], factor: 1 }] })
     ranges.push(Range { low: 0, high: item.quantity })
@@ -212,13 +205,11 @@ pub fn Network.bundles(self, contest: Contest, solution: [Int]) -> List<Bundle> 
 
   var bundles = List<Bundle>()
   for at in 0..contest.rules.size {
-    invariant @may_hold(piles, contest.items)
     invariant every pool, pile in piles {
       units_in(pile)
         == @surplus(flow, pool, @links.size) - weighted(@needs(contest, pool), flow.uses, at)
     }
 
-    invariant every bundle in bundles { bundle.is_complete(contest.items, contest.rules) }
     invariant every rule, uses in flow.uses {
       times_used(bundles, rule) <= if rule < at { uses } else { 0 }
     }
@@ -238,7 +229,6 @@ pub fn Network.bundles(self, contest: Contest, solution: [Int]) -> List<Bundle> 
 
     slots = @take_for_slots(edit piles, contest, at, solution[at])
     dealt = deal(contest.items, contest.rules, at, solution[at], slots)
-    prove every rule in 0..contest.rules.size { rule == at or times_used(dealt, rule) == 0 }
     bundles.append(dealt)
   }
 

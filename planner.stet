@@ -57,21 +57,11 @@ spec fn savings_of(attempts: [Attempt]) -> List<Int> {
 fn work_on(edit attempts: [Attempt], edit budget: Budget) {
   claim are_for(attempts, contests_of(old attempts))
 
-  for edit attempt in attempts {
-    invariant are_for(attempts, contests_of(old attempts))
-
-    attempt.start(edit budget)
-  }
+  for edit attempt in attempts { attempt.start(edit budget) }
 
   var unfinished = List.filled_by(attempts.size, at => at)
   while not unfinished.is_empty() {
-    invariant are_for(attempts, contests_of(old attempts))
-
-    for at in unfinished {
-      invariant are_for(attempts, contests_of(old attempts))
-
-      attempts[at].advance(edit budget)
-    }
+    for at in unfinished { attempts[at].advance(edit budget) }
 
     unfinished.retain(at => not attempts[at].is_finished())
   }
@@ -84,8 +74,6 @@ fn cheapest_bundles(attempts: [Attempt], items: [Item], rules: [Rule]) -> List<B
 
   var bundles = List<Bundle>()
   for done, attempt in attempts {
-    invariant is_allowed(items, rules, bundles)
-      and saving_of(bundles) == savings_of(attempts)[..done].sum()
     invariant every later in done..attempts.size {
       attempts[later].contest.is_untouched_by(bundles)
     }

@@ -46,21 +46,14 @@ pub spec fn Rivals.includes(self, earlier: Rivals) -> Bool {
 pub fn Rivals.add_rule(edit self, position: Size, rule: Rule) {
   claim @includes(old self) and @has_rule(position, rule)
 
-  for done, slot in rule.slots {
-    invariant @includes(old self)
-      and every at in 0..done { @are_with(position, rule.slots[at].accepts) }
-
-    @join(position, slot.accepts)
-  }
+  for slot in rule.slots { @join(position, slot.accepts) }
 }
 
 // Puts these categories in the rule's group, along with all that's in theirs.
 pub fn Rivals.join(edit self, rule: Size, categories: [Text]) {
   claim @includes(old self) and @are_with(rule, categories)
 
-  for done, category in categories {
-    invariant @includes(old self) and @are_with(rule, categories[..done])
-
+  for category in categories {
     _ = @sets.union(rule, @first_rule.get_or_insert(category, rule))
   }
 }

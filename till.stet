@@ -45,8 +45,6 @@ pub proof fn savings_come_off_total(items: [Item], rules: [Rule], bundles: [Bund
   claim till_total(items, rules, bundles) == usual_price(items) - saving_of(bundles)
 
   rest_is_what_is_not_bundled(items, bundles)
-  prove saving_of(bundles)
-    == price_of_bundled(items, bundles) - bundles.sum(bundle => charge(bundle, rules))
 }
 
 pub proof fn most_saved_is_least_paid(items: [Item], rules: [Rule], saving: Int) {

@@ -20,7 +20,6 @@ pub fn useful_rules(items: [Item], rules: [Rule]) -> List<(Size, Rule)> {
 
     slots = rule.slots.map(slot => Slot { ..slot, accepts: only_those_in(stock, slot.accepts) })
     trimmed = Rule { ..rule, slots }
-    prove is_trimmed_rule(trimmed, rule, items)
     proof trimming_loses_nothing(trimmed, rule, items)
     if might_save(trimmed, items, stock, units) { kept.push((at, trimmed)) }
   }
@@ -62,9 +61,7 @@ fn stock_by_category(items: [Item]) -> Map<Text, Stock> {
   claim is_stock_of(result, items)
 
   var stock = Map<Text, Stock>()
-  for done, item in items {
-    invariant is_stock_of(stock, items[..done])
-
+  for item in items {
     if item.quantity > 0 { add_stock(edit stock, item) }
   }
 

@@ -86,18 +86,6 @@ proof fn smaller_amounts(owners: [Size], amounts: [Int], larger: [Int], pool: In
   if count > 0 { smaller_amounts(owners, amounts, larger, pool, count - 1) }
 }
 
-proof fn each_term_is_within(weights: [Int], amounts: [Int], count: Int) {
-  require 0 <= count <= min(weights.size, amounts.size),
-    weights.all(weight => weight >= 0),
-    amounts.all(amount => amount >= 0)
-  claim weighted(weights, amounts, count) >= 0
-  claim every at in 0..count {
-    weights[at] * amounts[at] <= weighted(weights, amounts, count)
-  }
-
-  if count > 0 { each_term_is_within(weights, amounts, count - 1) }
-}
-
 // No rule or link takes more from a pool than enters it.
 proof fn leaves_no_more_than_enters(network: Network, contest: Contest, flow: Flow, pool: Int) {
   spec entering = network.entering(flow, pool, network.links.size)
@@ -122,14 +110,7 @@ proof fn leaves_no_more_than_enters(network: Network, contest: Contest, flow: Fl
     )
   }
 
-  each_term_is_within(network.needs(contest, pool), flow.uses, contest.rules.size)
   at_pool_grows(network.starts(), flow.crossing, pool, 0, network.links.size)
-  prove every at, link in network.links {
-    if link.from == pool { flow.crossing[at] <= entering }
-  } by {
-    at_pool_grows(network.starts(), flow.crossing, pool, 0, at)
-    at_pool_grows(network.starts(), flow.crossing, pool, at + 1, network.links.size)
-  }
 }
 
 proof fn is_within_capacity(network: Network, contest: Contest, flow: Flow, pool: Int, count: Int) {
@@ -166,8 +147,6 @@ proof fn uses_are_in_range(network: Network, contest: Contest, flow: Flow, rule:
   } by {
     leaves_no_more_than_enters(network, contest, flow, pool)
     is_within_capacity(network, contest, flow, pool, network.links.size)
-    spec weight = network.needs(contest, pool)[rule]
-    prove weight * (most + 1) <= weight * flow.uses[rule]
   }
 }
 

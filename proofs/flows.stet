@@ -218,17 +218,4 @@ pub proof fn solution_is_flow(network: Network, contest: Contest, written: Progr
 
   flow = flow_in(values, contest)
   program_describes_flow(network, contest, written, flow)
-  prove every at, units in flow.crossing { units >= 0 } by {
-    spec column = contest.rules.size + contest.items.size + at
-    prove is_link_column(written.columns[column], written.ranges[column], network.links[at])
-  }
-
-  prove every at, item in contest.items { 0 <= flow.supplied[at] <= item.quantity } by {
-    prove is_item_column(
-      written.columns[contest.rules.size + at],
-      written.ranges[contest.rules.size + at],
-      item,
-      network.item_pools[at],
-    )
-  }
 }

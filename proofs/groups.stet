@@ -55,13 +55,6 @@ proof fn trimming_keeps_choices(
   require are_useful_rules(kept, items, rules), are_wanted_items(wanted, items, linked.first_rule)
   require every (at, rule) in kept { linked.has_rule(at, rule) }
   claim is_trimmed_basket(items, rules, kept, wanted)
-
-  prove every (at, rule) in kept {
-    every place, slot in rule.slots { keeps_choice(slot, rules[at].slots[place], wanted, items) }
-  } by {
-    prove every category in slot.accepts { linked.first_rule.has(category) }
-    prove every (position, item) in wanted { slot.takes(item) == slot.takes(items[position]) }
-  }
 }
 
 // A rule is in the same group as each item that it could take.
@@ -150,20 +143,6 @@ proof fn group_is_part(
   require is_group(contest.rule_positions, contest.rules, kept, rule_groups, group)
   require is_group(contest.item_positions, contest.items, wanted, item_groups, group)
   claim contest.is_part_of(items, rules)
-
-  prove every at, position in contest.item_positions {
-    position < items.size and contest.items[at].has_terms_of(items[position])
-  }
-
-  prove every at, other in rule_groups {
-    every place, slot in kept[at].1.slots {
-      if other == group {
-        contest.has_same_choice(slot, rules[kept[at].0].slots[place], items)
-      }
-    }
-  } by {
-    prove keeps_choice(slot, rules[kept[at].0].slots[place], wanted, items)
-  }
 }
 
 proof fn groups_are_split(
@@ -184,11 +163,6 @@ proof fn groups_are_split(
     group_is_part(contest, group, items, rules, kept, rule_groups, wanted, item_groups)
   }
 
-  prove every group, contest in contests {
-    every other_group, other in contests { group == other_group or contest.is_apart_from(other) }
-  }
-
-  prove are_apart(contests.values())
   prove every at in 0..kept.size {
     any contest in contests.values() { contest.rule_positions.has(kept[at].0) }
   }

@@ -75,9 +75,6 @@ proof fn same_bundle_is_complete(
   same_picks_add_up_alike(contest, items, rules, own.picks, bundle.picks, bundle.times)
   own_slots = contest.rules[own.rule].slots
   slots = rules[bundle.rule].slots
-  prove every at, pick in bundle.picks {
-    pick.fits(items, slots) == own.picks[at].fits(contest.items, own_slots)
-  }
 
   prove fills(own.picks, contest.items, own_slots) == fills(bundle.picks, items, slots)
 }
@@ -139,18 +136,8 @@ proof fn bundle_can_be_picked(items: [Item], rules: [Rule], bundles: [Bundle], a
   claim not cannot_save(rules[bundle.rule], items)
   claim every pick in bundle.picks { items[pick.item].quantity > 0 }
 
-  prove every position, item in items {
-    units_picked(bundle.picks, 1, position) <= item.quantity
-  } by {
-    picks_repeat(bundle.picks, bundle.times, position)
-    prove units_picked(bundle.picks, bundle.times, position) <= units_bundled(bundles, position)
-  }
-
-  picked_items_have_units(bundle.picks, 1)
   prove can_be_picked(bundle.picks, items, rules[bundle.rule].slots)
-  prove times_used(bundles, bundle.rule) >= bundle.times
   prices_repeat(bundle.picks, bundle.times, items)
-  prove usual_price_of(bundle.picks, 1, items) > rules[bundle.rule].price
 }
 
 // Renumbers one of the basket's bundles to refer to the contest.
@@ -202,7 +189,6 @@ proof fn contest_saves_at_most(
   chosen = contest.bundles_of(bundles)
   prove every at in 0..items.size { units_bundled(chosen, at) <= units_bundled(bundles, at) }
   prove every at in 0..rules.size { times_used(chosen, at) <= times_used(bundles, at) }
-  prove is_allowed(items, rules, chosen)
   own = chosen.map(bundle => contest.in_contest(bundle))
   same_bundles_are_allowed(contest, items, rules, own, chosen)
 }
@@ -223,18 +209,6 @@ pub spec fn are_best_savings(contests: [Contest], savings: [Int]) -> Bool {
     and every at, contest in contests { none_saves_more(contest.items, contest.rules, savings[at]) }
 }
 
-proof fn saving_in_last_contest(contests: [Contest], bundles: [Bundle]) {
-  require contests.size > 0
-
-  spec last = contests.size - 1
-  claim saving_in(contests, bundles)
-    <= saving_in(contests[..last], bundles) + saving_of(contests[last].bundles_of(bundles))
-
-  if bundles.size > 0 {
-    saving_in_last_contest(contests, bundles[..bundles.size - 1])
-  }
-}
-
 proof fn contests_save_at_most(
   contests: [Contest],
   items: [Item],
@@ -252,7 +226,6 @@ proof fn contests_save_at_most(
   if last >= 0 {
     contests_save_at_most(contests[..last], items, rules, bundles, savings[..last])
     contest_saves_at_most(contests[last], items, rules, bundles, savings[last])
-    saving_in_last_contest(contests, bundles)
   }
 }
 
@@ -272,7 +245,6 @@ pub proof fn best_of_each_is_best(
       bundle_can_be_picked(items, rules, other, at)
     }
 
-    prove saving_of(other) == saving_in(contests, other)
     contests_save_at_most(contests, items, rules, other, savings)
   }
 }

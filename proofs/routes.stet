@@ -170,26 +170,12 @@ spec fn picked_from(picks: [Pick], owners: [Size], pool: Int, count: Int) -> Int
   )
 }
 
-proof fn picked_from_last_slot(picks: [Pick], owners: [Size], pool: Int, last: Int) {
-  require 0 <= last < owners.size
-  claim picked_from(picks, owners, pool, last + 1)
-    == picked_from(picks, owners, pool, last)
-      + if owners[last] == pool { units_in_slot(picks, last) } else { 0 }
-
-  if picks.size > 0 {
-    picked_from_last_slot(picks[..picks.size - 1], owners, pool, last)
-  }
-}
-
 proof fn picks_meet_need(picks: [Pick], slots: [Slot], owners: [Size], pool: Int, count: Int) {
   require owners.size == slots.size, 0 <= count <= slots.size
   require every at, slot in slots { units_in_slot(picks, at) == slot.count }
   claim picked_from(picks, owners, pool, count) == at_pool(owners, counts(slots), pool, count)
 
-  if count > 0 {
-    picks_meet_need(picks, slots, owners, pool, count - 1)
-    picked_from_last_slot(picks, owners, pool, count - 1)
-  }
+  if count > 0 { picks_meet_need(picks, slots, owners, pool, count - 1) }
 }
 
 spec fn Network.with_picks(
@@ -336,8 +322,6 @@ pub proof fn program_misses_no_grouping(
   } by {
     spec flow = network.flow_of(contest, other)
     smaller_amounts([], flow.supplied, quantities(contest), 0, contest.items.size)
-    prove flow.keeps_limits(contest)
     flow_is_solution(network, contest, written, flow)
-    prove not (written.is_better(flow.values(), gain) and is_inside(flow.values(), written.ranges))
   }
 }

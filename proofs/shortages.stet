@@ -12,7 +12,6 @@ proof fn link_has_enough(network: Network, contest: Contest, solution: [Int], at
 
   // No later link adds to the pool, and it doesn't end with less than nothing.
   at_pool_stays(network.ends(), flow.crossing, pool, at, network.links.size)
-  at_pool_grows(network.starts(), flow.crossing, pool, at + 1, network.links.size)
   rules_have_enough(network, contest, solution, pool, 0)
 }
 
@@ -37,7 +36,6 @@ proof fn rules_have_enough(
     slots = contest.rules[count].slots
     rules_have_enough(network, contest, solution, pool, count + 1)
     at_pool_grows(network.slot_pools[count], counts(slots), pool, 0, slots.size)
-    prove network.needs(contest, pool)[count] * flow.uses[count] >= 0
   }
 }
 
@@ -45,8 +43,4 @@ proof fn slot_is_within_need(slots: [Slot], owners: [Size], at: Int, uses: Int) 
   require owners.size == slots.size, 0 <= at < slots.size, uses >= 0
   claim at_pool(owners, counts(slots), owners[at], at) * uses + slots[at].count * uses
     <= need(slots, owners, owners[at]) * uses
-
-  at_pool_grows(owners, counts(slots), owners[at], at + 1, slots.size)
-  prove at_pool(owners, counts(slots), owners[at], at) + slots[at].count
-    <= need(slots, owners, owners[at])
 }

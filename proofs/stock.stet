@@ -39,26 +39,12 @@ spec fn units_picked_in(picks: [Pick], items: [Item], category: Text?) -> Int {
   })
 }
 
-proof fn picked_of_last_item(picks: [Pick], items: [Item], category: Text?) {
-  require items.size > 0
-
-  spec last = items.size - 1
-  claim units_picked_in(picks, items, category)
-    == units_picked_in(picks, items[..last], category)
-      + if is_in(items[last], category) { units_picked(picks, 1, last) } else { 0 }
-
-  if picks.size > 0 {
-    picked_of_last_item(picks[..picks.size - 1], items, category)
-  }
-}
-
 proof fn picks_are_within_stock(picks: [Pick], items: [Item], category: Text?) {
   require every at, item in items { units_picked(picks, 1, at) <= item.quantity }
   claim units_picked_in(picks, items, category) <= units_in_stock(items, category)
 
   if items.size > 0 {
     picks_are_within_stock(picks, items[..items.size - 1], category)
-    picked_of_last_item(picks, items, category)
   }
 }
 
@@ -71,11 +57,7 @@ proof fn picks_match_counts(picks: [Pick], slots: [Slot]) {
   claim units_of_first_slots(picks, slots.size) == slots.sum(slot => slot.count)
 
   last = slots.size - 1
-  if last >= 0 {
-    picks_match_counts(picks, slots[..last])
-    prove units_of_first_slots(picks, slots.size)
-      == units_of_first_slots(picks, last) + units_in_slot(picks, last)
-  }
+  if last >= 0 { picks_match_counts(picks, slots[..last]) }
 }
 
 proof fn slots_need_enough_units(items: [Item], slots: [Slot]) {
@@ -86,7 +68,6 @@ proof fn slots_need_enough_units(items: [Item], slots: [Slot]) {
   } by {
     picks_match_counts(picks, slots)
     picks_are_within_stock(picks, items, none)
-    prove units_of_first_slots(picks, slots.size) == units_picked_in(picks, items, none)
   }
 }
 
@@ -114,9 +95,6 @@ proof fn picks_are_within_stocks(
   if last >= 0 {
     picks_are_within_stocks(picks, items, categories[..last], stock)
     picks_are_within_stock(picks, items, categories[last])
-    prove units_picked_in_any(picks, items, categories)
-      <= units_picked_in_any(picks, items, categories[..last])
-        + units_picked_in(picks, items, categories[last])
   }
 }
 
@@ -128,7 +106,6 @@ proof fn slot_needs_enough_stock(items: [Item], slots: [Slot], at: Size, stock: 
     }
   } by {
     picks_are_within_stocks(picks, items, slots[at].accepts, stock)
-    prove units_in_slot(picks, at) <= units_picked_in_any(picks, items, slots[at].accepts)
   }
 }
 
@@ -165,7 +142,6 @@ proof fn slot_costs_at_most(items: [Item], slots: [Slot], at: Size, top_price: I
         <= price_of_first_slots(picks, items, at) + top_price * slots[at].count
     }
   } by {
-    picked_items_have_units(picks, 1)
     picks_cost_at_most(picks, items, at, top_price)
   }
 }
@@ -173,10 +149,4 @@ proof fn slot_costs_at_most(items: [Item], slots: [Slot], at: Size, top_price: I
 proof fn trimming_loses_nothing(trimmed: Rule, rule: Rule, items: [Item]) {
   require is_trimmed_rule(trimmed, rule, items)
   claim if cannot_save(trimmed, items) { cannot_save(rule, items) }
-
-  prove every picks: List<Pick> {
-    if can_be_picked(picks, items, rule.slots) { can_be_picked(picks, items, trimmed.slots) }
-  } by {
-    picked_items_have_units(picks, 1)
-  }
 }

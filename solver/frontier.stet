@@ -2,8 +2,7 @@
 // be a better one. The search chooses where to look, but only this module can rule anything out.
 
 import ./program {
-  Multiple, Prices, Program, Range, is_inside, stands_for_is_transitive, stands_for_itself,
-  total_gain,
+  Multiple, Prices, Program, Range, is_inside, stands_for_is_transitive, total_gain,
 }
 
 // Any solution that gains more than `best_gain` is in one of the `open` branches, and the last of
@@ -57,7 +56,6 @@ pub fn Frontier.new(take program: Program, to_beat: Int) -> Frontier {
     and result.best_gain == to_beat
     and result.finds.is_empty()
 
-  proof stands_for_itself(program)
   open: List<Branch> = [Branch { ranges: program.ranges }]
   Frontier {
     original: proof_only(program),

@@ -143,7 +143,6 @@ pub fn Program.add_sum(edit self, terms: [Multiple]) -> Bool {
 
   claim @stands_for(old self)
 
-  proof stands_for_itself(self)
   range = range_of_sum(terms, @ranges) else return false
   row = @row_count
   add_row(edit @columns, row, terms)

@@ -89,7 +89,6 @@ proof fn sum_keeps_solutions(program: Program, before: Program, terms: [Multiple
 
   unused_row_is_zero(before.columns, rest, added)
   sums_with_added_row(program.columns[..last], before.columns, added, terms, values, rest, added)
-  prove row_sum(program.columns, values, added) == value_of(terms, rest) - values[last]
 
   // The old rows add up as they did.
   prove every row in 0..added {
@@ -125,26 +124,11 @@ proof fn sum_stands_for_program(
     } by {
       spec longer = values + [value_of(terms, values)]
       prove longer[..longer.size - 1] == values
-      prove program.matches_without_sum(before, terms, longer)
-      prove not (program.is_better(longer, gain) and is_inside(longer, program.ranges))
     }
   }
 }
 
-pub proof fn stands_for_itself(program: Program) { claim program.stands_for(program) }
-
 pub proof fn stands_for_is_transitive(last: Program, middle: Program, first: Program) {
   require last.stands_for(middle), middle.stands_for(first)
   claim last.stands_for(first)
-
-  prove every values: List<Int> {
-    if last.is_solution(values) {
-      first.is_solution(values[..first.columns.size])
-        and total_gain(first.columns, values[..first.columns.size])
-          == total_gain(last.columns, values)
-    }
-  } by {
-    prove middle.is_solution(values[..middle.columns.size])
-    prove values[..middle.columns.size][..first.columns.size] == values[..first.columns.size]
-  }
 }
