@@ -8,7 +8,8 @@ import ./network { Network, gain_of_flow, program_misses_no_grouping, solution_i
 import ./solver/program { total_gain }
 import ./solver/search { Search }
 
-// The search starts once the greedy answer is complete.
+// The search starts once the greedy answer is complete. Between calls, all of its finds have been
+// read.
 pub type Attempt {
   pub readonly contest: Contest,
   network: Network,

@@ -107,6 +107,7 @@ pub fn split(items: [Item], rules: [Rule]) -> List<Contest> {
   merged(contests.values(), items, rules)
 }
 
+// Merges the categories of each contest. Only the claims read the basket's items and rules.
 fn merged(take contests: List<Contest>, items: [Item], rules: [Rule]) -> List<Contest> {
   proved require is_split(contests, items, rules)
   claim is_split(result, items, rules)

@@ -30,6 +30,7 @@ pub spec fn has_only(pile: [Lot], items: [Item], categories: [Text]) -> Bool {
   }
 }
 
+// The two smaller piles have just the units of the whole one between them.
 pub spec fn is_divided(whole: [Lot], part: [Lot], rest: [Lot]) -> Bool {
   units_in(whole) == units_in(part) + units_in(rest)
     and (every item: Size {
@@ -166,7 +167,8 @@ fn repeats(piles: [List<Lot>], slots: [Slot], most: Count) -> Count {
   times
 }
 
-// Takes the units for `times` identical bundles, and returns what goes in each.
+// Takes the units for `times` identical bundles, and returns what goes in each. Only the claims
+// read `items`.
 fn take_picks(edit piles: [List<Lot>], slots: [Slot], times: Count, items: [Item]) -> List<Pick> {
   require piles.size == slots.size
   proved require every at, slot in slots {

@@ -19,6 +19,7 @@ import ./pools {
 }
 import ./solver/program { Column, Entry, Program, Range, factor_in, is_inside, row_sum, total_gain }
 
+// Pools are given by number. Only the proofs need `pools`, which says what each one is for.
 pub type Network {
   pool_count: Size,
   pools: ProofOnly<List<Pool>>,

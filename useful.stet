@@ -96,7 +96,7 @@ fn add_stock(edit stock: Map<Text, Stock>, item: Item) {
 }
 
 // False if there are too few units for the rule, or if even the dearest cost no more than its
-// price.
+// price. Only the claims read `items`.
 fn might_save(rule: Rule, items: [Item], stock: Map<Text, Stock>, basket_units: Int) -> Bool {
   proved require is_stock_of(stock, items), basket_units == items.sum(item => item.quantity)
   claim result or cannot_save(rule, items)

@@ -189,6 +189,9 @@ proof fn contest_saves_at_most(
   chosen = contest.bundles_of(bundles)
   prove every at in 0..items.size { units_bundled(chosen, at) <= units_bundled(bundles, at) }
   prove every at in 0..rules.size { times_used(chosen, at) <= times_used(bundles, at) }
+
+  // Part of an allowed grouping is allowed too, so it's one that the contest's search has covered.
+  prove is_allowed(items, rules, chosen)
   own = chosen.map(bundle => contest.in_contest(bundle))
   same_bundles_are_allowed(contest, items, rules, own, chosen)
 }
@@ -245,6 +248,8 @@ pub proof fn best_of_each_is_best(
       bundle_can_be_picked(items, rules, other, at)
     }
 
+    // So all that it saves, it saves in the contests.
+    prove saving_of(other) == saving_in(contests, other)
     contests_save_at_most(contests, items, rules, other, savings)
   }
 }

@@ -321,7 +321,10 @@ pub proof fn program_misses_no_grouping(
     if is_allowed(contest.items, contest.rules, other) { saving_of(other) <= gain }
   } by {
     spec flow = network.flow_of(contest, other)
+
+    // Each use takes a unit, so even the uses of a rule with no limit fit in an Int.
     smaller_amounts([], flow.supplied, quantities(contest), 0, contest.items.size)
+    prove flow.keeps_limits(contest)
     flow_is_solution(network, contest, written, flow)
   }
 }

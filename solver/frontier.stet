@@ -27,7 +27,7 @@ pub type Frontier {
   claim if @finds.last() is some(values) { total_gain(@original.columns, values) == @best_gain }
   claim every method except [take_finds] { @follows(old self) }
 
-// It has the same program to solve, no find has been lost, and the gain has only risen by a find.
+// It has the same program to solve, no find has been lost, and the gain only changes with a find.
 pub spec fn Frontier.follows(self, earlier: Frontier) -> Bool {
   identical(@original, earlier.original)
     and earlier.finds.is_prefix_of(@finds)
