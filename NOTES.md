@@ -9,7 +9,7 @@
 1. No unit is used in two bundles.
 2. Every bundle that's used has each slot filled exactly, with items that the slot accepts, and no rule is used more often than its limit.
 3. The total is the bundles' prices plus the usual price of everything else, and is never more than the unbundled price.
-4. The items' shares add up to the total exactly, in whole units of money, and no item pays less than nothing or more than its usual price.
+4. The items' shares add up to the total exactly, in whole units of money, and no item pays less than nothing or more than its usual price. A bundle's saving is split in proportion to the usual prices of what's in it.
 5. An answer that's called the best can't be beaten by any grouping.
 6. The search stops when its budget is spent, and rules 1 to 5 hold however small that is.
 7. The search keeps the cheapest grouping that it has found, so a larger budget never gives a higher total.

@@ -43,7 +43,7 @@ demo/main.stet prints a whole receipt. Build it with `stet build demo/main.stet 
 | `is_best` | True if the search showed that no grouping is cheaper. If it's false, the budget ran out, and the quote is valid but might be beaten. |
 | `steps` | How much of the budget was spent. |
 
-`choose` only fails, with `TooLarge`, if the basket's price or its number of units doesn't fit in an Int. The same arguments always give the same quote.
+`choose` only fails, with `TooLarge`, if the basket's price or its number of units doesn't fit in an Int. The same arguments always give the same quote, and a larger budget never gives a higher total.
 
 ## How large a basket can be
 Quantities hardly matter: what takes work is many rules that compete for the same items. These are the random baskets of bench/main.stet, with the default budget.
@@ -58,21 +58,26 @@ Quantities hardly matter: what takes work is many rules that compete for the sam
 | Wholesale | 300 | 100 | 4 of 10 | 0.2 s |
 | Warehouse | 10,000 | 1,000 | 0 of 2 | 0.2 s |
 
-With 30 times the budget, every wholesale basket is proven best, and they save under 0.01% more. The warehouse baskets only get a greedy answer by default, and save 11% more with that larger budget, in 7 s and 620 MB. Reading the input and writing the quote are outside the budget.
+With 30 times the budget, every wholesale basket is proven best, and they save under 0.01% more. The warehouse baskets only get a greedy answer by default, and save 11% more with that larger budget, in 7 s and 620 MB. Reading the input, turning each better solution into bundles and writing the quote are outside the budget.
 
-It splits the basket into groups of rules that share items (contests.stet), and finds a greedy answer for each. Then it writes each group as an integer program (network.stet), and improves on that answer by branch and bound (solver/).
+It splits the basket into groups of rules that share items (contests.stet), and finds a greedy answer for each. Then it writes each group as an integer program (network.stet), and improves on that answer by branch and bound (solver/), keeping the cheapest grouping that it finds (attempt.stet). The rules are stated as claims on `choose` in bundles.stet, and the longer proofs are in proofs/.
 
 ## What's proved
-These are proved for every quote that `choose` returns, whatever the budget:
-- The total is the unbundled price less what the bundles save. It's never negative, and never more than the unbundled price.
-- What the items pay adds up to the total exactly, and what they save adds up to the saving.
-- No item pays less than nothing or more than its usual price, and it never saves more than the usual price of its bundled units.
-- A basket is refused just when it's too large.
-
-These are **checked on every call,** by a check that's proved to enforce them. If the search ever broke one, `choose` would panic instead of returning:
+These are proved for every quote that `choose` returns, whatever the basket and the budget:
 - No unit is used in two bundles, and no rule is used more often than its limit.
-- Every bundle has each slot filled exactly, with items that the slot accepts, and its saving is what its items usually cost less its price.
+- Every bundle has each slot filled exactly, with items that the slot accepts. Its saving is what its items usually cost less its price, and is more than nothing.
+- The total is the bundles' prices plus the usual price of the units that are left over, which is also the unbundled price less what the bundles save. It's never negative, and never more than the unbundled price.
+- **If `is_best` is true, no grouping of your items by your rules has a lower total.** That covers every stage from your basket to the quote, and doesn't depend on the solver's floating-point hints being right.
+- What the items pay adds up to the total exactly, and what they save adds up to the saving.
+- Savings are split in proportion. An item saves its picks' parts of their bundles' savings, by usual price, with each part rounded up or down to a whole unit.
+- No item pays less than nothing or more than its usual price, and it never saves more than the usual price of its bundled units.
+- `steps` is no more than the budget.
 
-**`is_best` is partly proved.** The solver is proved never to discard a solution of its integer program that beats the best it has, whatever its floating-point hints say. That the program and its answer match your basket is only tested, against a slow model that tries every grouping of small baskets.
+It's also proved that a basket is refused just when it's too large, and that the search never replaces a grouping with a dearer one.
 
-Also only tested: that savings are split in proportion, that the search stops within its budget, and that `choose` doesn't panic.
+## What's only tested
+- **That `choose` returns.** The proofs are about calls that do. It checks each grouping again as it runs, and that check is proved never to turn one down. Nor can reading a solution run out of units. But an overflow or an index out of range, which would panic, isn't ruled out. The tests use numbers up to the limits of an Int.
+- **That the search finds the best, and says so.** The proofs would allow one that never bundled anything and never set `is_best`. The tests compare it with a model that tries every grouping of small baskets, with another for very large quantities, and with larger baskets that are built around a known lowest total.
+- **That a larger budget never gives a higher total.** That also needs a longer search to begin as a shorter one does. The tests stop small searches at every place that they can.
+- **That steps reflect the work done,** so that the budget limits the time. test/large.stet times very large baskets.
+- Which picks get the odd units of a saving, and the order of the bundles.
