@@ -85,6 +85,7 @@ fn expect_sound(items: [Item], rules: [Rule], quote: Quote) {
 
   expect quote.total == total and total <= items.sum(item => item.price * item.quantity)
   expect quote.shares.sum(share => share.to_pay) == total
+  expect quote.bundles.map(bundle => bundle.rule).is_sorted()
   expect_in_proportion(items, quote)
 }
 
