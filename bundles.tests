@@ -83,3 +83,15 @@ test "a cheap grouping isn't replaced by a dearer one that's found later" {
     List.filled_by(choose(items, rules).steps + 1, budget => choose(items, rules, budget).total)
   expect totals.reversed().is_sorted()
 }
+
+// One of each pack and two billion over cost 21 billion. Two small packs, as greed has it, cost 29.
+test "packs of billions of units are chosen as well as small ones" {
+  billion = 1_000_000_000
+  items = [item(5, 8 * billion, "day"), item(3, 3 * billion, "night")]
+  rules = [
+    rule(5 * billion, [slot(3 * billion, "day")]),
+    rule(10 * billion, [slot(6 * billion, "day night")]),
+  ]
+  quote = choose(items, rules)
+  expect quote.total == 21 * billion and quote.is_best
+}
