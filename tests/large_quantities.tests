@@ -68,20 +68,41 @@ fn most_placed(items: [Item], slots: [Slot]) -> Int {
   min(slot.count + most_placed(items, slots[1..]), accepted + most_placed(others, slots[1..]))
 }
 
+const scales = [3, 1000, 100_000, 1_000_000_000, 1_000_000_000_000]
+
 test "it finds the lowest total when the slots are as large as the quantities" (seed: Int) {
   var rng = random.new(seed)
-  scale = [3, 1000, 100_000][rng.below(3)]
+  scale = each(scales)
   (items, rules) = bulk_basket(edit rng, scale)
   quote = choose(items, rules)
   expect quote.saving == best_saving(items, rules)
   expect quote.is_best
 }
 
-// Here one unit is too small a part of a bundle for the simplex method to see (its `min_pivot`), so
-// the search may not finish.
-test "with slots of billions, a quote is only called the best if it is" (seed: Int) {
+test "it finds the lowest total when a rule has both large and small slots" (seed: Int) {
   var rng = random.new(seed)
-  (items, rules) = bulk_basket(edit rng, each(1_000_000_000, 1_000_000_000_000_000))
+  scale = each(scales)
+  var (items, rules) = bulk_basket(edit rng, scale)
+  for _ in 0..2 {
+    price = rng.below(30 * scale)
+    items.push(Item { name: "", price, quantity: rng.below(4), categories: ["phone"] })
+  }
+
+  for edit rule in rules {
+    if rng.chance(0.7) {
+      rule.slots.push(Slot { accepts: ["phone"], count: 1 + rng.below(2) })
+    }
+  }
+
+  quote = choose(items, rules)
+  expect quote.saving == best_saving(items, rules)
+  expect quote.is_best
+}
+
+// The search's floats can't see single units of these amounts, so it may not finish.
+test "with slots of quadrillions, a quote is only called the best if it is" (seed: Int) {
+  var rng = random.new(seed)
+  (items, rules) = bulk_basket(edit rng, 1_000_000_000_000_000)
   quote = choose(items, rules, budget: 200_000)
   best = best_saving(items, rules)
   expect if quote.is_best { quote.saving == best } else { quote.saving <= best }
