@@ -22,5 +22,4 @@
 - A rule with no slots, a slot that accepts nothing, an item with no categories and a quantity or limit of 0 are all allowed, and are never part of a bundle.
 - A negative price, quantity, limit or budget, or a slot's count under 1, is the caller's mistake, which the types refuse.
 - With a budget of 0, nothing is bundled.
-- Amounts too large for a float to hold exactly still give exact quotes, but proving one best can take much more of the budget.
-- The same goes for a slot that takes about a billion units or more in each bundle. Even a small basket with one may not be proven best.
+- The search is guided by floats. Once a basket's price or a quantity reaches about 10^14, even a small basket may use up the budget. Its quote is still exact, but isn't called the best, and may not be.

@@ -95,3 +95,9 @@ test "packs of billions of units are chosen as well as small ones" {
   quote = choose(items, rules)
   expect quote.total == 21 * billion and quote.is_best
 }
+
+test "a line that never runs out doesn't hide the single units of another" {
+  items = [item(489, 7, "b"), item(185, 1_000_000_000_000_000, "a b")]
+  quote = choose(items, [rule(867, [slot(1, "a"), slot(3, "b")])])
+  expect quote.saving == 2 * 785 + 177 and quote.is_best
+}

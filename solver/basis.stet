@@ -5,15 +5,21 @@ import ../budget { Budget }
 import ./inverse { Inverse, Term }
 import ./program { Program }
 
-// Dividing by a smaller number would magnify rounding errors too much.
-pub const min_pivot = 1e-9
+// In a matrix of ones, dividing by less than the first of these would magnify rounding errors too
+// much, and less than the second is one of those errors.
+const pivot_limit = 1e-9
+const error_limit = 1e-11
 
 // After the program's own columns, there's a filler for each row, which has a 1 in that row. The
 // fillers make up the first basis. `members` has the basis's columns, by position.
+//
+// One unit of an item is only a billionth of a bundle that takes a billion, and that's no rounding
+// error. So the limits above are divided by the `largest` number in the matrix.
 pub type Basis {
   pub readonly columns: List<List<Term>>,
   pub readonly members: List<Size>,
   rows: List<List<Term>>,
+  largest: F64,
   inverse: Inverse,
   exchanges: Size = 0,
 }
@@ -31,8 +37,21 @@ pub fn Basis.new(program: Program) -> Basis {
   }
 
   members = List.filled_by(rows.size, row => Size(program.columns.size + row))
-  Basis { columns, members, rows, inverse: Inverse.identity() }
+  var largest = 1.0
+  for column in columns { largest = max(largest, magnitude(column)) }
+
+  Basis { columns, members, rows, largest, inverse: Inverse.identity(error_limit / largest) }
 }
+
+// The most that a row changes when this column's value changes by 1, or 1 if it's in no row.
+pub fn magnitude(column: [Term]) -> F64 {
+  var largest = 1.0
+  for term in column { largest = max(largest, term.value.abs()) }
+  largest
+}
+
+// The smallest number that it's safe to divide by.
+pub fn Basis.min_pivot(self) -> F64 { pivot_limit / @largest }
 
 // The basis for a program that has had a sum added. The sum's column joins the members.
 pub fn Basis.with_sum(self, program: Program, edit budget: Budget) -> Basis {
@@ -108,10 +127,10 @@ pub fn Basis.rebuild(edit self, edit budget: Budget) {
   }
 
   @members = List.filled_by(@rows.size, row => Size(first_filler + row))
-  @inverse = Inverse.identity()
+  @inverse = Inverse.identity(error_limit / @largest)
   for column in waiting {
     solved = @solve_column(column, edit budget)
-    position = largest_free(solved, is_taken) else continue
+    position = largest_free(solved, is_taken, @min_pivot()) else continue
     @exchange(position, column, solved)
     is_taken[position] = true
   }
@@ -119,7 +138,7 @@ pub fn Basis.rebuild(edit self, edit budget: Budget) {
   @exchanges = 0
 }
 
-fn largest_free(solved: [F64], is_taken: [Bool]) -> Size? {
+fn largest_free(solved: [F64], is_taken: [Bool], min_pivot: F64) -> Size? {
   var best: Size? = none, largest = min_pivot
   for position, value in solved {
     if value.abs() > largest and not is_taken[position] {

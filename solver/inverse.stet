@@ -1,25 +1,25 @@
 // The inverse of a sparse square matrix whose columns are replaced one at a time. It's kept as the
 // list of those replacements, which is known as the product form.
 
-// Numbers this small are taken to be rounding errors.
-pub const negligible = 1e-11
-
 // A number in a sparse vector.
 pub data Term { at: Size, value: F64 }
 
 // Column `at` was replaced by one that solved to `pivot` there, and to `others` elsewhere.
 data Replacement { at: Size, pivot: F64, others: List<Term> }
 
-// `steps` is the most work that a solve can take.
-pub type Inverse { replacements: List<Replacement>, pub readonly steps: Size }
+// `steps` is the most work that a solve can take. Numbers as small as `negligible` are taken to be
+// rounding errors.
+pub type Inverse { replacements: List<Replacement>, negligible: F64, pub readonly steps: Size }
 
-pub fn Inverse.identity() -> Inverse { Inverse { replacements: [], steps: 0 } }
+pub fn Inverse.identity(negligible: F64) -> Inverse {
+  Inverse { replacements: [], negligible, steps: 0 }
+}
 
 // Replaces a column of the matrix. `solved` is the new column, after a call to `solve`.
 pub fn Inverse.replace_column(edit self, at: Size, solved: [F64]) {
   var others = List<Term>()
   for row, value in solved {
-    if value.abs() > negligible and row != at { others.push(Term { at: row, value }) }
+    if value.abs() > @negligible and row != at { others.push(Term { at: row, value }) }
   }
 
   @steps += 1 + others.size

@@ -3,7 +3,7 @@
 // last one's. Rounding errors here can slow the search down, but can't make its answer wrong.
 
 import random
-import ./basis { Basis, min_pivot }
+import ./basis { Basis, magnitude }
 import ../budget { Budget, sorting_steps }
 import ./program { Multiple, Prices, Program, Range }
 
@@ -24,6 +24,7 @@ pub fn Relaxation.rounded(self) -> List<Int> {
 // estimates how far the prices move if it leaves the basis (the "steepest edge" rule).
 data Variable {
   gain: F64,
+  magnitude: F64 = 1.0,
   net_gain: F64 = 0.0,
   low: F64 = 0.0,
   high: F64 = 0.0,
@@ -32,22 +33,30 @@ data Variable {
   is_member: Bool = false,
 }
 
-// A value may be out of its range by `tolerance`.
+// A value may be out of its range by as much as would change a row by `tolerance`.
 pub type Simplex { basis: Basis, variables: List<Variable>, tolerance: F64 }
 
 pub fn Simplex.new(program: Program) -> Simplex {
+  basis = Basis.new(program)
+
   // Ties between columns can make the method go in circles, so each gain is nudged. Together, the
   // nudges change a solution's gain by much less than 1.
   var rng = random.new(0), variables = List<Variable>(), largest = 0.0
   for at, column in program.columns {
     high = F64(program.ranges[at].high)
     nudge = 0.05 * (1.0 + rng.float()) / (F64(program.columns.size) * (1.0 + high))
-    variables.push(Variable { gain: F64(column.gain) - nudge })
+    variables.push(Variable {
+      gain: F64(column.gain) - nudge,
+      magnitude: magnitude(basis.columns[at]),
+    })
+
     largest = max(largest, high)
   }
 
   variables.grow_by(program.row_count, Variable { gain: 0.0 })
-  Simplex { basis: Basis.new(program), variables, tolerance: 1e-7 + 1e-14 * largest }
+
+  // Larger values have larger errors, but a whole unit must never pass for one.
+  Simplex { basis, variables, tolerance: min(1e-7 + 1e-14 * largest, 0.1) }
 }
 
 pub fn Simplex.solve(edit self, ranges: [Range], edit budget: Budget) -> Relaxation {
@@ -154,7 +163,7 @@ fn Simplex.furthest_out(self) -> Size? {
   var furthest: Size? = none, top_score = 0.0
   for position, column in @basis.members {
     excess = @variables[column].excess()
-    if excess.abs() <= @tolerance { continue }
+    if excess.abs() * @variables[column].magnitude <= @tolerance { continue }
     score = excess * excess / @variables[column].weight
     if score > top_score { (furthest, top_score) = (position, score) }
   }
@@ -175,7 +184,8 @@ fn Simplex.bring_into_range(edit self, position: Size, edit budget: Budget) -> P
   targets[position] = if excess > 0.0 { 1.0 } else { -1.0 }
   direction = @basis.prices_for(targets, edit budget)
   effects = @basis.costs_at(direction, edit budget)
-  (flips, entering) = @cheapest_moves(effects, excess.abs(), edit budget)
+  tolerated = @tolerance / @variables[leaving].magnitude
+  (flips, entering) = @cheapest_moves(effects, excess.abs() - tolerated, edit budget)
     else return Prices { ..in_whole_numbers(direction.map(price => -price)), scale: 0 }
   @flip(flips, edit budget)
 
@@ -203,6 +213,7 @@ fn Simplex.cheapest_moves(
   excess: F64,
   edit budget: Budget,
 ) -> (List<Size>, Size)? {
+  min_pivot = @basis.min_pivot()
   var moves = List<(F64, Size)>()
   for at, effect in effects {
     if effect.abs() < min_pivot { continue }
@@ -222,7 +233,7 @@ fn Simplex.cheapest_moves(
     (_, at) = try cheapest.pop(is_cheaper)
     budget.spend(steps_per_move)
     rest -= effects[at].abs() * (@variables[at].high - @variables[at].low)
-    if rest <= @tolerance { return (flips, at) }
+    if rest <= 0.0 { return (flips, at) }
     flips.push(at)
   }
 }
