@@ -101,3 +101,10 @@ test "a line that never runs out doesn't hide the single units of another" {
   quote = choose(items, [rule(867, [slot(1, "a"), slot(3, "b")])])
   expect quote.saving == 2 * 785 + 177 and quote.is_best
 }
+
+test "a basket is bundled even if a thousand rules each accept thousands of its lines" {
+  items = List.filled_by(10_000, at => item(1000, 1, "{at % 4}"))
+  rules =
+    List.filled_by(1000, at => rule(1000 + at, [slot(2, "{at % 4} {(at + 1) % 4} {(at + 2) % 4}")]))
+  expect choose(items, rules).total == 3750 * 1000 + 1250 * 1001
+}
