@@ -1,5 +1,7 @@
+import random
 import ./basket { Item, Rule }
 import ./budget { OutOfBudget }
+import ./contests
 import ./grouping { passes_check }
 import ./helpers { item, rule, slot }
 
@@ -36,4 +38,31 @@ test "the bundles that were made before the budget ran out are kept" {
   var bundles = List<Bundle>(), budget = Budget.new(500)
   expect add_bundles(contest, edit bundles, edit budget) fails OutOfBudget {}
   expect 0 < bundles.size < 50
+}
+
+fn some_categories(count: Int, edit rng: random.Rng) -> Text {
+  List.filled_by(1 + rng.below(3), _ => "{rng.below(count)}").join(" ")
+}
+
+test "its work grows with the lines plus the rules, however they overlap" (seed: Int) {
+  var rng = random.new(seed)
+  categories = 1 + rng.below(20)
+  items = List.filled_by(rng.below(600), _ => {
+    item(50 + rng.below(50), 1 + rng.below(9), some_categories(categories, edit rng))
+  })
+
+  rules = List.filled_by(rng.below(600), _ => {
+    slots = List.filled_by(1 + rng.below(3), _ => {
+      slot(1 + rng.below(3), some_categories(categories, edit rng))
+    })
+
+    limit = if rng.chance(0.5) { some(1 + rng.below(3)) } else { none }
+    rule(slots.sum(slot => slot.count) * (40 + rng.below(50)), slots, limit)
+  })
+
+  var budget = Budget.new(500 * (items.size + rules.size))
+  for contest in contests.split(items, rules) {
+    var bundles = List<Bundle>()
+    add_bundles(contest, edit bundles, edit budget)
+  }
 }
