@@ -17,6 +17,3 @@ pub fn Budget.spend(edit self, steps: Quantity) fails OutOfBudget {
   if steps > @left { fail OutOfBudget {} }
   @left -= steps
 }
-
-// The steps that it takes to sort a list of this size.
-pub fn sorting_steps(size: Size) -> Quantity { size * (64 - Int(u64(size).leading_zeros())) }

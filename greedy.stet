@@ -2,14 +2,15 @@
 // the budget is too small for a search.
 
 import ./basket { Item, Slot }
-import ./budget { Budget, sorting_steps }
+import ./budget { Budget }
 import ./contests { Contest }
 import ./grouping {
   Bundle, Pick, bundle_if_cheaper, is_allowed, picks_repeat, times_used, units_bundled,
   units_in_slot, units_picked,
 }
 
-// `shelves` has the items of each category, and `left` has each item's units that aren't bundled.
+// `shelves` has the items of each category that may have units left, with the dearest last. `left`
+// has each item's units that aren't bundled.
 type Basket { contest: read Contest, shelves: Map<Str, List<Size>>, left: List<Int> }
   claim @left.size == @contest.items.size and @left.all(units => units >= 0)
   claim are_shelved(@shelves, @contest.items)
@@ -20,8 +21,14 @@ spec fn are_shelved(shelves: Map<Str, List<Size>>, items: [Item]) -> Bool {
   }
 }
 
-// The items that a slot accepts and that may have units left, with the dearest last.
-data Candidates { slot: Size, count: Int, items: List<Size> }
+// The items that a slot accepts and that may have units left. Listing them for every slot could use
+// up the budget, so there's just a cursor on each of its shelves, which hold `choice` items in all.
+data Candidates { slot: Size, count: Int, choice: Int, cursors: Heap<Cursor> }
+
+// The item at a position on the shelf of one of a slot's categories.
+data Cursor { category: Size, position: Size, item: Size }
+
+fn is_dearer(a: Cursor, b: Cursor) -> Bool { a.item < b.item }
 
 // There's one list for each slot, in any order.
 spec fn are_candidates(all: [Candidates], slots: [Slot], items: [Item]) -> Bool {
@@ -30,9 +37,15 @@ spec fn are_candidates(all: [Candidates], slots: [Slot], items: [Item]) -> Bool 
 }
 
 spec fn Candidates.are_accepted(self, slots: [Slot], items: [Item]) -> Bool {
-  @slot < slots.size
-    and @count > 0
-    and every at in @items { at < items.size and slots[@slot].takes(items[at]) }
+  @slot < slots.size and @count > 0 and are_for_slot(@cursors.items(), slots[@slot], items)
+}
+
+spec fn are_for_slot(cursors: [Cursor], slot: Slot, items: [Item]) -> Bool {
+  every cursor in cursors { cursor.is_for(slot, items) }
+}
+
+spec fn Cursor.is_for(self, slot: Slot, items: [Item]) -> Bool {
+  @item < items.size and slot.takes(items[@item])
 }
 
 spec fn units_wanted(all: [Candidates], slot: Int) -> Int {
@@ -88,7 +101,7 @@ pub fn add_bundles(contest: Contest, edit bundles: List<Bundle>, edit budget: Bu
 
 fn Basket.new(contest: Contest) -> Basket {
   var shelves = Map<Str, List<Size>>()
-  for at, item in contest.items {
+  for at, item in reverse contest.items {
     for category in item.categories { shelves.get_or_insert(category, []).push(at) }
   }
 
@@ -96,7 +109,7 @@ fn Basket.new(contest: Contest) -> Basket {
 }
 
 // The slots with the least choice come first, so that others don't take the items that they need.
-fn Basket.candidates(self, slots: [Slot], edit budget: Budget) -> List<Candidates> {
+fn Basket.candidates(edit self, slots: [Slot], edit budget: Budget) -> List<Candidates> {
   claim if succeeds { are_candidates(result, slots, @contest.items) }
 
   var all = List<Candidates>()
@@ -106,28 +119,49 @@ fn Basket.candidates(self, slots: [Slot], edit budget: Budget) -> List<Candidate
       units_wanted(all, other) == if other < at { slots[other].count } else { 0 }
     }
 
-    var items = List<Size>()
-    for category in slot.accepts {
-      invariant every item in items {
-        item < @contest.items.size and slot.takes(@contest.items[item])
-      }
+    budget.spend(steps_per_shelf * slot.accepts.size)
+    for category in slot.accepts { @drop_used_up(category) }
 
-      budget.spend(@shelves[category].size)
-      items.extend(@shelves[category])
-    }
-
-    if slot.accepts.size > 1 {
-      budget.spend(sorting_steps(items.size))
-      items.sort()
-      items.dedup()
-    }
-
-    items.reverse()
-    all.push(Candidates { slot: at, count: slot.count, items })
+    choice = slot.accepts.sum(category => @shelves[category].size)
+    all.push(Candidates { slot: at, count: slot.count, choice, cursors: @first_cursors(slot) })
   }
 
-  all.sort_by(candidates => candidates.items.size)
+  all.sort_by(candidates => candidates.choice)
   all
+}
+
+// This saves each later rule from passing over the same items again.
+fn Basket.drop_used_up(edit self, category: Str) {
+  edit shelf = @shelves[category]
+  while shelf.last() is some(item) and @left[item] == 0 { _ = shelf.pop() }
+}
+
+fn Basket.first_cursors(self, slot: Slot) -> Heap<Cursor> {
+  claim are_for_slot(result.items(), slot, @contest.items)
+
+  var cursors = List<Cursor>()
+  for category, name in slot.accepts {
+    if @cursor_below(slot, category, @shelves[name].size) is some(cursor) { cursors.push(cursor) }
+  }
+
+  Heap.of(cursors, is_dearer)
+}
+
+// Moves the dearest cursor on to the next item of its shelf.
+fn Basket.pass_over(self, edit cursors: Heap<Cursor>, slot: Slot) {
+  proved require are_for_slot(cursors.items(), slot, @contest.items)
+  claim are_for_slot(cursors.items(), slot, @contest.items)
+
+  dearest = cursors.pop(is_dearer) else panic("there's an item to pass over")
+  next = @cursor_below(slot, dearest.category, dearest.position) else return
+  cursors.push(next, is_dearer)
+}
+
+fn Basket.cursor_below(self, slot: Slot, category: Size, position: Size) -> Cursor? {
+  claim if result is some(cursor) { cursor.is_for(slot, @contest.items) }
+
+  if position == 0 { return none }
+  Cursor { category, position: position - 1, item: @shelves[slot.accepts[category]][position - 1] }
 }
 
 // The dearest bundle that's left for a rule, as many times as its items last. It takes nothing from
@@ -177,10 +211,10 @@ fn Basket.next_bundle(
       invariant every at in 0..@left.size { units_picked(picks, 1, at) == (picked.get(at) else 0) }
 
       budget.spend(steps_per_pick)
-      item = try candidates.items.last()
+      item = try candidates.cursors.peek()?.item
       units = min(missing, @left[item] - (picked.get(item) else 0))
       if units == 0 {
-        _ = candidates.items.pop()
+        @pass_over(edit candidates.cursors, @contest.rules[rule].slots[candidates.slot])
         continue
       }
 
@@ -206,4 +240,5 @@ fn Basket.next_bundle(
   bundle_if_cheaper(@contest.items, @contest.rules, rule, times, picks)
 }
 
+const steps_per_shelf = 10
 const steps_per_pick = 10

@@ -4,7 +4,7 @@
 
 import random
 import ./basis { Basis, magnitude }
-import ../budget { Budget, sorting_steps }
+import ../budget { Budget }
 import ./program { Multiple, Prices, Program, Range }
 
 // The best values, and prices that should show that none are better. If the ranges have no
