@@ -98,7 +98,7 @@ test "packs of billions of units are chosen as well as small ones" {
 
 test "a line that never runs out doesn't hide the single units of another" {
   items = [item(489, 7, "b"), item(185, 1_000_000_000_000_000, "a b")]
-  quote = choose(items, [rule(867, [slot(1, "a"), slot(3, "b")])])
+  quote = choose(items, [rule(867, [slot(1, "a"), slot(3, "a b")])])
   expect quote.saving == 2 * 785 + 177 and quote.is_best
 }
 
