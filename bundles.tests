@@ -108,3 +108,13 @@ test "a basket is bundled even if a thousand rules each accept thousands of its 
     List.filled_by(1000, at => rule(1000 + at, [slot(2, "{at % 4} {(at + 1) % 4} {(at + 2) % 4}")]))
   expect choose(items, rules).total == 3750 * 1000 + 1250 * 1001
 }
+
+// The greedy answer spends the keys on the first rule. The search then finds, in a few steps, 500
+// different bundles of 502 picks each.
+test "a small budget isn't spent on making a vast number of picks" {
+  items = [item(1, 500, "key"), item(1, 250_000, "a")] + List.filled(500, item(10, 1, "b"))
+  slots = [slot(1, "key"), slot(1, "b")] + List.filled(500, slot(1, "a"))
+  rules = [rule(0, [slot(1, "key")]), rule(500, slots)]
+  expect choose(items, rules, budget: 100_000).bundles.sum(bundle => bundle.picks.size) <= 100_000
+  expect choose(items, rules).saving == 5500
+}
