@@ -4,7 +4,7 @@
 pub module
 
 import ./basket { is_too_large, unbundled_total, usual_price }
-import ./grouping { is_allowed, none_saves_more, passes_check }
+import ./grouping { is_allowed, none_saves_more, passes_check, pick_count }
 import ./planner
 import ./shares { is_in_proportion, is_share_for_each, share_out }
 import ./till { most_saved_is_least_paid, none_costs_less, savings_come_off_total, till_total }
@@ -58,7 +58,8 @@ export fn choose(items: [Item], rules: [Rule], budget: Quantity = default_budget
   claim if succeeds and result.is_best { none_saves_more(items, rules, result.saving) }
   claim if succeeds and result.is_best { none_costs_less(items, rules, result.total) }
 
-  claim if succeeds { result.steps <= budget }
+  // The budget also limits how large a quote can be, and so the work of checking it and sharing it.
+  claim if succeeds { pick_count(result.bundles) <= result.steps <= budget }
 
   unbundled = unbundled_total(items)
   plan = planner.plan(items, rules, budget)
