@@ -58,7 +58,7 @@ Quantities hardly matter: what takes work is many rules that compete for the sam
 | Wholesale | 300 | 100 | 4 of 10 | 0.2 s |
 | Warehouse | 10,000 | 1,000 | 0 of 2 | 0.2 s |
 
-With 30 times the budget, every wholesale basket is proven best, and they save under 0.01% more. The warehouse baskets only get a greedy answer by default, and save 11% more with that larger budget, in 7 s and 620 MB. Reading the input, turning each better solution into bundles and writing the quote are outside the budget.
+With 30 times the budget, every wholesale basket is proven best, and they save under 0.01% more. The warehouse baskets only get a greedy answer by default, and save 11% more with that larger budget, in 7 s and 620 MB. Reading the input, and checking the quote and sharing it out, are outside the budget.
 
 It splits the basket into groups of rules that share items (contests.stet), and finds a greedy answer for each. Then it writes each group as an integer program (network.stet), and improves on that answer by branch and bound (solver/), keeping the cheapest grouping that it finds (attempt.stet). The rules are stated as claims on `choose` in bundles.stet, and the longer proofs are in proofs/.
 
@@ -71,7 +71,7 @@ These are proved for every quote that `choose` returns, whatever the basket and 
 - What the items pay adds up to the total exactly, and what they save adds up to the saving.
 - Savings are split in proportion. An item saves its picks' parts of their bundles' savings, by usual price, with each part rounded up or down to a whole unit.
 - No item pays less than nothing or more than its usual price, and it never saves more than the usual price of its bundled units.
-- `steps` is no more than the budget.
+- `steps` is no more than the budget, and a quote has no more picks than it took steps.
 
 It's also proved that a basket is refused just when it's too large, and that the search never replaces a grouping with a dearer one.
 

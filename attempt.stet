@@ -3,13 +3,13 @@
 import ./budget { Budget, OutOfBudget }
 import ./contests { Contest }
 import ./greedy
-import ./grouping { Bundle, is_allowed, none_saves_more, saving_of }
+import ./grouping { Bundle, is_allowed, none_saves_more, pick_count, saving_of }
 import ./network { Network, gain_of_flow, program_misses_no_grouping, solution_is_flow }
 import ./solver/program { total_gain }
 import ./solver/search { Search }
 
-// The search starts once the greedy answer is complete. Between calls, all of its finds have been
-// read.
+// The search starts once the greedy answer is complete, and is dropped if the budget runs out.
+// Between calls, all of its finds have been read.
 pub type Attempt {
   pub readonly contest: Contest,
   network: Network,
@@ -36,16 +36,18 @@ pub fn Attempt.new(take contest: Contest) -> Attempt {
 
 pub fn Attempt.start(edit self, edit budget: Budget) {
   require @cheapest.is_empty(), @search is none
+  claim pick_count(@cheapest) <= old budget.left - budget.left
 
   greedy.add_bundles(@contest, edit @cheapest, edit budget)
   @search = Search.new(@network.program(@contest), @cheapest.sum(bundle => bundle.saving))
 }
 
-// Explores one branch, and keeps what that finds even if the budget runs out partway.
+// Explores one branch, and keeps what that finds, unless the budget runs out first.
 pub fn Attempt.advance(edit self, edit budget: Budget) {
-  edit search = @search else panic("the search has started")
-  var stop: OutOfBudget? = none
-  search.advance(edit budget) catch failure { stop = failure }
+  claim pick_count(@cheapest) - pick_count(old @cheapest) <= old budget.left - budget.left
+
+  var search = @search.take() else panic("the search is under way")
+  search.advance(edit budget)
 
   prove every solution in search.frontier.finds {
     @network.is_flow(@contest, solution)
@@ -54,30 +56,43 @@ pub fn Attempt.advance(edit self, edit budget: Budget) {
     solution_is_flow(@network, @contest, search.frontier.original, solution)
   }
 
-  keep_cheapest(edit @cheapest, search.take_finds(), @network, @contest)
-  if stop is some(failure) { fail failure }
+  keep_cheapest(edit @cheapest, read_each(search.take_finds(), @network, @contest, edit budget))
+  @search = search
 }
 
 // A solution's bundles save more than it gains if any that lose money are left out. So the one that
 // gains most may not be the cheapest, and each has to be read.
-fn keep_cheapest(
-  edit kept: List<Bundle>,
+fn read_each(
   solutions: [List<Int>],
   network: Network,
   contest: Contest,
-) {
+  edit budget: Budget,
+) -> List<List<Bundle>> {
   proved require network.is_for(contest),
     every solution in solutions { network.is_flow(contest, solution) }
-  proved require is_allowed(contest.items, contest.rules, kept)
-  claim is_allowed(contest.items, contest.rules, kept) and saving_of(kept) >= saving_of(old kept)
-  claim every solution in solutions {
-    saving_of(kept) >= saving_of(network.bundles(contest, solution))
+  claim budget.left <= old budget.left
+  claim if succeeds {
+    result.size == solutions.size and every at, found in result {
+      is_allowed(contest.items, contest.rules, found)
+        and saving_of(found) >= gain_of_flow(contest, solutions[at])
+        and pick_count(found) <= old budget.left - budget.left
+    }
   }
 
-  claim every solution in solutions { saving_of(kept) >= gain_of_flow(contest, solution) }
-
+  var groupings = List<List<Bundle>>()
   for solution in solutions {
-    found = network.bundles(contest, solution)
+    groupings.push(network.bundles(contest, solution, edit budget))
+  }
+
+  groupings
+}
+
+fn keep_cheapest(edit kept: List<Bundle>, take groupings: List<List<Bundle>>) {
+  claim kept == old kept or (old groupings).has(kept)
+  claim saving_of(kept) >= saving_of(old kept)
+  claim every found in old groupings { saving_of(kept) >= saving_of(found) }
+
+  for found in take groupings {
     if found.sum(bundle => bundle.saving) >= kept.sum(bundle => bundle.saving) { kept = found }
   }
 }
@@ -96,7 +111,7 @@ pub fn Attempt.is_finished(self) -> Bool {
 }
 
 pub fn Attempt.bundles_in_basket(self) -> List<Bundle> {
-  claim @contest.are_same_bundles(@cheapest, result)
+  claim @contest.are_same_bundles(@cheapest, result) and pick_count(result) == pick_count(@cheapest)
 
   @cheapest.map(bundle => @contest.in_basket(bundle))
 }

@@ -7,6 +7,9 @@ pub type Budget { pub readonly left: Quantity }
 
 pub data OutOfBudget {}
 
+// The cost of putting some units of an item in a slot.
+pub const steps_per_pick = 10
+
 pub fn Budget.new(steps: Quantity) -> Budget { Budget { left: steps } }
 
 // Pays for a piece of work. Failing stops the search, which keeps the best that it has found.

@@ -2,10 +2,10 @@
 // the budget is too small for a search.
 
 import ./basket { Item, Slot }
-import ./budget { Budget }
+import ./budget { Budget, steps_per_pick }
 import ./contests { Contest }
 import ./grouping {
-  Bundle, Pick, bundle_if_cheaper, is_allowed, picks_repeat, times_used, units_bundled,
+  Bundle, Pick, bundle_if_cheaper, is_allowed, pick_count, picks_repeat, times_used, units_bundled,
   units_in_slot, units_picked,
 }
 
@@ -57,6 +57,7 @@ spec fn units_wanted(all: [Candidates], slot: Int) -> Int {
 pub fn add_bundles(contest: Contest, edit bundles: List<Bundle>, edit budget: Budget) {
   require bundles.is_empty()
   claim is_allowed(contest.items, contest.rules, bundles)
+  claim pick_count(bundles) <= old budget.left - budget.left
 
   var basket = Basket.new(contest)
   var ranking = List<(F64, Size)>()
@@ -77,6 +78,7 @@ pub fn add_bundles(contest: Contest, edit bundles: List<Bundle>, edit budget: Bu
     }
 
     invariant every later in done..ranking.size { times_used(bundles, ranking[later].1) == 0 }
+    invariant pick_count(bundles) <= old budget.left - budget.left
 
     rule = contest.rules[at]
     var candidates = basket.candidates(rule.slots, edit budget)
@@ -90,6 +92,7 @@ pub fn add_bundles(contest: Contest, edit bundles: List<Bundle>, edit budget: Bu
       invariant every later in done + 1..ranking.size { times_used(bundles, ranking[later].1) == 0 }
       invariant if rule.limit is some(limit) { times_used(bundles, at) + uses_left == limit }
       invariant are_candidates(candidates, rule.slots, contest.items)
+      invariant pick_count(bundles) <= old budget.left - budget.left
 
       bundle = basket.next_bundle(at, edit candidates, uses_left, edit budget) else break
       bundle.take_from(edit basket.left)
@@ -111,6 +114,7 @@ fn Basket.new(contest: Contest) -> Basket {
 // The slots with the least choice come first, so that others don't take the items that they need.
 fn Basket.candidates(edit self, slots: [Slot], edit budget: Budget) -> List<Candidates> {
   claim if succeeds { are_candidates(result, slots, @contest.items) }
+  claim budget.left <= old budget.left
 
   var all = List<Candidates>()
   for at, slot in slots {
@@ -176,11 +180,13 @@ fn Basket.next_bundle(
   spec wanted = @contest.rules[rule].slots
 
   proved require rule < @contest.rules.size, are_candidates(slots, wanted, @contest.items)
+  claim budget.left <= old budget.left
   claim if succeeds and result is some(bundle) {
     are_candidates(slots, wanted, @contest.items)
       and bundle.is_complete(@contest.items, @contest.rules)
       and bundle.rule == rule
       and bundle.times <= max_times
+      and bundle.picks.size <= old budget.left - budget.left
       and every at, units in @left { units_picked(bundle.picks, bundle.times, at) <= units }
   }
 
@@ -241,4 +247,3 @@ fn Basket.next_bundle(
 }
 
 const steps_per_shelf = 10
-const steps_per_pick = 10

@@ -50,7 +50,11 @@ pub spec fn none_saves_more(items: [Item], rules: [Rule], saving: Int) -> Bool {
 
 pub spec fn saving_of(bundles: [Bundle]) -> Int { bundles.sum(bundle => bundle.saving) }
 
-pub spec fn pick_count(bundles: [Bundle]) -> Int { bundles.sum(bundle => bundle.picks.size) }
+pub spec fn pick_count(bundles: [Bundle]) -> Int {
+  claim result >= 0
+
+  bundles.sum(bundle => bundle.picks.size)
+}
 
 pub spec fn units_bundled(bundles: [Bundle], item: Int) -> Int {
   bundles.sum(bundle => units_picked(bundle.picks, bundle.times, item))

@@ -1,9 +1,10 @@
 // Moves units between piles, and deals them into bundles, without losing or making up any.
 
 import ./basket { Count, Item, Quantity, Rule, Slot, overlap }
+import ./budget { Budget, steps_per_pick }
 import ./grouping {
-  Bundle, Pick, bundle_if_cheaper, fills, saving_of, times_used, units_bundled, units_in_slot,
-  units_picked, usual_price_of,
+  Bundle, Pick, bundle_if_cheaper, fills, pick_count, saving_of, times_used, units_bundled,
+  units_in_slot, units_picked, usual_price_of,
 }
 
 // Some units of one item. In a pile of these, the last is taken first.
@@ -121,12 +122,17 @@ pub fn deal(
   rule: Size,
   uses: Quantity,
   take piles: List<List<Lot>>,
+  edit budget: Budget,
 ) -> List<Bundle> {
   proved require rule < rules.size, are_ready(piles, items, rules[rule].slots, uses)
-  claim every bundle in result { bundle.rule == rule and bundle.is_complete(items, rules) }
-  claim times_used(result, rule) <= uses
-  claim every at in 0..items.size { units_bundled(result, at) <= total_units_of(old piles, at) }
-  claim saving_of(result) >= total_worth(old piles, items) - rules[rule].price * uses
+  claim budget.left <= old budget.left
+  claim if succeeds {
+    (every bundle in result { bundle.rule == rule and bundle.is_complete(items, rules) })
+      and times_used(result, rule) <= uses
+      and (every at in 0..items.size { units_bundled(result, at) <= total_units_of(old piles, at) })
+      and saving_of(result) >= total_worth(old piles, items) - rules[rule].price * uses
+      and pick_count(result) <= old budget.left - budget.left
+  }
 
   slots = rules[rule].slots
   var bundles = List<Bundle>(), uses_left = uses
@@ -142,6 +148,7 @@ pub fn deal(
 
     times = repeats(piles, slots, uses_left)
     picks = take_picks(edit piles, slots, times, items)
+    budget.spend(steps_per_pick * picks.size)
     if bundle_if_cheaper(items, rules, rule, times, picks) is some(bundle) { bundles.push(bundle) }
     uses_left -= times
   }

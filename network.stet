@@ -5,10 +5,11 @@
 part proofs/capacities, proofs/flows, proofs/routes, proofs/shortages
 
 import ./basket { Item, Quantity, Rule, Slot }
+import ./budget { Budget, steps_per_pick }
 import ./contests { Contest }
 import ./grouping {
-  Bundle, Pick, is_allowed, none_saves_more, saving_of, times_used, units_bundled, units_in_slot,
-  units_picked, usual_price_of,
+  Bundle, Pick, is_allowed, none_saves_more, pick_count, saving_of, times_used, units_bundled,
+  units_in_slot, units_picked, usual_price_of,
 }
 import ./lots {
   Lot, are_divided, are_ready, deal, dearest_last, empty_piles_are_worthless, take_units,
@@ -194,10 +195,17 @@ fn rule_entries(rule: Rule, owners: [Size]) -> List<Entry> {
 
 // Follows a solution's units from the items to the slots. Any bundle that saves nothing is left
 // out, which can only lower the total.
-pub fn Network.bundles(self, contest: Contest, solution: [Int]) -> List<Bundle> {
+pub fn Network.bundles(
+  self,
+  contest: Contest,
+  solution: [Int],
+  edit budget: Budget,
+) -> List<Bundle> {
   proved require @is_for(contest), @is_flow(contest, solution)
-  claim is_allowed(contest.items, contest.rules, result)
-  claim saving_of(result) >= gain_of_flow(contest, solution)
+  claim budget.left <= old budget.left
+  claim if succeeds { is_allowed(contest.items, contest.rules, result) }
+  claim if succeeds { saving_of(result) >= gain_of_flow(contest, solution) }
+  claim if succeeds { pick_count(result) <= old budget.left - budget.left }
 
   spec flow = flow_in(solution, contest)
   var piles = @supply(contest, solution)
@@ -228,8 +236,9 @@ pub fn Network.bundles(self, contest: Contest, solution: [Int]) -> List<Bundle> 
       rules_have_enough(self, contest, solution, pool, at + 1)
     }
 
+    budget.spend(steps_per_pick * contest.rules[at].slots.size)
     slots = @take_for_slots(edit piles, contest, at, solution[at])
-    dealt = deal(contest.items, contest.rules, at, solution[at], slots)
+    dealt = deal(contest.items, contest.rules, at, solution[at], slots, edit budget)
     bundles.append(dealt)
   }
 

@@ -6,6 +6,11 @@ const sample = Contest {
   rules: [rule(12, [slot(1, "a"), slot(1, "a")], limit: 3), rule(9, [slot(2, "a b")])],
 }
 
+fn bundles_for(solution: [Int]) -> List<Bundle> {
+  var budget = Budget.new(1000)
+  Network.new(sample).bundles(sample, solution, edit budget)
+}
+
 fn picks_of(bundle: Bundle) -> (Size, Int, List<(Size, Int)>) {
   (bundle.rule, bundle.times, bundle.picks.map(pick => (pick.item, Int(pick.units))))
 }
@@ -20,19 +25,19 @@ test "a solution's gain is what its bundles save" {
   solution = [2, 3, 5, 4, 1, 0, 5, 0, 6]
   expect network.program(sample).gain_of(solution) == 34
 
-  bundles = network.bundles(sample, solution)
+  bundles = bundles_for(solution)
   expect bundles.sum(bundle => bundle.saving) == 34
   expect bundles.map(picks_of)
     == [(0, 2, [(1, 1), (1, 1)]), (1, 2, [(0, 2)]), (1, 1, [(0, 1), (2, 1)])]
 }
 
 test "units of one item that come by two routes make one pick" {
-  bundles = Network.new(sample).bundles(sample, [0, 1, 2, 0, 0, 1, 1, 1, 1])
+  bundles = bundles_for([0, 1, 2, 0, 0, 1, 1, 1, 1])
   expect bundles.map(picks_of) == [(1, 1, [(0, 2)])]
 }
 
 test "a bundle that costs more than its items is left out" {
-  bundles = Network.new(sample).bundles(sample, [0, 2, 2, 0, 2, 0, 2, 0, 4])
+  bundles = bundles_for([0, 2, 2, 0, 2, 0, 2, 0, 4])
   expect bundles.map(picks_of) == [(1, 1, [(0, 2)])]
 }
 

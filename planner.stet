@@ -4,7 +4,7 @@ import ./attempt { Attempt }
 import ./basket { Item, Quantity, Rule }
 import ./budget { Budget, OutOfBudget }
 import ./contests { Contest, best_of_each_is_best, is_split, same_bundles_are_allowed, split }
-import ./grouping { Bundle, is_allowed, none_saves_more, saving_of }
+import ./grouping { Bundle, is_allowed, none_saves_more, pick_count, saving_of }
 
 pub data Plan { bundles: List<Bundle>, is_best: Bool, steps: Quantity }
 
@@ -12,6 +12,7 @@ pub data Plan { bundles: List<Bundle>, is_best: Bool, steps: Quantity }
 pub fn plan(items: [Item], rules: [Rule], max_steps: Quantity) -> Plan {
   claim is_allowed(items, rules, result.bundles)
   claim if result.is_best { none_saves_more(items, rules, saving_of(result.bundles)) }
+  claim pick_count(result.bundles) <= result.steps
 
   var parts = split(items, rules)
   parts.sort_by(contest => contest.items.size + contest.rules.size)
@@ -20,7 +21,7 @@ pub fn plan(items: [Item], rules: [Rule], max_steps: Quantity) -> Plan {
   spec all_parts = parts
   var attempts = List<Attempt>()
   for done, contest in take parts {
-    invariant are_for(attempts, all_parts[..done])
+    invariant are_for(attempts, all_parts[..done]) and picks_in(attempts) == 0
 
     attempts.push(Attempt.new(contest))
   }
@@ -52,10 +53,15 @@ spec fn savings_of(attempts: [Attempt]) -> List<Int> {
   attempts.map(attempt => saving_of(attempt.cheapest))
 }
 
+spec fn picks_in(attempts: [Attempt]) -> Int {
+  attempts.sum(attempt => pick_count(attempt.cheapest))
+}
+
 // Every contest gets a greedy answer before any is searched. Then the searches take turns, so that
 // a hard one can't keep the budget from the others.
 fn work_on(edit attempts: [Attempt], edit budget: Budget) {
   claim are_for(attempts, contests_of(old attempts))
+  claim picks_in(attempts) - picks_in(old attempts) <= old budget.left - budget.left
 
   for edit attempt in attempts { attempt.start(edit budget) }
 
@@ -71,6 +77,7 @@ fn work_on(edit attempts: [Attempt], edit budget: Budget) {
 fn cheapest_bundles(attempts: [Attempt], items: [Item], rules: [Rule]) -> List<Bundle> {
   proved require is_split(contests_of(attempts), items, rules)
   claim is_allowed(items, rules, result) and saving_of(result) == savings_of(attempts).sum()
+  claim pick_count(result) == picks_in(attempts)
 
   var bundles = List<Bundle>()
   for done, attempt in attempts {

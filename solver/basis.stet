@@ -92,6 +92,8 @@ pub fn Basis.prices_for(self, take targets: List<F64>, edit budget: Budget) -> L
 
 // What each column costs at these prices.
 pub fn Basis.costs_at(self, prices: [F64], edit budget: Budget) -> List<F64> {
+  claim budget.left <= old budget.left
+
   budget.spend(@columns.size)
   var costs = List.filled(@columns.size, 0.0)
   for row, price in prices {
@@ -117,6 +119,8 @@ pub fn Basis.is_worn(self) -> Bool { @exchanges > 30 + @rows.size / 8 }
 // Works out the inverse again. The members may change places, and a filler replaces any that
 // rounding errors had let in although it depends on the others.
 pub fn Basis.rebuild(edit self, edit budget: Budget) {
+  claim budget.left <= old budget.left
+
   first_filler = @columns.size - @rows.size
   var waiting = @members.filter(column => column < first_filler)
   waiting.sort_by(column => @columns[column].size)  // This keeps the inverse sparse.

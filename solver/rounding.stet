@@ -15,6 +15,8 @@ pub fn round_off(
   to_beat: Int,
   edit budget: Budget,
 ) -> List<Int>? {
+  claim budget.left <= old budget.left
+
   var relaxation = simplex.solve(ranges, edit budget)
   while relaxation.might_beat(to_beat) {
     column = keep_whole_parts(edit ranges[..decision_count], relaxation.values)

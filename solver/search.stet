@@ -48,7 +48,7 @@ pub fn Search.new(take program: Program, to_beat: Int) -> Search {
 // advanced again.
 pub fn Search.advance(edit self, edit budget: Budget) {
   require not @frontier.is_finished()
-  claim @frontier.follows(old @frontier)
+  claim @frontier.follows(old @frontier) and budget.left <= old budget.left
 
   if @descent == 0 { @move_to_most_hopeful(edit budget) }
   branch = @frontier.current()
@@ -73,7 +73,7 @@ pub fn Search.advance(edit self, edit budget: Budget) {
 pub fn Search.take_finds(edit self) -> List<List<Int>> { @frontier.take_finds() }
 
 fn Search.choose_cut(edit self, values: [F64], edit budget: Budget) -> Cut {
-  claim @frontier.follows(old @frontier)
+  claim @frontier.follows(old @frontier) and budget.left <= old budget.left
 
   branch = @frontier.current()
   cut = @history.cut_at_fraction(@cuttable, branch.ranges, values)
@@ -83,7 +83,7 @@ fn Search.choose_cut(edit self, values: [F64], edit budget: Budget) -> Cut {
 }
 
 fn Search.cut_sum_instead(edit self, column: Size, values: [F64], edit budget: Budget) -> Cut? {
-  claim @frontier.follows(old @frontier)
+  claim @frontier.follows(old @frontier) and budget.left <= old budget.left
 
   terms = try @simplex.steady_sum(column, edit budget)
   if not @sum_columns.has(terms) {
@@ -109,7 +109,7 @@ fn Search.move_to_most_hopeful(edit self, edit budget: Budget) {
 
 // This pays most at the start, so it's tried less and less often.
 fn Search.try_rounding(edit self, edit budget: Budget) {
-  claim @frontier.follows(old @frontier)
+  claim @frontier.follows(old @frontier) and budget.left <= old budget.left
 
   found = round_off(
     edit @simplex,

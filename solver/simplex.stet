@@ -60,6 +60,8 @@ pub fn Simplex.new(program: Program) -> Simplex {
 }
 
 pub fn Simplex.solve(edit self, ranges: [Range], edit budget: Budget) -> Relaxation {
+  claim budget.left <= old budget.left
+
   for at, range in ranges {
     edit variable = @variables[at]
     (variable.low, variable.high) = (F64(range.low), F64(range.high))
@@ -174,6 +176,8 @@ fn Simplex.furthest_out(self) -> Size? {
 // Moves a member to the end of its range, at the least loss, and takes it out of the basis. If no
 // values of the other columns get it there, this returns the prices that show so.
 fn Simplex.bring_into_range(edit self, position: Size, edit budget: Budget) -> Prices? {
+  claim budget.left <= old budget.left
+
   budget.spend(2 * @variables.size + 3 * @basis.members.size)
   leaving = @basis.members[position]
   excess = @variables[leaving].excess()
@@ -213,6 +217,8 @@ fn Simplex.cheapest_moves(
   excess: F64,
   edit budget: Budget,
 ) -> (List<Size>, Size)? {
+  claim budget.left <= old budget.left
+
   min_pivot = @basis.min_pivot()
   var moves = List<(F64, Size)>()
   for at, effect in effects {
