@@ -72,10 +72,20 @@ fn many_slots() {
   quote("many slots", items, rules, result => result.saving > 0)
 }
 
+// One item is in every bundle, and its slot only accepts the last of its categories.
+fn many_categories() {
+  size = 150_000
+  tagged = item(10, size, List.filled_by(size, at => "tag {at}") + ["a"])
+  items = [tagged] + List.filled(size, item(10, 1, ["b"]))
+  rules = [rule(15, [Slot { accepts: ["a"] }, Slot { accepts: ["b"] }])]
+  quote("many categories", items, rules, result => result.saving == 5 * size and result.is_best)
+}
+
 fn main() {
   many_lines()
   many_contests()
   one_wide_slot()
   many_rules_for_one_item()
   many_slots()
+  many_categories()
 }
