@@ -72,13 +72,21 @@ fn many_slots() {
   quote("many slots", items, rules, result => result.saving > 0)
 }
 
-// One item is in every bundle, and its slot only accepts the last of its categories.
+// One item is in every bundle, and has only its last category in common with its slot. Its list,
+// the slot's or both may be long, and the bundles may differ by their other item or by their rule.
 fn many_categories() {
   size = 150_000
-  tagged = item(10, size, List.filled_by(size, at => "tag {at}") + ["a"])
-  items = [tagged] + List.filled(size, item(10, 1, ["b"]))
-  rules = [rule(15, [Slot { accepts: ["a"] }, Slot { accepts: ["b"] }])]
-  quote("many categories", items, rules, result => result.saving == 5 * size and result.is_best)
+  for (tags, codes, rule_count) in [(size, 0, 1), (0, size, 1), (size, size, 1), (size, 0, size)] {
+    tagged = item(10, size, List.filled_by(tags, at => "tag {at}") + ["a"])
+    accepts = List.filled_by(codes, at => "code {at}") + ["a"]
+    pair = rule(15, [Slot { accepts }, Slot { accepts: ["b"] }])
+    quote(
+      "{tags} tags, {codes} codes and {rule_count} rules",
+      [tagged] + List.filled(size, item(10, 1, ["b"])),
+      List.filled(rule_count, Rule { ..pair, limit: size / rule_count }),
+      result => result.saving == 5 * size and result.is_best,
+    )
+  }
 }
 
 fn main() {
