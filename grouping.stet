@@ -126,36 +126,58 @@ pub fn passes_check(items: [Item], rules: [Rule], bundles: [Bundle]) -> Bool {
 fn are_complete(items: [Item], rules: [Rule], bundles: [Bundle]) -> Bool {
   claim result == every bundle in bundles { bundle.is_complete(items, rules) }
 
-  accepted = rules.map(rule => rule.slots.map(slot => Set.of(slot.accepts)))
-  bundles.all(bundle => {
-    bundle.rule < rules.size and bundle.follows(rules[bundle.rule], items, accepted[bundle.rule])
-  })
+  are_accepted(items, rules, bundles)
+    and bundles.all(
+      bundle => bundle.rule < rules.size and bundle.adds_up(rules[bundle.rule], items)
+    )
 }
 
-// `accepted` has the categories of each of the rule's slots.
-fn Bundle.follows(self, rule: Rule, items: [Item], accepted: [Set<Text>]) -> Bool {
-  proved require accepted.size == rule.slots.size
-  proved require every at, slot in rule.slots {
-    every category: Text { accepted[at].has(category) == slot.accepts.has(category) }
+// Both lists of categories may be long, so they're compared once, however many bundles have the
+// same item in the same slot.
+fn are_accepted(items: [Item], rules: [Rule], bundles: [Bundle]) -> Bool {
+  claim result == every bundle in bundles {
+    every pick in bundle.picks { is_accepted(items, rules, bundle.rule, pick.slot, pick.item) }
   }
 
+  accepted = rules.map(rule => rule.slots.map(slot => Set.of(slot.accepts)))
+  categories = items.map(item => Set.of(item.categories))
+  var checked = Set<(Size, Size, Size)>()
+  for at, Bundle { rule, picks, .. } in bundles {
+    invariant every bundle in bundles[..at] {
+      every pick in bundle.picks { is_accepted(items, rules, bundle.rule, pick.slot, pick.item) }
+    }
+
+    for done, Pick { slot, item, .. } in picks {
+      invariant every pick in picks[..done] {
+        is_accepted(items, rules, rule, pick.slot, pick.item)
+      }
+
+      invariant every known in checked { is_accepted(items, rules, known.0, known.1, known.2) }
+
+      if checked.has((rule, slot, item)) { continue }
+      if rule >= rules.size or slot >= accepted[rule].size or item >= items.size { return false }
+      if not accepted[rule][slot].has_any(categories[item]) { return false }
+      checked.add((rule, slot, item))
+    }
+  }
+
+  true
+}
+
+spec fn is_accepted(items: [Item], rules: [Rule], rule: Size, slot: Size, item: Size) -> Bool {
+  rule < rules.size and Pick { slot, item, units: 1 }.fits(items, rules[rule].slots)
+}
+
+// It has the right number of units in each slot, and the right saving.
+fn Bundle.adds_up(self, rule: Rule, items: [Item]) -> Bool {
   claim result
-    == (fills(@picks, items, rule.slots)
+    == ((every at, slot in rule.slots { units_in_slot(@picks, at) == slot.count })
       and @saving > 0
       and @saving == usual_price_of(@picks, @times, items) - rule.price * @times)
 
-  are_accepted(@picks, items, accepted)
-    and match_counts(@picks, rule.slots)
+  match_counts(@picks, rule.slots)
     and @saving > 0
     and @saving == @usual_prices(items).sum() - rule.price * @times
-}
-
-fn are_accepted(picks: [Pick], items: [Item], accepted: [Set<Text>]) -> Bool {
-  picks.all(pick => {
-    pick.slot < accepted.size
-      and pick.item < items.size
-      and items[pick.item].categories.any(category => accepted[pick.slot].has(category))
-  })
 }
 
 fn match_counts(picks: [Pick], slots: [Slot]) -> Bool {
