@@ -46,6 +46,12 @@ test "categories that the same slots accept are merged" {
   expect contest.rules == [rule(1, [slot(1, "a c"), slot(1, "c")])]
 }
 
+test "merging doesn't copy one long name to every item" {
+  items = [item(5, 1, "a_very_long_name"), item(5, 1, "b"), item(5, 1, "c")]
+  [contest] = split(items, [rule(1, [slot(1, "a_very_long_name b c")])]) else panic("one contest")
+  expect contest.items == List.filled(3, item(5, 1, "b"))
+}
+
 test "a contest's bundle is renumbered for the basket" {
   contest = Contest { item_positions: [7, 4], rule_positions: [3] }
   bundle = contest.in_basket(Bundle {
