@@ -87,6 +87,9 @@ fn merged_names(rules: [Rule]) -> Map<Text, Text> {
     every slot in rule.slots { treats_alike(slot, result) }
   }
 
+  // Renaming can't make a basket take more memory.
+  claim every category, name in result { name.size <= category.size }
+
   accepted_by = places_by_category(rules)
   var first_for_places = Map<List<Place>, Text>(), names = Map<Text, Text>()
   for category, places in accepted_by {
