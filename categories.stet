@@ -5,9 +5,9 @@ import ./basket { Item, Rule, Slot }
 // The position of a rule, and of one of its slots.
 type Place = (Size, Size)
 
-// Categories that are accepted by just the same slots all get the first one's name. So a slot that
-// lists a thousand product codes is as easy to search as one that names a single category. Each of
-// the items' categories has to be accepted by some slot.
+// Categories that are accepted by just the same slots all get the shortest one's name. So a slot
+// that lists a thousand product codes is as easy to search as one that names a single category.
+// Each of the items' categories has to be accepted by some slot.
 pub fn merge_categories(edit items: [Item], edit rules: [Rule]) {
   claim every at, item in old items { items[at].has_terms_of(item) }
   claim every at, rule in old rules {
@@ -91,12 +91,14 @@ fn merged_names(rules: [Rule]) -> Map<Text, Text> {
   claim every category, name in result { name.size <= category.size }
 
   accepted_by = places_by_category(rules)
-  var first_for_places = Map<List<Place>, Text>(), names = Map<Text, Text>()
+  shortest = shortest_by_places(accepted_by)
+  var names = Map<Text, Text>()
   for category, places in accepted_by {
-    invariant every known, name in first_for_places { accepted_by.get(name) == known }
-    invariant every other, name in names { accepted_by.get(other) == accepted_by.get(name) }
+    invariant every other, name in names {
+      accepted_by.get(other) == accepted_by.get(name) and name.size <= other.size
+    }
 
-    names[category] = first_for_places.get_or_insert(places, category)
+    names[category] = shortest[places]
   }
 
   prove every at, rule in rules {
@@ -108,6 +110,21 @@ fn merged_names(rules: [Rule]) -> Map<Text, Text> {
   }
 
   names
+}
+
+fn shortest_by_places(accepted_by: Map<Text, List<Place>>) -> Map<List<Place>, Text> {
+  claim every places, name in result { accepted_by.get(name) == places }
+  claim every category, places in accepted_by {
+    result.get(places) is some(name) and name.size <= category.size
+  }
+
+  var shortest = Map<List<Place>, Text>()
+  for category, places in accepted_by {
+    edit name = shortest.get_or_insert(places, category)
+    if category.size < name.size { name = category }
+  }
+
+  shortest
 }
 
 spec fn lists(accepted_by: Map<Text, List<Place>>, category: Text, place: Place) -> Bool {
