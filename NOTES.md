@@ -4,6 +4,7 @@
 - **Is a bundle always a fixed price?** The spec says that rules "offer a price for a combination", so there are no rules such as "10% off" or "cheapest one free".
 - **What does a usage limit limit?** It's taken as the most times that one rule may be used in one basket. A caller with a limit for each customer passes what's left of it.
 - **Which "total" do the shares add up to?** Both readings hold: what the items pay adds up to the total, and what they save adds up to the saving.
+- **How should a budget that's too small be shared?** Unrelated parts of a basket take turns, a branch at a time. One branch of a part with thousands of rules can take all that's left, and then a small part may save a few percent less than it would alone. Finishing the small parts first would mend that, but would let a hard small one starve a large one.
 
 ## Rules that must always hold
 1. No unit is used in two bundles.
@@ -11,7 +12,7 @@
 3. The total is the bundles' prices plus the usual price of everything else, and is never more than the unbundled price.
 4. The items' shares add up to the total exactly, in whole units of money, and no item pays less than nothing or more than its usual price. A bundle's saving is split in proportion to the usual prices of what's in it.
 5. An answer that's called the best can't be beaten by any grouping.
-6. The search stops when its budget is spent, and rules 1 to 5 hold however small that is.
+6. The search stops when its budget is spent, which pays for every bundle that it makes, and rules 1 to 5 hold however small that is.
 7. The search keeps the cheapest grouping that it has found, so a larger budget never gives a higher total.
 
 ## Other rules that a user would notice

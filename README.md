@@ -46,7 +46,7 @@ demo/main.stet prints a whole receipt. Build it with `stet build demo/main.stet 
 `choose` only fails, with `TooLarge`, if the basket's price or its number of units doesn't fit in an Int. The same arguments always give the same quote, and a larger budget never gives a higher total.
 
 ## How large a basket can be
-Quantities hardly matter: what takes work is many rules that compete for the same items. These are the random baskets of bench/main.stet, with the default budget.
+Quantities hardly matter, until they or the price of the basket reach about 10^14. What takes work is many rules that compete for the same items. These are the random baskets of bench/main.stet, with the default budget.
 
 | Basket | Lines | Rules | Proven best | Mean time |
 |-|-:|-:|-:|-:|
@@ -79,5 +79,5 @@ It's also proved that a basket is refused just when it's too large, and that the
 - **That `choose` returns.** The proofs are about calls that do. It checks each grouping again as it runs, and that check is proved never to turn one down. Nor can reading a solution run out of units. But an overflow or an index out of range, which would panic, isn't ruled out. The tests use numbers up to the limits of an Int.
 - **That the search finds the best, and says so.** The proofs would allow one that never bundled anything and never set `is_best`. The tests compare it with a model that tries every grouping of small baskets, with another for very large quantities, and with larger baskets that are built around a known lowest total.
 - **That a larger budget never gives a higher total.** That also needs a longer search to begin as a shorter one does. The tests stop small searches at every place that they can.
-- **That steps reflect the work done,** so that the budget limits the time. test/large.stet times very large baskets.
+- **That steps reflect the work done,** so that the budget limits the time. Only the picks are proved to be paid for. test/large.stet times very large baskets.
 - Which picks get the odd units of a saving, and the order of the bundles.

@@ -57,8 +57,8 @@ spec fn picks_in(attempts: [Attempt]) -> Int {
   attempts.sum(attempt => pick_count(attempt.cheapest))
 }
 
-// Every contest gets a greedy answer before any is searched. Then the searches take turns, so that
-// a hard one can't keep the budget from the others.
+// Every contest gets a greedy answer before any is searched. Then the searches take turns, a branch
+// at a time and the smallest first. One branch of a very large contest can take all that's left.
 fn work_on(edit attempts: [Attempt], edit budget: Budget) {
   claim are_for(attempts, contests_of(old attempts))
   claim picks_in(attempts) - picks_in(old attempts) <= old budget.left - budget.left
