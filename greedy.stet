@@ -193,7 +193,6 @@ fn Basket.next_bundle(
   var picks = List<Pick>(), picked = Map<Size, Int>()
   for done, edit candidates in slots {
     invariant are_candidates(slots, wanted, @contest.items)
-    invariant every later in done..slots.size { identical(slots[later], (old slots)[later]) }
     invariant every at, taken in picked { at < @left.size and taken > 0 }
     invariant every pick in picks { pick.fits(@contest.items, wanted) }
     invariant every at in 0..wanted.size {
@@ -205,16 +204,11 @@ fn Basket.next_bundle(
     var missing = candidates.count
     spec earlier = picks
     while missing > 0 {
-      invariant missing >= 0 and candidates.are_accepted(wanted, @contest.items)
-      invariant every at, taken in picked { at < @left.size and taken > 0 }
-      invariant every pick in picks { pick.fits(@contest.items, wanted) }
       invariant every at in 0..wanted.size {
         units_in_slot(picks, at)
           == units_in_slot(earlier, at)
             + if at == candidates.slot { candidates.count - missing } else { 0 }
       }
-
-      invariant every at in 0..@left.size { units_picked(picks, 1, at) == (picked.get(at) else 0) }
 
       budget.spend(steps_per_pick)
       item = try candidates.cursors.peek()?.item

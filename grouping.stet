@@ -142,11 +142,7 @@ fn are_accepted(items: [Item], rules: [Rule], bundles: [Bundle]) -> Bool {
   accepted = rules.map(rule => rule.slots.map(slot => Set.of(slot.accepts)))
   categories = items.map(item => Set.of(item.categories))
   var checked = Set<(Size, Size, Size)>()
-  for at, Bundle { rule, picks, .. } in bundles {
-    invariant every bundle in bundles[..at] {
-      every pick in bundle.picks { is_accepted(items, rules, bundle.rule, pick.slot, pick.item) }
-    }
-
+  for Bundle { rule, picks, .. } in bundles {
     for done, Pick { slot, item, .. } in picks {
       invariant every pick in picks[..done] {
         is_accepted(items, rules, rule, pick.slot, pick.item)

@@ -109,8 +109,6 @@ proof fn leaves_no_more_than_enters(network: Network, contest: Contest, flow: Fl
       contest.rules[at].slots.size,
     )
   }
-
-  at_pool_grows(network.starts(), flow.crossing, pool, 0, network.links.size)
 }
 
 proof fn is_within_capacity(network: Network, contest: Contest, flow: Flow, pool: Int, count: Int) {

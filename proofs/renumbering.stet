@@ -187,8 +187,6 @@ proof fn contest_saves_at_most(
   }
 
   chosen = contest.bundles_of(bundles)
-  prove every at in 0..items.size { units_bundled(chosen, at) <= units_bundled(bundles, at) }
-  prove every at in 0..rules.size { times_used(chosen, at) <= times_used(bundles, at) }
 
   // Part of an allowed grouping is allowed too, so it's one that the contest's search has covered.
   prove is_allowed(items, rules, chosen)

@@ -324,7 +324,6 @@ pub proof fn program_misses_no_grouping(
 
     // Each use takes a unit, so even the uses of a rule with no limit fit in an Int.
     smaller_amounts([], flow.supplied, quantities(contest), 0, contest.items.size)
-    prove flow.keeps_limits(contest)
     flow_is_solution(network, contest, written, flow)
   }
 }
