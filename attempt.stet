@@ -1,6 +1,6 @@
 // The work on one contest, and the cheapest grouping that it has found.
 
-import ./budget { Budget, OutOfBudget }
+import ./budget { Budget }
 import ./contests { Contest }
 import ./greedy
 import ./grouping { Bundle, is_allowed, none_saves_more, pick_count, saving_of }

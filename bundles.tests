@@ -84,7 +84,7 @@ test "a cheap grouping isn't replaced by a dearer one that's found later" {
   expect totals.reversed().is_sorted()
 }
 
-// One of each pack and two billion over cost 21 billion. Two small packs, as greed has it, cost 29.
+// The best is one of each pack. The greedy answer is two small ones, for a total of 29 billion.
 test "packs of billions of units are chosen as well as small ones" {
   billion = 1_000_000_000
   items = [item(5, 8 * billion, "day"), item(3, 3 * billion, "night")]

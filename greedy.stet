@@ -28,6 +28,7 @@ data Candidates { slot: Size, count: Int, choice: Int, cursors: Heap<Cursor> }
 // The item at a position on the shelf of one of a slot's categories.
 data Cursor { category: Size, position: Size, item: Size }
 
+// A contest's dearest items come first.
 fn is_dearer(a: Cursor, b: Cursor) -> Bool { a.item < b.item }
 
 // There's one list for each slot, in any order.
