@@ -4,9 +4,10 @@ import ./budget { Budget }
 import ./contests { Contest }
 import ./greedy
 import ./grouping { Bundle, is_allowed, none_saves_more, pick_count, saving_of }
-import ./network { Network, gain_of_flow, program_misses_no_grouping, solution_is_flow }
+import ./network { Network, program_misses_no_grouping, solution_is_flow }
 import ./solver/program { total_gain }
 import ./solver/search { Search }
+import ./tiers { first_tiers }
 
 // The search starts once the greedy answer is complete, and is dropped if the budget runs out.
 // Between calls, all of its finds have been read.
@@ -30,7 +31,7 @@ pub type Attempt {
   }
 
 pub fn Attempt.new(take contest: Contest) -> Attempt {
-  network = Network.new(contest)
+  network = Network.new(contest, first_tiers(contest.rules))
   Attempt { contest, network }
 }
 
@@ -51,7 +52,8 @@ pub fn Attempt.advance(edit self, edit budget: Budget) {
 
   prove every solution in search.frontier.finds {
     @network.is_flow(@contest, solution)
-      and gain_of_flow(@contest, solution) == total_gain(search.frontier.original.columns, solution)
+      and @network.gain_of_flow(@contest, solution)
+        == total_gain(search.frontier.original.columns, solution)
   } by {
     solution_is_flow(@network, @contest, search.frontier.original, solution)
   }
@@ -74,7 +76,7 @@ fn read_each(
   claim if succeeds {
     result.size == solutions.size and every at, found in result {
       is_allowed(contest.items, contest.rules, found)
-        and saving_of(found) >= gain_of_flow(contest, solutions[at])
+        and saving_of(found) >= network.gain_of_flow(contest, solutions[at])
         and pick_count(found) <= old budget.left - budget.left
     }
   }

@@ -6,6 +6,7 @@ import ./grouping {
   Bundle, Pick, bundle_if_cheaper, fills, pick_count, saving_of, times_used, units_bundled,
   units_in_slot, units_picked, usual_price_of,
 }
+import ./tiers { Portion, Tier, count_for, make_up }
 
 // Some units of one item. In a pile of these, the last is taken first.
 pub data Lot { item: Size, units: Count }
@@ -85,11 +86,22 @@ pub fn dearest_last(take pile: List<Lot>) -> List<Lot> {
   joined
 }
 
-// There's a pile for each slot, with just enough units that it accepts for this many bundles.
-pub spec fn are_ready(piles: [List<Lot>], items: [Item], slots: [Slot], uses: Int) -> Bool {
-  piles.size == slots.size and every at, slot in slots {
-    units_in(piles[at]) == slot.count * uses and has_only(piles[at], items, slot.accepts)
+// There's a pile for each portion, with just enough units that its slot accepts for this many
+// bundles.
+pub spec fn are_ready(
+  piles: [List<Lot>],
+  items: [Item],
+  slots: [Slot],
+  portions: [Portion],
+  uses: Int,
+) -> Bool {
+  piles.size == portions.size and every at, portion in portions {
+    units_in(piles[at]) == portion.count * uses and suits(piles[at], items, slots, portion)
   }
+}
+
+pub spec fn suits(pile: [Lot], items: [Item], slots: [Slot], portion: Portion) -> Bool {
+  portion.slot < slots.size and has_only(pile, items, slots[portion.slot].accepts)
 }
 
 pub spec fn total_units_of(piles: [List<Lot>], item: Int) -> Int {
@@ -114,42 +126,48 @@ pub spec fn are_divided(
     }
 }
 
-// Makes `uses` bundles from a pile for each of a rule's slots, with the dearest units in the first,
-// and returns those that save something.
+// Makes `uses` bundles from a pile for each of a tier's portions, with the dearest units in the
+// first, and returns those that save something.
 pub fn deal(
   items: [Item],
   rules: [Rule],
-  rule: Size,
+  tier: Tier,
   uses: Quantity,
   take piles: List<List<Lot>>,
   edit budget: Budget,
 ) -> List<Bundle> {
-  proved require rule < rules.size, are_ready(piles, items, rules[rule].slots, uses)
+  proved require tier.is_of(rules),
+    are_ready(piles, items, rules[tier.rule].slots, tier.portions, uses)
   claim budget.left <= old budget.left
   claim if succeeds {
-    (every bundle in result { bundle.rule == rule and bundle.is_complete(items, rules) })
-      and times_used(result, rule) <= uses
+    (every bundle in result {
+      bundle.rule == tier.rule and bundle.is_complete(items, rules)
+    })
+      and times_used(result, tier.rule) <= uses
       and (every at in 0..items.size { units_bundled(result, at) <= total_units_of(old piles, at) })
-      and saving_of(result) >= total_worth(old piles, items) - rules[rule].price * uses
+      and saving_of(result) >= total_worth(old piles, items) - rules[tier.rule].price * uses
       and pick_count(result) <= old budget.left - budget.left
   }
 
-  slots = rules[rule].slots
+  slots = rules[tier.rule].slots
   var bundles = List<Bundle>(), uses_left = uses
   while uses_left > 0 {
-    invariant are_ready(piles, items, slots, uses_left)
-    invariant times_used(bundles, rule) + uses_left <= uses
+    invariant are_ready(piles, items, slots, tier.portions, uses_left)
+    invariant times_used(bundles, tier.rule) + uses_left <= uses
     invariant every at in 0..items.size {
       units_bundled(bundles, at) + total_units_of(piles, at) <= total_units_of(old piles, at)
     }
 
     invariant saving_of(bundles) + total_worth(piles, items)
-      >= total_worth(old piles, items) - rules[rule].price * (uses - uses_left)
+      >= total_worth(old piles, items) - rules[tier.rule].price * (uses - uses_left)
 
-    times = repeats(piles, slots, uses_left)
-    picks = take_picks(edit piles, slots, times, items)
+    times = repeats(piles, tier.portions, uses_left)
+    picks = take_picks(edit piles, tier.portions, times, items, slots)
     budget.spend(steps_per_pick * picks.size)
-    if bundle_if_cheaper(items, rules, rule, times, picks) is some(bundle) { bundles.push(bundle) }
+    if bundle_if_cheaper(items, rules, tier.rule, times, picks) is some(bundle) {
+      bundles.push(bundle)
+    }
+
     uses_left -= times
   }
 
@@ -157,57 +175,64 @@ pub fn deal(
   bundles
 }
 
-// A bundle can be repeated while each slot is filled from a single lot.
-spec fn can_repeat(pile: [Lot], slot: Slot, times: Int) -> Bool {
-  times == 1 or (pile.last() is some(top) and times <= top.units / slot.count)
+// A bundle can be repeated while each portion is filled from a single lot.
+spec fn can_repeat(pile: [Lot], portion: Portion, times: Int) -> Bool {
+  times == 1 or (pile.last() is some(top) and times <= top.units / portion.count)
 }
 
-fn repeats(piles: [List<Lot>], slots: [Slot], most: Count) -> Count {
-  require piles.size == slots.size
-  claim result <= most and every at, pile in piles { can_repeat(pile, slots[at], result) }
+fn repeats(piles: [List<Lot>], portions: [Portion], most: Count) -> Count {
+  require piles.size == portions.size
+  claim result <= most and every at, pile in piles { can_repeat(pile, portions[at], result) }
 
   var times = most
   for at, pile in piles {
-    times = min(times, max(pile[pile.size - 1].units / slots[at].count, 1))
+    times = min(times, max(pile[pile.size - 1].units / portions[at].count, 1))
   }
 
   times
 }
 
 // Takes the units for `times` identical bundles, and returns what goes in each. Only the claims
-// read `items`.
-fn take_picks(edit piles: [List<Lot>], slots: [Slot], times: Count, items: [Item]) -> List<Pick> {
-  require piles.size == slots.size
-  proved require every at, slot in slots {
-    slot.count * times <= units_in(piles[at])
-      and can_repeat(piles[at], slot, times)
-      and has_only(piles[at], items, slot.accepts)
+// read `items` and `slots`.
+fn take_picks(
+  edit piles: [List<Lot>],
+  portions: [Portion],
+  times: Count,
+  items: [Item],
+  slots: [Slot],
+) -> List<Pick> {
+  require piles.size == portions.size
+  proved require make_up(portions, slots)
+  proved require every at, portion in portions {
+    portion.count * times <= units_in(piles[at])
+      and can_repeat(piles[at], portion, times)
+      and suits(piles[at], items, slots, portion)
   }
 
   claim fills(result, items, slots)
-  claim every at, slot in slots {
-    units_in(piles[at]) == units_in((old piles)[at]) - slot.count * times
-      and has_only(piles[at], items, slot.accepts)
+  claim every at, portion in portions {
+    units_in(piles[at]) == units_in((old piles)[at]) - portion.count * times
+      and suits(piles[at], items, slots, portion)
   }
 
   claim are_picked_from(old piles, piles, result, times, items)
 
   var picks = List<Pick>()
-  for at, slot in slots {
-    invariant every later in at..slots.size { identical(piles[later], (old piles)[later]) }
+  for at, portion in portions {
+    invariant every later in at..portions.size { identical(piles[later], (old piles)[later]) }
     invariant every other in 0..at {
-      units_in(piles[other]) == units_in((old piles)[other]) - slots[other].count * times
-        and has_only(piles[other], items, slots[other].accepts)
+      units_in(piles[other]) == units_in((old piles)[other]) - portions[other].count * times
+        and suits(piles[other], items, slots, portions[other])
     }
 
     invariant every pick in picks { pick.fits(items, slots) }
-    invariant every other in 0..slots.size {
-      units_in_slot(picks, other) == if other < at { slots[other].count } else { 0 }
+    invariant every slot in 0..slots.size {
+      units_in_slot(picks, slot) == count_for(portions[..at], slot)
     }
 
-    taken = take_units(edit piles[at], slot.count * times)
+    taken = take_units(edit piles[at], portion.count * times)
     prove every lot in taken { units_of(taken, lot.item) > 0 }
-    picks.append(as_picks(taken, at, times))
+    picks.append(as_picks(taken, portion.slot, times))
   }
 
   picks

@@ -4,7 +4,7 @@
 
 part proofs/capacities, proofs/flows, proofs/routes, proofs/shortages
 
-import ./basket { Item, Quantity, Rule, Slot }
+import ./basket { Item, Quantity, Slot }
 import ./budget { Budget, steps_per_pick }
 import ./contests { Contest }
 import ./grouping {
@@ -19,22 +19,24 @@ import ./pools {
   Link, Pool, Pools, all_feed, are_connected, are_in_order, has_no_demand, is_linked, is_pool_for,
 }
 import ./solver/program { Column, Entry, Program, Range, factor_in, is_inside, row_sum, total_gain }
+import ./tiers { Portion, Tier }
 
 // Pools are given by number. Only the proofs need `pools`, which says what each one is for.
 pub type Network {
+  pub readonly tiers: List<Tier>,
   pool_count: Size,
   pools: ProofOnly<List<Pool>>,
   item_pools: List<Size>,
-  slot_pools: List<List<Size>>,
+  portion_pools: List<List<Size>>,
   links: List<Link>,
 }
   claim @pools.size == @pool_count and all_feed(@links, @pools) and are_in_order(@links)
 
-// An item's units can get to a slot's pool just if the slot accepts them.
+// An item's units can get to a portion's pool just if its slot accepts them.
 pub spec fn Network.is_for(self, contest: Contest) -> Bool {
   are_item_pools(@item_pools, contest.items, @pools)
-    and @slot_pools.size == contest.rules.size
-    and (every at, rule in contest.rules { are_slot_pools(@slot_pools[at], rule.slots, @pools) })
+    and @portion_pools.size == @tiers.size
+    and (every at, tier in @tiers { are_portion_pools(@portion_pools[at], tier, contest, @pools) })
     and are_connected(@pools, @links)
 }
 
@@ -43,16 +45,20 @@ pub spec fn are_item_pools(numbers: [Size], items: [Item], all: [Pool]) -> Bool 
     and every at, item in items { is_pool_for(all, numbers[at], :supply, item.categories) }
 }
 
-pub spec fn are_slot_pools(numbers: [Size], slots: [Slot], all: [Pool]) -> Bool {
-  numbers.size == slots.size
-    and every at, slot in slots { is_pool_for(all, numbers[at], :demand, slot.accepts) }
+pub spec fn are_portion_pools(numbers: [Size], tier: Tier, contest: Contest, all: [Pool]) -> Bool {
+  tier.is_of(contest.rules)
+    and numbers.size == tier.portions.size
+    and every at, portion in tier.portions {
+      is_pool_for(all, numbers[at], :demand, contest.rules[tier.rule].slots[portion.slot].accepts)
+    }
 }
 
-pub fn Network.new(contest: Contest) -> Network {
+pub fn Network.new(contest: Contest, take tiers: List<Tier>) -> Network {
+  proved require every tier in tiers { tier.is_of(contest.rules) }
   claim result.is_for(contest)
 
   var known = Pools.new()
-  var item_pools = List<Size>(), slot_pools = List<List<Size>>()
+  var item_pools = List<Size>(), portion_pools = List<List<Size>>()
   for done, item in contest.items {
     invariant are_item_pools(item_pools, contest.items[..done], known.all)
       and has_no_demand(known.all)
@@ -60,34 +66,40 @@ pub fn Network.new(contest: Contest) -> Network {
     item_pools.push(known.find_or_add(:supply, item.categories))
   }
 
-  for done, rule in contest.rules {
+  for done, tier in tiers {
     invariant are_item_pools(item_pools, contest.items, known.all)
-    invariant slot_pools.size == done and every at in 0..done {
-      are_slot_pools(slot_pools[at], contest.rules[at].slots, known.all)
+    invariant portion_pools.size == done and every at in 0..done {
+      are_portion_pools(portion_pools[at], tiers[at], contest, known.all)
     }
 
-    slot_pools.push(pools_for(rule.slots, edit known))
+    portion_pools.push(pools_for(tier, contest, edit known))
   }
 
   Network {
+    tiers,
     pool_count: known.count(),
     pools: proof_only(known.all),
     item_pools,
-    slot_pools,
+    portion_pools,
     links: known.links,
   }
 }
 
-fn pools_for(slots: [Slot], edit known: Pools) -> List<Size> {
-  claim (old known.all).is_prefix_of(known.all) and are_slot_pools(result, slots, known.all)
+fn pools_for(tier: Tier, contest: Contest, edit known: Pools) -> List<Size> {
+  proved require tier.is_of(contest.rules)
+  claim (old known.all).is_prefix_of(known.all)
+    and are_portion_pools(result, tier, contest, known.all)
 
+  slots = contest.rules[tier.rule].slots
   var numbers = List<Size>()
-  for slot in slots { numbers.push(known.find_or_add(:demand, slot.accepts)) }
+  for portion in tier.portions {
+    numbers.push(known.find_or_add(:demand, slots[portion.slot].accepts))
+  }
 
   numbers
 }
 
-// The gain is the saving. There's a column for the times that each rule is used, then one for each
+// The gain is the saving. There's a column for the times that each tier is used, then one for each
 // item's units that are bundled, and then one for the units that cross each link.
 pub fn Network.program(self, contest: Contest) -> Program {
   proved require @is_for(contest)
@@ -95,31 +107,31 @@ pub fn Network.program(self, contest: Contest) -> Program {
 
   var columns = List<Column>(), ranges = List<Range>()
   capacities = @capacities(contest)
-  for at, rule in contest.rules {
+  for at, tier in @tiers {
     invariant columns.size == at and @are_columns(contest, columns, ranges)
 
-    entries = rule_entries(rule, @slot_pools[at])
-    var most: Int = rule.limit else Int.max_value()
+    entries = tier_entries(tier, @portion_pools[at])
+    var most: Int = contest.rules[tier.rule].limit else Int.max_value()
     for entry in entries {
-      invariant most <= (rule.limit else Int.max_value())
-        and @is_most_uses(contest, rule, @slot_pools[at], most)
+      invariant most <= limit_of(contest, tier.rule)
+        and @is_most_uses(contest, tier, @portion_pools[at], most)
 
       most = min(most, capacities[entry.row] / -entry.factor)
     }
 
-    columns.push(Column { gain: -rule.price, entries })
+    columns.push(Column { gain: tier.base, entries })
     ranges.push(Range { low: 0, high: most })
   }
 
   for at, item in contest.items {
-    invariant columns.size == contest.rules.size + at and @are_columns(contest, columns, ranges)
+    invariant columns.size == @tiers.size + at and @are_columns(contest, columns, ranges)
 
     columns.push(Column { gain: item.price, entries: [Entry { row: @item_pools[at], factor: 1 }] })
     ranges.push(Range { low: 0, high: item.quantity })
   }
 
   for at, link in @links {
-    invariant columns.size == contest.rules.size + contest.items.size + at
+    invariant columns.size == @tiers.size + contest.items.size + at
       and @are_columns(contest, columns, ranges)
     invariant @are_wide_enough(contest, ranges)
 
@@ -128,7 +140,7 @@ pub fn Network.program(self, contest: Contest) -> Program {
     ranges.push(Range { low: 0, high: capacities[link.from] })
   }
 
-  Program { row_count: @pool_count, columns, ranges, decision_count: contest.rules.size }
+  Program { row_count: @pool_count, columns, ranges, decision_count: @tiers.size }
 }
 
 // For each pool, a number of units that can't be exceeded.
@@ -159,22 +171,25 @@ fn Network.capacities(self, contest: Contest) -> List<Int> {
   capacities
 }
 
-// What one use of a rule takes from each pool.
-fn rule_entries(rule: Rule, owners: [Size]) -> List<Entry> {
-  claim every pool: Size { factor_in(result, pool) == -need(rule.slots, owners, pool) }
+// What one use of a tier takes from each pool.
+fn tier_entries(tier: Tier, owners: [Size]) -> List<Entry> {
+  claim every pool: Size {
+    factor_in(result, pool) == -need(tier.portions, owners, pool)
+  }
+
   claim every entry in result {
-    entry.factor == -need(rule.slots, owners, entry.row) and entry.factor < 0
+    entry.factor == -need(tier.portions, owners, entry.row) and entry.factor < 0
   }
 
   var taken = Map<Size, Int>()
-  for at, slot in rule.slots {
+  for at, portion in tier.portions {
     invariant every pool: Size {
-      (taken.get(pool) else 0) == at_pool(owners, counts(rule.slots), pool, at)
+      (taken.get(pool) else 0) == at_pool(owners, counts(tier.portions), pool, at)
     }
 
     invariant every _, units in taken { units > 0 }
 
-    taken.get_or_insert(owners[at], 0) += slot.count
+    taken.get_or_insert(owners[at], 0) += portion.count
   }
 
   var entries = List<Entry>()
@@ -184,7 +199,7 @@ fn rule_entries(rule: Rule, owners: [Size]) -> List<Entry> {
     }
 
     invariant every entry in entries {
-      entry.factor == -need(rule.slots, owners, entry.row) and entry.factor < 0
+      entry.factor == -need(tier.portions, owners, entry.row) and entry.factor < 0
     }
 
     entries.push(Entry { row, factor: -units })
@@ -204,23 +219,22 @@ pub fn Network.bundles(
   proved require @is_for(contest), @is_flow(contest, solution)
   claim budget.left <= old budget.left
   claim if succeeds { is_allowed(contest.items, contest.rules, result) }
-  claim if succeeds { saving_of(result) >= gain_of_flow(contest, solution) }
+  claim if succeeds { saving_of(result) >= @gain_of_flow(contest, solution) }
   claim if succeeds { pick_count(result) <= old budget.left - budget.left }
 
-  spec flow = flow_in(solution, contest)
+  spec flow = @flow_in(contest, solution)
   var piles = @supply(contest, solution)
   spec supplied = piles
   @cross_links(edit piles, contest, solution)
 
   var bundles = List<Bundle>()
-  for at in 0..contest.rules.size {
+  for at in 0..@tiers.size {
     invariant every pool, pile in piles {
-      units_in(pile)
-        == @surplus(flow, pool, @links.size) - weighted(@needs(contest, pool), flow.uses, at)
+      units_in(pile) == @surplus(flow, pool, @links.size) - weighted(@needs(pool), flow.uses, at)
     }
 
-    invariant every rule, uses in flow.uses {
-      times_used(bundles, rule) <= if rule < at { uses } else { 0 }
+    invariant every rule in 0..contest.rules.size {
+      times_used(bundles, rule) <= at_pool(@rules(), flow.uses, rule, at)
     }
 
     invariant every item, units in flow.supplied {
@@ -228,17 +242,15 @@ pub fn Network.bundles(
     }
 
     invariant saving_of(bundles) + total_worth(piles, contest.items)
-      >= total_worth(supplied, contest.items) - weighted(rule_prices(contest), flow.uses, at)
+      >= total_worth(supplied, contest.items) + weighted(@bases(), flow.uses, at)
 
-    prove every pool, pile in piles {
-      @needs(contest, pool)[at] * flow.uses[at] <= units_in(pile)
-    } by {
-      rules_have_enough(self, contest, solution, pool, at + 1)
+    prove every pool, pile in piles { @needs(pool)[at] * flow.uses[at] <= units_in(pile) } by {
+      tiers_have_enough(self, contest, solution, pool, at + 1)
     }
 
-    budget.spend(steps_per_pick * contest.rules[at].slots.size)
-    slots = @take_for_slots(edit piles, contest, at, solution[at])
-    dealt = deal(contest.items, contest.rules, at, solution[at], slots, edit budget)
+    budget.spend(steps_per_pick * @tiers[at].portions.size)
+    taken = @take_for_portions(edit piles, contest, at, solution[at])
+    dealt = deal(contest.items, contest.rules, @tiers[at], solution[at], taken, edit budget)
     bundles.append(dealt)
   }
 
@@ -259,9 +271,9 @@ spec fn may_be_in(pile: [Lot], pool: Pool, items: [Item]) -> Bool {
 
 // Returns a pile for each pool, with the bundled units of its items.
 fn Network.supply(self, contest: Contest, solution: [Int]) -> List<List<Lot>> {
-  spec flow = flow_in(solution, contest)
+  spec flow = @flow_in(contest, solution)
 
-  proved require @is_for(contest), @has_shape(contest, flow), flow.keeps_limits(contest)
+  proved require @is_for(contest), @has_shape(contest, flow), @keeps_limits(contest, flow)
   claim @may_hold(result, contest.items)
   claim every pool, pile in result { units_in(pile) == @surplus(flow, pool, 0) }
   claim every item, units in flow.supplied { total_units_of(result, item) == units }
@@ -282,7 +294,7 @@ fn Network.supply(self, contest: Contest, solution: [Int]) -> List<List<Lot>> {
     invariant total_worth(piles, contest.items)
       == weighted(item_prices(contest), flow.supplied, item)
 
-    units = solution[contest.rules.size + item]
+    units = solution[@tiers.size + item]
     if units > 0 { piles[owner].push(Lot { item, units }) }
   }
 
@@ -290,14 +302,14 @@ fn Network.supply(self, contest: Contest, solution: [Int]) -> List<List<Lot>> {
 }
 
 fn Network.cross_links(self, edit piles: [List<Lot>], contest: Contest, solution: [Int]) {
-  spec flow = flow_in(solution, contest)
+  spec flow = @flow_in(contest, solution)
 
   proved require @is_for(contest), @is_flow(contest, solution), @may_hold(piles, contest.items)
   proved require every pool, pile in piles { units_in(pile) == @surplus(flow, pool, 0) }
   claim @may_hold(piles, contest.items) and are_divided(old piles, piles, [], contest.items)
   claim every pool, pile in piles { units_in(pile) == @surplus(flow, pool, @links.size) }
 
-  first_link = contest.rules.size + contest.items.size
+  first_link = @tiers.size + contest.items.size
   for at, link in @links {
     invariant @may_hold(piles, contest.items) and are_divided(old piles, piles, [], contest.items)
     invariant every pool, pile in piles { units_in(pile) == @surplus(flow, pool, at) }
@@ -310,39 +322,40 @@ fn Network.cross_links(self, edit piles: [List<Lot>], contest: Contest, solution
   }
 }
 
-// Returns a pile for each of a rule's slots.
-fn Network.take_for_slots(
+// Returns a pile for each of a tier's portions.
+fn Network.take_for_portions(
   self,
   edit piles: [List<Lot>],
   contest: Contest,
-  rule: Size,
+  tier: Size,
   uses: Quantity,
 ) -> List<List<Lot>> {
-  spec slots = contest.rules[rule].slots
+  spec portions = @tiers[tier].portions
+  spec slots = contest.rules[@tiers[tier].rule].slots
 
-  proved require @is_for(contest), rule < contest.rules.size, @may_hold(piles, contest.items)
+  proved require @is_for(contest), tier < @tiers.size, @may_hold(piles, contest.items)
   proved require every pool, pile in piles {
-    need(slots, @slot_pools[rule], pool) * uses <= units_in(pile)
+    need(portions, @portion_pools[tier], pool) * uses <= units_in(pile)
   }
 
   claim @may_hold(piles, contest.items) and are_divided(old piles, piles, result, contest.items)
-  claim are_ready(result, contest.items, slots, uses)
+  claim are_ready(result, contest.items, slots, portions, uses)
   claim every pool, pile in old piles {
-    units_in(piles[pool]) == units_in(pile) - need(slots, @slot_pools[rule], pool) * uses
+    units_in(piles[pool]) == units_in(pile) - need(portions, @portion_pools[tier], pool) * uses
   }
 
   var taken = List<List<Lot>>()
-  for at, slot in contest.rules[rule].slots {
+  for at, portion in @tiers[tier].portions {
     invariant @may_hold(piles, contest.items)
       and are_divided(old piles, piles, taken, contest.items)
-    invariant are_ready(taken, contest.items, slots[..at], uses)
+    invariant are_ready(taken, contest.items, slots, portions[..at], uses)
     invariant every pool, pile in old piles {
       units_in(piles[pool])
-        == units_in(pile) - at_pool(@slot_pools[rule], counts(slots), pool, at) * uses
+        == units_in(pile) - at_pool(@portion_pools[tier], counts(portions), pool, at) * uses
     }
 
-    proof slot_is_within_need(slots, @slot_pools[rule], at, uses)
-    taken.push(dearest_last(take_units(edit piles[@slot_pools[rule][at]], slot.count * uses)))
+    proof portion_is_within_need(portions, @portion_pools[tier], at, uses)
+    taken.push(dearest_last(take_units(edit piles[@portion_pools[tier][at]], portion.count * uses)))
   }
 
   taken

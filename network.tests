@@ -1,4 +1,5 @@
 import ./helpers { item, rule, slot }
+import ./tiers { first_tiers }
 
 // Its links are from the first item's pool to a and b, and then from a and b to the last slot's.
 const sample = Contest {
@@ -6,9 +7,11 @@ const sample = Contest {
   rules: [rule(12, [slot(1, "a"), slot(1, "a")], limit: 3), rule(9, [slot(2, "a b")])],
 }
 
+fn network_for(contest: Contest) -> Network { Network.new(contest, first_tiers(contest.rules)) }
+
 fn bundles_for(solution: [Int]) -> List<Bundle> {
   var budget = Budget.new(1000)
-  Network.new(sample).bundles(sample, solution, edit budget)
+  network_for(sample).bundles(sample, solution, edit budget)
 }
 
 fn picks_of(bundle: Bundle) -> (Size, Int, List<(Size, Int)>) {
@@ -16,12 +19,12 @@ fn picks_of(bundle: Bundle) -> (Size, Int, List<(Size, Int)>) {
 }
 
 test "a rule's range stops at its limit, or at the units that it could have" {
-  program = Network.new(sample).program(sample)
+  program = network_for(sample).program(sample)
   expect program.ranges.map(range => range.high) == [3, 9, 5, 4, 9, 5, 5, 9, 14]
 }
 
 test "a solution's gain is what its bundles save" {
-  network = Network.new(sample)
+  network = network_for(sample)
   solution = [2, 3, 5, 4, 1, 0, 5, 0, 6]
   expect network.program(sample).gain_of(solution) == 34
 
@@ -47,6 +50,6 @@ test "items and slots with the same categories share their pools" {
     rules: List.filled(50, rule(0, [slot(1, "a b")])),
   }
 
-  network = Network.new(crowd)
+  network = network_for(crowd)
   expect network.pool_count == 4 and network.links.size == 4
 }

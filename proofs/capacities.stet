@@ -16,28 +16,28 @@ pub spec fn Network.capacity(self, contest: Contest, pool: Int, count: Int) -> I
   min(earlier + @capacity(contest, link.from, count - 1), quantities(contest).sum())
 }
 
-// A rule's range only stops at its limit, or where a pool would have too few units.
+// A tier's range only stops at its rule's limit, or where a pool would have too few units.
 spec fn Network.is_most_uses(
   self,
   contest: Contest,
-  rule: Rule,
+  tier: Tier,
   owners: [Size],
   most: Int,
 ) -> Bool {
-  most == (rule.limit else Int.max_value()) or any pool in 0..@pool_count {
-    need(rule.slots, owners, pool) * (most + 1) > @capacity(contest, pool, @links.size)
+  most == limit_of(contest, tier.rule) or any pool in 0..@pool_count {
+    need(tier.portions, owners, pool) * (most + 1) > @capacity(contest, pool, @links.size)
   }
 }
 
 // These are the program's first ranges, or all of them.
 pub spec fn Network.are_wide_enough(self, contest: Contest, ranges: [Range]) -> Bool {
-  first_link = contest.rules.size + contest.items.size
-  @slot_pools.size == contest.rules.size
+  first_link = @tiers.size + contest.items.size
+  @portion_pools.size == @tiers.size
     and quantities(contest).sum() <= Int.max_value()
     and ranges.size <= first_link + @links.size
     and every at, range in ranges {
-      if at < contest.rules.size {
-        @is_most_uses(contest, contest.rules[at], @slot_pools[at], range.high)
+      if at < @tiers.size {
+        @is_most_uses(contest, @tiers[at], @portion_pools[at], range.high)
       } else {
         at < first_link
           or range.high >= @capacity(contest, @links[at - first_link].from, @links.size)
@@ -53,10 +53,10 @@ spec fn Network.is_direct(self, flow: Flow) -> Bool {
 
 spec fn Network.is_possible(self, contest: Contest, flow: Flow) -> Bool {
   @item_pools.size == contest.items.size
-    and @slot_pools.size == contest.rules.size
+    and @portion_pools.size == @tiers.size
     and @has_shape(contest, flow)
-    and @balances(contest, flow)
-    and flow.keeps_limits(contest)
+    and @balances(flow)
+    and @keeps_limits(contest, flow)
     and @is_direct(flow)
 }
 
@@ -86,13 +86,13 @@ proof fn smaller_amounts(owners: [Size], amounts: [Int], larger: [Int], pool: In
   if count > 0 { smaller_amounts(owners, amounts, larger, pool, count - 1) }
 }
 
-// No rule or link takes more from a pool than enters it.
+// No tier or link takes more from a pool than enters it.
 proof fn leaves_no_more_than_enters(network: Network, contest: Contest, flow: Flow, pool: Int) {
   spec entering = network.entering(flow, pool, network.links.size)
 
   require network.is_possible(contest, flow), 0 <= pool < network.pool_count
 
-  claim every at, weight in network.needs(contest, pool) {
+  claim every at, weight in network.needs(pool) {
     weight >= 0 and weight * flow.uses[at] <= entering
   }
 
@@ -100,13 +100,13 @@ proof fn leaves_no_more_than_enters(network: Network, contest: Contest, flow: Fl
     if link.from == pool { flow.crossing[at] <= entering }
   }
 
-  prove every at, weight in network.needs(contest, pool) { weight >= 0 } by {
+  prove every at, weight in network.needs(pool) { weight >= 0 } by {
     at_pool_grows(
-      network.slot_pools[at],
-      counts(contest.rules[at].slots),
+      network.portion_pools[at],
+      counts(network.tiers[at].portions),
       pool,
       0,
-      contest.rules[at].slots.size,
+      network.tiers[at].portions.size,
     )
   }
 }
@@ -132,14 +132,14 @@ proof fn is_within_capacity(network: Network, contest: Contest, flow: Flow, pool
   }
 }
 
-proof fn uses_are_in_range(network: Network, contest: Contest, flow: Flow, rule: Int, most: Int) {
-  require network.is_possible(contest, flow), 0 <= rule < contest.rules.size
-  require network.is_most_uses(contest, contest.rules[rule], network.slot_pools[rule], most)
-  claim flow.uses[rule] <= most
+proof fn uses_are_in_range(network: Network, contest: Contest, flow: Flow, tier: Int, most: Int) {
+  require network.is_possible(contest, flow), 0 <= tier < network.tiers.size
+  require network.is_most_uses(contest, network.tiers[tier], network.portion_pools[tier], most)
+  claim flow.uses[tier] <= most
 
   prove every pool in 0..network.pool_count {
-    if flow.uses[rule] > most {
-      need(contest.rules[rule].slots, network.slot_pools[rule], pool) * (most + 1)
+    if flow.uses[tier] > most {
+      need(network.tiers[tier].portions, network.portion_pools[tier], pool) * (most + 1)
         <= network.capacity(contest, pool, network.links.size)
     }
   } by {
@@ -152,7 +152,7 @@ proof fn flow_is_solution(network: Network, contest: Contest, written: Program, 
   require network.is_written_as(contest, written), network.are_wide_enough(contest, written.ranges)
   require network.is_possible(contest, flow)
   claim written.is_solution(flow.values())
-    and total_gain(written.columns, flow.values()) == flow.gain(contest)
+    and total_gain(written.columns, flow.values()) == network.gain(contest, flow)
 
   program_describes_flow(network, contest, written, flow)
   prove every at, range in written.ranges { range.low <= flow.values()[at] <= range.high } by {
@@ -171,8 +171,8 @@ proof fn value_is_in_range(
   require network.is_possible(contest, flow), 0 <= at < written.ranges.size
   claim written.ranges[at].low <= flow.values()[at] <= written.ranges[at].high
 
-  link = at - contest.rules.size - contest.items.size
-  if at < contest.rules.size {
+  link = at - network.tiers.size - contest.items.size
+  if at < network.tiers.size {
     uses_are_in_range(network, contest, flow, at, written.ranges[at].high)
   } else if link >= 0 {
     leaves_no_more_than_enters(network, contest, flow, network.links[link].from)

@@ -2,15 +2,15 @@
 
 part of network
 
-// A solution's values, by rule, by item and by link.
+// A solution's values, by tier, by item and by link.
 spec data Flow { uses: List<Int>, supplied: List<Int>, crossing: List<Int> }
 
 spec fn Flow.values(self) -> List<Int> { @uses + @supplied + @crossing }
 
-spec fn flow_in(values: [Int], contest: Contest) -> Flow {
+spec fn Network.flow_in(self, contest: Contest, values: [Int]) -> Flow {
   claim result.values() == values
 
-  first_item = min(contest.rules.size, values.size)
+  first_item = min(@tiers.size, values.size)
   first_link = min(first_item + contest.items.size, values.size)
   Flow {
     uses: values[..first_item],
@@ -35,25 +35,26 @@ spec fn weighted(weights: [Int], amounts: [Int], count: Int) -> Int {
 }
 
 spec fn item_prices(contest: Contest) -> List<Int> { contest.items.map(item => Int(item.price)) }
-spec fn rule_prices(contest: Contest) -> List<Int> { contest.rules.map(rule => Int(rule.price)) }
-spec fn counts(slots: [Slot]) -> List<Int> { slots.map(slot => Int(slot.count)) }
+spec fn counts(portions: [Portion]) -> List<Int> { portions.map(portion => Int(portion.count)) }
+spec fn Network.bases(self) -> List<Int> { @tiers.map(tier => tier.base) }
+spec fn Network.rules(self) -> List<Size> { @tiers.map(tier => tier.rule) }
 spec fn Network.starts(self) -> List<Size> { @links.map(link => link.from) }
 spec fn Network.ends(self) -> List<Size> { @links.map(link => link.to) }
 
-// What one use of a rule takes from a pool.
-spec fn need(slots: [Slot], owners: [Size], pool: Int) -> Int {
-  at_pool(owners, counts(slots), pool, slots.size)
+// What one use of a tier takes from a pool.
+spec fn need(portions: [Portion], owners: [Size], pool: Int) -> Int {
+  at_pool(owners, counts(portions), pool, portions.size)
 }
 
-spec fn Network.needs(self, contest: Contest, pool: Int) -> List<Int> {
-  claim result.size == contest.rules.size
-  claim every at, rule in contest.rules {
-    if at < @slot_pools.size { result[at] == need(rule.slots, @slot_pools[at], pool) }
+spec fn Network.needs(self, pool: Int) -> List<Int> {
+  claim result.size == @tiers.size
+  claim every at, tier in @tiers {
+    if at < @portion_pools.size { result[at] == need(tier.portions, @portion_pools[at], pool) }
   }
 
-  range_list(0, contest.rules.size).map(at => {
-    if contest.rules.get(at) is some(rule) and @slot_pools.get(at) is some(owners) {
-      need(rule.slots, owners, pool)
+  range_list(0, @tiers.size).map(at => {
+    if @tiers.get(at) is some(tier) and @portion_pools.get(at) is some(owners) {
+      need(tier.portions, owners, pool)
     } else {
       0
     }
@@ -72,36 +73,49 @@ spec fn Network.surplus(self, flow: Flow, pool: Int, count: Int) -> Int {
 }
 
 spec fn Network.has_shape(self, contest: Contest, flow: Flow) -> Bool {
-  flow.uses.size == contest.rules.size
+  flow.uses.size == @tiers.size
     and flow.supplied.size == contest.items.size
     and flow.crossing.size == @links.size
 }
 
-spec fn Network.balances(self, contest: Contest, flow: Flow) -> Bool {
+spec fn Network.balances(self, flow: Flow) -> Bool {
   every pool in 0..@pool_count {
-    @surplus(flow, pool, @links.size)
-      == weighted(@needs(contest, pool), flow.uses, contest.rules.size)
+    @surplus(flow, pool, @links.size) == weighted(@needs(pool), flow.uses, @tiers.size)
   }
 }
 
-spec fn Flow.keeps_limits(self, contest: Contest) -> Bool {
-  (every at, item in contest.items { 0 <= (@supplied.get(at) else 0) <= item.quantity })
-    and every at, rule in contest.rules {
-      0 <= (@uses.get(at) else 0) <= (rule.limit else Int.max_value())
+spec fn limit_of(contest: Contest, rule: Size) -> Int {
+  if contest.rules.get(rule) is some(found) and found.limit is some(limit) {
+    limit
+  } else {
+    Int.max_value()
+  }
+}
+
+spec fn Network.keeps_limits(self, contest: Contest, flow: Flow) -> Bool {
+  (every at, item in contest.items { 0 <= (flow.supplied.get(at) else 0) <= item.quantity })
+    and every at, tier in @tiers {
+      0 <= (flow.uses.get(at) else 0) <= limit_of(contest, tier.rule)
     }
 }
 
-spec fn Flow.gain(self, contest: Contest) -> Int {
-  weighted(item_prices(contest), @supplied, contest.items.size)
-    - weighted(rule_prices(contest), @uses, contest.rules.size)
+spec fn Network.gain(self, contest: Contest, flow: Flow) -> Int {
+  weighted(item_prices(contest), flow.supplied, contest.items.size)
+    + weighted(@bases(), flow.uses, @tiers.size)
 }
 
-spec fn is_rule_column(column: Column, range: Range, rule: Rule, owners: [Size]) -> Bool {
-  column.gain == -rule.price
+spec fn is_tier_column(
+  column: Column,
+  range: Range,
+  contest: Contest,
+  tier: Tier,
+  owners: [Size],
+) -> Bool {
+  column.gain == tier.base
     and range.low == 0
-    and range.high <= (rule.limit else Int.max_value())
+    and range.high <= limit_of(contest, tier.rule)
     and every pool: Size {
-      factor_in(column.entries, pool) == -need(rule.slots, owners, pool)
+      factor_in(column.entries, pool) == -need(tier.portions, owners, pool)
     }
 }
 
@@ -125,15 +139,15 @@ pub spec fn Network.are_columns(
   columns: [Column],
   ranges: [Range],
 ) -> Bool {
-  first_item = contest.rules.size
+  first_item = @tiers.size
   first_link = first_item + contest.items.size
-  @slot_pools.size == contest.rules.size
+  @portion_pools.size == @tiers.size
     and @item_pools.size == contest.items.size
     and columns.size == ranges.size
     and columns.size <= first_link + @links.size
     and every at, column in columns {
       if at < first_item {
-        is_rule_column(column, ranges[at], contest.rules[at], @slot_pools[at])
+        is_tier_column(column, ranges[at], contest, @tiers[at], @portion_pools[at])
       } else if at < first_link {
         is_item_column(
           column,
@@ -149,7 +163,7 @@ pub spec fn Network.are_columns(
 
 pub spec fn Network.is_written_as(self, contest: Contest, written: Program) -> Bool {
   written.row_count == @pool_count
-    and written.columns.size == contest.rules.size + contest.items.size + @links.size
+    and written.columns.size == @tiers.size + contest.items.size + @links.size
     and @are_columns(contest, written.columns, written.ranges)
 }
 
@@ -161,7 +175,7 @@ proof fn first_columns_add_up(
   pool: Size,
   count: Int,
 ) {
-  spec rules = min(count, contest.rules.size)
+  spec rules = min(count, network.tiers.size)
   spec items = min(count - rules, contest.items.size)
   spec links = count - rules - items
 
@@ -171,12 +185,12 @@ proof fn first_columns_add_up(
 
   claim total_gain(written.columns[..count], flow.values())
     == weighted(item_prices(contest), flow.supplied, items)
-      - weighted(rule_prices(contest), flow.uses, rules)
+      + weighted(network.bases(), flow.uses, rules)
   claim row_sum(written.columns[..count], flow.values(), pool)
     == at_pool(network.item_pools, flow.supplied, pool, items)
       + at_pool(network.ends(), flow.crossing, pool, links)
       - at_pool(network.starts(), flow.crossing, pool, links)
-      - weighted(network.needs(contest, pool), flow.uses, rules)
+      - weighted(network.needs(pool), flow.uses, rules)
 
   if count > 0 {
     first_columns_add_up(network, contest, written, flow, pool, count - 1)
@@ -186,36 +200,36 @@ proof fn first_columns_add_up(
 
 proof fn program_describes_flow(network: Network, contest: Contest, written: Program, flow: Flow) {
   require network.is_written_as(contest, written), network.has_shape(contest, flow)
-  claim written.balances(flow.values()) == network.balances(contest, flow)
-  claim total_gain(written.columns, flow.values()) == flow.gain(contest)
+  claim written.balances(flow.values()) == network.balances(flow)
+  claim total_gain(written.columns, flow.values()) == network.gain(contest, flow)
 
   first_columns_add_up(network, contest, written, flow, 0, written.columns.size)
   prove every pool in 0..network.pool_count {
     row_sum(written.columns, flow.values(), pool)
       == network.surplus(flow, pool, network.links.size)
-        - weighted(network.needs(contest, pool), flow.uses, contest.rules.size)
+        - weighted(network.needs(pool), flow.uses, network.tiers.size)
   } by {
     first_columns_add_up(network, contest, written, flow, pool, written.columns.size)
   }
 }
 
 pub spec fn Network.is_flow(self, contest: Contest, values: [Int]) -> Bool {
-  flow = flow_in(values, contest)
+  flow = @flow_in(contest, values)
   @has_shape(contest, flow)
-    and @balances(contest, flow)
-    and flow.keeps_limits(contest)
+    and @balances(flow)
+    and @keeps_limits(contest, flow)
     and flow.crossing.all(units => units >= 0)
 }
 
-pub spec fn gain_of_flow(contest: Contest, values: [Int]) -> Int {
-  flow_in(values, contest).gain(contest)
+pub spec fn Network.gain_of_flow(self, contest: Contest, values: [Int]) -> Int {
+  @gain(contest, @flow_in(contest, values))
 }
 
 pub proof fn solution_is_flow(network: Network, contest: Contest, written: Program, values: [Int]) {
   require network.is_written_as(contest, written), written.is_solution(values)
   claim network.is_flow(contest, values)
-    and gain_of_flow(contest, values) == total_gain(written.columns, values)
+    and network.gain_of_flow(contest, values) == total_gain(written.columns, values)
 
-  flow = flow_in(values, contest)
+  flow = network.flow_in(contest, values)
   program_describes_flow(network, contest, written, flow)
 }

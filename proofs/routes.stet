@@ -144,16 +144,15 @@ spec fn Network.sent(
 spec fn Network.middle_of(self, contest: Contest, rule: Size, pick: Pick) -> Int {
   opaque
 
-  require @is_for(contest),
-    rule < contest.rules.size,
-    pick.fits(contest.items, contest.rules[rule].slots)
-  claim @is_step(@item_pools[pick.item], result) and @is_step(result, @slot_pools[rule][pick.slot])
+  require @is_for(contest), rule < @tiers.size, pick.fits(contest.items, contest.rules[rule].slots)
+  claim @is_step(@item_pools[pick.item], result)
+    and @is_step(result, @portion_pools[rule][pick.slot])
 
   accepts = contest.rules[rule].slots[pick.slot].accepts
   category =
     contest.items[pick.item].categories.first_where(each => accepts.has(each)) else return 0
   middle = @category_pool(@item_pools[pick.item], category)
-  other = @category_pool(@slot_pools[rule][pick.slot], category)
+  other = @category_pool(@portion_pools[rule][pick.slot], category)
   prove @pools[middle] == @pools[other]
   prove middle == other
   middle
@@ -170,7 +169,7 @@ spec fn picked_from(picks: [Pick], owners: [Size], pool: Int, count: Int) -> Int
   )
 }
 
-proof fn picks_meet_need(picks: [Pick], slots: [Slot], owners: [Size], pool: Int, count: Int) {
+proof fn picks_meet_need(picks: [Pick], slots: [Portion], owners: [Size], pool: Int, count: Int) {
   require owners.size == slots.size, 0 <= count <= slots.size
   require every at, slot in slots { units_in_slot(picks, at) == slot.count }
   claim picked_from(picks, owners, pool, count) == at_pool(owners, counts(slots), pool, count)
@@ -189,7 +188,7 @@ spec fn Network.with_picks(
   require @is_for(contest),
     @has_shape(contest, flow),
     @is_direct(flow),
-    rule < contest.rules.size,
+    rule < @tiers.size,
     times >= 0
   require every pick in picks { pick.fits(contest.items, contest.rules[rule].slots) }
   claim @has_shape(contest, result) and @is_direct(result) and result.uses == flow.uses
@@ -198,11 +197,11 @@ spec fn Network.with_picks(
   }
 
   claim result.supplied.sum() >= flow.supplied.sum() + if picks.size > 0 { times } else { 0 }
-  claim result.gain(contest) == flow.gain(contest) + usual_price_of(picks, times, contest.items)
+  claim @gain(contest, result) == @gain(contest, flow) + usual_price_of(picks, times, contest.items)
   claim every pool in 0..@pool_count {
     @surplus(result, pool, @links.size)
       == @surplus(flow, pool, @links.size)
-        + picked_from(picks, @slot_pools[rule], pool, @slot_pools[rule].size) * times
+        + picked_from(picks, @portion_pools[rule], pool, @portion_pools[rule].size) * times
   }
 
   pick = picks.last() else return flow
@@ -220,7 +219,7 @@ spec fn Network.with_picks(
     before,
     pick.item,
     @middle_of(contest, rule, pick),
-    @slot_pools[rule][pick.slot],
+    @portion_pools[rule][pick.slot],
     units,
   )
 }
@@ -229,8 +228,8 @@ spec fn Network.with_picks(
 spec fn Network.carries(self, contest: Contest, flow: Flow, bundles: [Bundle]) -> Bool {
   @has_shape(contest, flow)
     and @is_direct(flow)
-    and @balances(contest, flow)
-    and flow.gain(contest) == saving_of(bundles)
+    and @balances(flow)
+    and @gain(contest, flow) == saving_of(bundles)
     and (every item, units in flow.supplied {
       units == units_bundled(bundles, item) and units >= 0
     })
@@ -253,19 +252,19 @@ spec fn Network.empty_flow(self, contest: Contest) -> Flow {
 
   claim @carries(contest, result, [])
 
-  (rules, items, links) = (contest.rules.size, contest.items.size, @links.size)
+  (rules, items, links) = (@tiers.size, contest.items.size, @links.size)
   flow = Flow { uses: zeros(rules), supplied: zeros(items), crossing: zeros(links) }
   proof zeros_add_nothing([], item_prices(contest), items, 0, items)
-  proof zeros_add_nothing([], rule_prices(contest), rules, 0, rules)
+  proof zeros_add_nothing([], @bases(), rules, 0, rules)
   prove every pool in 0..@pool_count {
     @entering(flow, pool, links) == 0
       and @surplus(flow, pool, links) == 0
-      and weighted(@needs(contest, pool), flow.uses, rules) == 0
+      and weighted(@needs(pool), flow.uses, rules) == 0
   } by {
     zeros_add_nothing(@item_pools, [], items, pool, @item_pools.size)
     zeros_add_nothing(@starts(), [], links, pool, links)
     zeros_add_nothing(@ends(), [], links, pool, links)
-    zeros_add_nothing([], @needs(contest, pool), rules, pool, rules)
+    zeros_add_nothing([], @needs(pool), rules, pool, rules)
   }
 
   flow
@@ -280,26 +279,13 @@ spec fn Network.flow_of(self, contest: Contest, bundles: [Bundle]) -> Flow {
   before = @flow_of(contest, bundles[..bundles.size - 1])
   filled = @with_picks(contest, before, bundle.rule, bundle.times, bundle.picks)
   flow = Flow { ..filled, uses: increased(before.uses, bundle.rule, bundle.times) }
-  slots = contest.rules[bundle.rule].slots
-  proof weighted_increased(
-    rule_prices(contest),
-    before.uses,
-    bundle.rule,
-    bundle.times,
-    contest.rules.size,
-  )
+  slots = @tiers[bundle.rule].portions
+  proof weighted_increased(@bases(), before.uses, bundle.rule, bundle.times, @tiers.size)
   prove every pool in 0..@pool_count {
-    @surplus(flow, pool, @links.size)
-      == weighted(@needs(contest, pool), flow.uses, contest.rules.size)
+    @surplus(flow, pool, @links.size) == weighted(@needs(pool), flow.uses, @tiers.size)
   } by {
-    picks_meet_need(bundle.picks, slots, @slot_pools[bundle.rule], pool, slots.size)
-    weighted_increased(
-      @needs(contest, pool),
-      before.uses,
-      bundle.rule,
-      bundle.times,
-      contest.rules.size,
-    )
+    picks_meet_need(bundle.picks, slots, @portion_pools[bundle.rule], pool, slots.size)
+    weighted_increased(@needs(pool), before.uses, bundle.rule, bundle.times, @tiers.size)
   }
 
   flow

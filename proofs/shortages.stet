@@ -3,7 +3,7 @@
 part of network
 
 proof fn link_has_enough(network: Network, contest: Contest, solution: [Int], at: Int) {
-  spec flow = flow_in(solution, contest)
+  spec flow = network.flow_in(contest, solution)
   spec pool = network.links[at].from
 
   require network.is_for(contest), network.is_flow(contest, solution), 0 <= at < network.links.size
@@ -12,35 +12,35 @@ proof fn link_has_enough(network: Network, contest: Contest, solution: [Int], at
 
   // No later link adds to the pool, and it doesn't end with less than nothing.
   at_pool_stays(network.ends(), flow.crossing, pool, at, network.links.size)
-  rules_have_enough(network, contest, solution, pool, 0)
+  tiers_have_enough(network, contest, solution, pool, 0)
 }
 
-// The pool has what the first `count` rules take from it.
-proof fn rules_have_enough(
+// The pool has what the first `count` tiers take from it.
+proof fn tiers_have_enough(
   network: Network,
   contest: Contest,
   solution: [Int],
   pool: Int,
   count: Int,
 ) {
-  spec flow = flow_in(solution, contest)
+  spec flow = network.flow_in(contest, solution)
 
   require network.is_for(contest), network.is_flow(contest, solution)
-  require 0 <= pool < network.pool_count, 0 <= count <= contest.rules.size
-  decreases contest.rules.size - count
+  require 0 <= pool < network.pool_count, 0 <= count <= network.tiers.size
+  decreases network.tiers.size - count
 
-  claim weighted(network.needs(contest, pool), flow.uses, count)
+  claim weighted(network.needs(pool), flow.uses, count)
     <= network.surplus(flow, pool, network.links.size)
 
-  if count < contest.rules.size {
-    slots = contest.rules[count].slots
-    rules_have_enough(network, contest, solution, pool, count + 1)
-    at_pool_grows(network.slot_pools[count], counts(slots), pool, 0, slots.size)
+  if count < network.tiers.size {
+    portions = network.tiers[count].portions
+    tiers_have_enough(network, contest, solution, pool, count + 1)
+    at_pool_grows(network.portion_pools[count], counts(portions), pool, 0, portions.size)
   }
 }
 
-proof fn slot_is_within_need(slots: [Slot], owners: [Size], at: Int, uses: Int) {
-  require owners.size == slots.size, 0 <= at < slots.size, uses >= 0
-  claim at_pool(owners, counts(slots), owners[at], at) * uses + slots[at].count * uses
-    <= need(slots, owners, owners[at]) * uses
+proof fn portion_is_within_need(portions: [Portion], owners: [Size], at: Int, uses: Int) {
+  require owners.size == portions.size, 0 <= at < portions.size, uses >= 0
+  claim at_pool(owners, counts(portions), owners[at], at) * uses + portions[at].count * uses
+    <= need(portions, owners, owners[at]) * uses
 }
