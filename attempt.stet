@@ -7,22 +7,17 @@ import ./grouping { Bundle, is_allowed, none_saves_more, pick_count, saving_of }
 import ./network { Network, program_misses_no_grouping, solution_is_flow }
 import ./solver/program { total_gain }
 import ./solver/search { Search }
-import ./tiers { first_tiers }
+import ./tiers { Tier, first_tiers }
 
-// The search starts once the greedy answer is complete, and is dropped if the budget runs out.
-// Between calls, all of its finds have been read.
+// The work starts once the greedy answer is complete, and is dropped if the budget runs out.
 pub type Attempt {
   pub readonly contest: Contest,
-  network: Network,
   pub readonly cheapest: List<Bundle> = [],
-  search: Search? = none,
+  work: Work? = none,
 }
-  claim @network.is_for(@contest) and is_allowed(@contest.items, @contest.rules, @cheapest)
-  claim if @search is some(search) {
-    @network.is_written_as(@contest, search.frontier.original)
-      and @network.are_wide_enough(@contest, search.frontier.original.ranges)
-      and search.frontier.finds.is_empty()
-      and saving_of(@cheapest) >= search.frontier.best_gain
+  claim is_allowed(@contest.items, @contest.rules, @cheapest)
+  claim if @work is some(work) {
+    work.is_for(@contest) and saving_of(@cheapest) >= work.search.frontier.best_gain
   }
 
   // More work never gives a higher total.
@@ -30,36 +25,56 @@ pub type Attempt {
     identical(@contest, old @contest) and saving_of(@cheapest) >= saving_of(old @cheapest)
   }
 
-pub fn Attempt.new(take contest: Contest) -> Attempt {
-  network = Network.new(contest, first_tiers(contest.rules))
-  Attempt { contest, network }
+// A network, and the search of its program. Between calls, all of its finds have been read.
+data Work { network: Network, search: Search }
+
+spec fn Work.is_for(self, contest: Contest) -> Bool {
+  @network.is_for(contest)
+    and @network.is_written_as(contest, @search.frontier.original)
+    and @network.are_wide_enough(contest, @search.frontier.original.ranges)
+    and @search.frontier.finds.is_empty()
 }
 
+fn Work.new(contest: Contest, take tiers: List<Tier>, to_beat: Int, edit budget: Budget) -> Work {
+  claim budget.left <= old budget.left
+  claim if succeeds {
+    result.is_for(contest) and result.search.frontier.best_gain == to_beat
+  }
+
+  network = Network.new(contest, tiers, edit budget)
+  search = Search.new(network.program(contest), to_beat)
+  Work { network, search }
+}
+
+pub fn Attempt.new(take contest: Contest) -> Attempt { Attempt { contest } }
+
+fn Attempt.saving(self) -> Int { @cheapest.sum(bundle => bundle.saving) }
+
 pub fn Attempt.start(edit self, edit budget: Budget) {
-  require @cheapest.is_empty(), @search is none
+  require @cheapest.is_empty(), @work is none
   claim pick_count(@cheapest) <= old budget.left - budget.left
 
   greedy.add_bundles(@contest, edit @cheapest, edit budget)
-  @search = Search.new(@network.program(@contest), @cheapest.sum(bundle => bundle.saving))
 }
 
 // Explores one branch, and keeps what that finds, unless the budget runs out first.
 pub fn Attempt.advance(edit self, edit budget: Budget) {
   claim pick_count(@cheapest) - pick_count(old @cheapest) <= old budget.left - budget.left
 
-  var search = @search.take() else panic("the search is under way")
+  work = @work.take() else Work.new(@contest, first_tiers(@contest.rules), @saving(), edit budget)
+  var Work { network, search } = take work
   search.advance(edit budget)
 
   prove every solution in search.frontier.finds {
-    @network.is_flow(@contest, solution)
-      and @network.gain_of_flow(@contest, solution)
+    network.is_flow(@contest, solution)
+      and network.gain_of_flow(@contest, solution)
         == total_gain(search.frontier.original.columns, solution)
   } by {
-    solution_is_flow(@network, @contest, search.frontier.original, solution)
+    solution_is_flow(network, @contest, search.frontier.original, solution)
   }
 
-  keep_cheapest(edit @cheapest, read_each(search.take_finds(), @network, @contest, edit budget))
-  @search = search
+  keep_cheapest(edit @cheapest, read_each(search.take_finds(), network, @contest, edit budget))
+  @work = Work { network, search }
 }
 
 // A solution's bundles save more than it gains if any that lose money are left out. So the one that
@@ -104,10 +119,10 @@ pub fn Attempt.is_finished(self) -> Bool {
     none_saves_more(@contest.items, @contest.rules, saving_of(@cheapest))
   }
 
-  search = @search else return false
+  Work { network, search } = @work else return false
   if not search.frontier.is_finished() { return false }
   proof program_misses_no_grouping(
-    @network, @contest, search.frontier.original, search.frontier.best_gain,
+    network, @contest, search.frontier.original, search.frontier.best_gain,
   )
   true
 }

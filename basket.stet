@@ -4,6 +4,7 @@
 pub type Money = Int where it >= 0
 pub type Quantity = Int where it >= 0
 pub type Count = Int where it >= 1
+pub type Percent = Int where 0 <= it <= 100
 
 // A line of the basket. The price is for one unit. The name is only for the caller's own use.
 pub data Item { name: Text, price: Money, quantity: Quantity = 1, categories: List<Text> }
@@ -23,15 +24,45 @@ pub spec fn overlap(categories: [Text], others: [Text]) -> Bool {
   categories.any(category => others.has(category))
 }
 
-// Offers one price for whatever fills all of its slots, at most `limit` times in a basket.
-pub data Rule { name: Text, price: Money, slots: List<Slot>, limit: Quantity? = none }
+// The price of a rule that makes another offer. It isn't an optional, since programs that only know
+// of fixed prices read it as a number.
+pub const no_price = Int.min_value()
+pub type Price = Int where it >= 0 or it == no_price
+
+// Makes one offer on whatever fills all of its slots, at most `limit` times in a basket.
+pub data Rule {
+  name: Text,
+  price: Price = no_price,
+  slots: List<Slot>,
+  limit: Quantity? = none,
+  percent_off: Percent? = none,
+} where Int(price != no_price) + Int(percent_off is not none) == 1, "has to make exactly one offer"
+
+pub type Offer = price(Money) | percent_off(Percent)
+
+pub fn Rule.offer(self) -> Offer {
+  claim match result {
+    :price(price) => @price == price
+    :percent_off(percent) => @percent_off == percent
+  }
+
+  if @percent_off is some(percent) { return :percent_off(percent) }
+  :price(@price)
+}
 
 // They differ in nothing that matters but what their slots accept.
 pub spec fn Rule.has_terms_of(self, other: Rule) -> Bool {
-  @price == other.price
+  @offer() == other.offer()
     and @limit == other.limit
     and @slots.size == other.slots.size
     and every at, slot in @slots { slot.count == other.slots[at].count }
+}
+
+// Rounds down.
+pub fn percent_of(price: Money, percent: Percent) -> Money {
+  claim result == price * percent / 100
+
+  Int(i128(price) * percent / 100)
 }
 
 // The basket's unbundled price, or its number of units, doesn't fit in an Int.

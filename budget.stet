@@ -10,6 +10,10 @@ pub data OutOfBudget {}
 // The cost of putting some units of an item in a slot.
 pub const steps_per_pick = 10
 
+// The cost of looking a category up, and of adding a link or a portion to a program.
+pub const steps_per_category = 10
+pub const steps_to_build = 200
+
 pub fn Budget.new(steps: Quantity) -> Budget { Budget { left: steps } }
 
 // Pays for a piece of work. Failing stops the search, which keeps the best that it has found.

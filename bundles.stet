@@ -12,6 +12,9 @@ import ./till { most_saved_is_least_paid, none_costs_less, savings_come_off_tota
 pub type Money = basket.Money
 pub type Quantity = basket.Quantity
 pub type Count = basket.Count
+pub type Percent = basket.Percent
+pub type Price = basket.Price
+pub type Offer = basket.Offer
 pub type Item = basket.Item
 pub type Slot = basket.Slot
 pub type Rule = basket.Rule
@@ -20,6 +23,7 @@ pub type Bundle = grouping.Bundle
 pub type Pick = grouping.Pick
 pub type Share = shares.Share
 
+pub const no_price: Price = basket.no_price
 pub const default_budget = 100_000_000
 
 pub data Quote {

@@ -68,7 +68,8 @@ pub fn add_bundles(contest: Contest, edit bundles: List<Bundle>, edit budget: Bu
 
     var candidates = basket.candidates(rule.slots, edit budget)
     bundle = basket.next_bundle(at, edit candidates, 1, edit budget) else continue
-    ranking.push((F64(rule.price) / F64(bundle.saving), at))
+    price = bundle.usual_prices(contest.items).sum() - bundle.saving
+    ranking.push((F64(price) / F64(bundle.saving), at))
   }
 
   ranking.sort_by(((price_per_saving, _)) => price_per_saving)

@@ -1,6 +1,6 @@
 // The bundles that a basket is grouped into, and the check that every answer has to pass.
 
-import ./basket { Count, Item, Money, Rule, Slot }
+import ./basket { Count, Item, Money, Offer, Rule, Slot, percent_of }
 
 // Some units of one item, in one slot of a bundle. Both are given by position: `slot` in the rule's
 // slots, and `item` in the basket.
@@ -10,7 +10,7 @@ pub data Pick { slot: Size, item: Size, units: Count }
 // and the saving is for all of them together.
 pub data Bundle { rule: Size, times: Count, picks: List<Pick>, saving: Money }
 
-// Returns none if these picks cost no more on their own than the rule asks for them.
+// Returns none if the rule saves nothing on these picks.
 pub fn bundle_if_cheaper(
   items: [Item],
   rules: [Rule],
@@ -18,7 +18,7 @@ pub fn bundle_if_cheaper(
   times: Count,
   take picks: List<Pick>,
 ) -> Bundle? {
-  spec total = usual_price_of(old picks, times, items) - rules[rule].price * times
+  spec total = saving_on(old picks, items, rules[rule].offer()) * times
 
   claim (result is none) == (total <= 0)
   claim if result is some(bundle) {
@@ -28,8 +28,33 @@ pub fn bundle_if_cheaper(
       and bundle.saving == total
   }
 
-  saving = picks.sum(pick => items[pick.item].price * pick.units) - rules[rule].price
+  saving = saving_for_use(picks, items, rules[rule].offer())
   if saving > 0 { Bundle { rule, times, picks, saving: saving * times } } else { none }
+}
+
+// What one use of an offer saves on these picks. With a fixed price, that may be less than nothing.
+pub spec fn saving_on(picks: [Pick], items: [Item], offer: Offer) -> Int {
+  match offer {
+    :price(price) => usual_price_of(picks, 1, items) - price
+    :percent_off(percent) => percent_of_each(picks, items, percent)
+  }
+}
+
+pub spec fn percent_of_each(picks: [Pick], items: [Item], percent: Int) -> Int {
+  picks.sum(pick => pick.price(items) * percent / 100 * pick.units)
+}
+
+// The usual price of one of its units.
+pub spec fn Pick.price(self, items: [Item]) -> Int { items.get(@item)?.price else 0 }
+
+fn saving_for_use(picks: [Pick], items: [Item], offer: Offer) -> Int {
+  claim result == saving_on(picks, items, offer)
+
+  match offer {
+    :price(price) => picks.sum(pick => items[pick.item].price * pick.units) - price
+    :percent_off(percent) =>
+      picks.sum(pick => percent_of(items[pick.item].price, percent) * pick.units)
+  }
 }
 
 // No unit is in two bundles, every bundle is complete, and no rule is used too often.
@@ -74,7 +99,7 @@ pub spec fn times_used(bundles: [Bundle], rule: Int) -> Int {
 pub spec fn Bundle.is_complete(self, items: [Item], rules: [Rule]) -> Bool {
   @rule < rules.size
     and fills(@picks, items, rules[@rule].slots)
-    and @saving == usual_price_of(@picks, @times, items) - rules[@rule].price * @times
+    and @saving == saving_on(@picks, items, rules[@rule].offer()) * @times
     and @saving > 0
 }
 
@@ -169,11 +194,11 @@ fn Bundle.adds_up(self, rule: Rule, items: [Item]) -> Bool {
   claim result
     == ((every at, slot in rule.slots { units_in_slot(@picks, at) == slot.count })
       and @saving > 0
-      and @saving == usual_price_of(@picks, @times, items) - rule.price * @times)
+      and @saving == saving_on(@picks, items, rule.offer()) * @times)
 
   match_counts(@picks, rule.slots)
     and @saving > 0
-    and @saving == @usual_prices(items).sum() - rule.price * @times
+    and @saving == saving_for_use(@picks, items, rule.offer()) * @times
 }
 
 fn match_counts(picks: [Pick], slots: [Slot]) -> Bool {

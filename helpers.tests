@@ -1,6 +1,6 @@
 // Short ways to write baskets and programs in tests. Categories are separated by spaces.
 
-import ./basket { Count, Item, Money, Quantity, Rule, Slot }
+import ./basket { Count, Item, Money, Percent, Quantity, Rule, Slot }
 import ./solver/program { Column, Entry, Program, Range }
 
 pub fn item(price: Money, quantity: Quantity, categories: Str) -> Item {
@@ -13,6 +13,10 @@ pub fn slot(count: Count, accepts: Str) -> Slot {
 
 pub fn rule(price: Money, slots: [Slot], limit: Quantity? = none) -> Rule {
   Rule { name: "", price, slots, limit }
+}
+
+pub fn percent_off(percent: Percent, slots: [Slot], limit: Quantity? = none) -> Rule {
+  Rule { name: "", percent_off: percent, slots, limit }
 }
 
 // An integer program in which each of the `choices` has a gain and uses up some of `capacity`. The

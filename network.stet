@@ -5,7 +5,7 @@
 part proofs/capacities, proofs/flows, proofs/routes, proofs/shortages
 
 import ./basket { Item, Quantity, Slot }
-import ./budget { Budget, steps_per_pick }
+import ./budget { Budget, steps_per_category, steps_per_pick }
 import ./contests { Contest }
 import ./grouping {
   Bundle, Pick, is_allowed, none_saves_more, pick_count, saving_of, times_used, units_bundled,
@@ -19,7 +19,7 @@ import ./pools {
   Link, Pool, Pools, all_feed, are_connected, are_in_order, has_no_demand, is_linked, is_pool_for,
 }
 import ./solver/program { Column, Entry, Program, Range, factor_in, is_inside, row_sum, total_gain }
-import ./tiers { Portion, Tier }
+import ./tiers { Band, Portion, Tier, any_price }
 
 // Pools are given by number. Only the proofs need `pools`, which says what each one is for.
 pub type Network {
@@ -53,17 +53,20 @@ pub spec fn are_portion_pools(numbers: [Size], tier: Tier, contest: Contest, all
     }
 }
 
-pub fn Network.new(contest: Contest, take tiers: List<Tier>) -> Network {
+pub fn Network.new(contest: Contest, take tiers: List<Tier>, edit budget: Budget) -> Network {
   proved require every tier in tiers { tier.is_of(contest.rules) }
-  claim result.is_for(contest)
+  claim if succeeds { result.is_for(contest) }
 
+  priced = priced_categories(contest, tiers, edit budget)
   var known = Pools.new()
   var item_pools = List<Size>(), portion_pools = List<List<Size>>()
   for done, item in contest.items {
     invariant are_item_pools(item_pools, contest.items[..done], known.all)
       and has_no_demand(known.all)
 
-    item_pools.push(known.find_or_add(:supply, item.categories))
+    is_priced = item.categories.any(category => priced.has(category))
+    band = if is_priced { Band { low: item.price, high: item.price } } else { any_price }
+    item_pools.push(known.find_or_add(:supply, item.categories, band))
   }
 
   for done, tier in tiers {
@@ -72,7 +75,7 @@ pub fn Network.new(contest: Contest, take tiers: List<Tier>) -> Network {
       are_portion_pools(portion_pools[at], tiers[at], contest, known.all)
     }
 
-    portion_pools.push(pools_for(tier, contest, edit known))
+    portion_pools.push(pools_for(tier, contest, edit known, edit budget))
   }
 
   Network {
@@ -85,15 +88,38 @@ pub fn Network.new(contest: Contest, take tiers: List<Tier>) -> Network {
   }
 }
 
-fn pools_for(tier: Tier, contest: Contest, edit known: Pools) -> List<Size> {
+// Whether it matters to the tier which units it gets, beyond what they cost in all.
+fn needs_prices(tier: Tier) -> Bool { tier.percent != 100 }
+
+// The categories whose items have to be told apart by price.
+fn priced_categories(contest: Contest, tiers: [Tier], edit budget: Budget) -> Set<Text> {
+  var priced = Set<Text>()
+  for tier in tiers {
+    if not needs_prices(tier) { continue }
+    for slot in contest.rules[tier.rule].slots {
+      budget.spend(steps_per_category * slot.accepts.size)
+      priced.extend(slot.accepts)
+    }
+  }
+
+  priced
+}
+
+fn pools_for(tier: Tier, contest: Contest, edit known: Pools, edit budget: Budget) -> List<Size> {
   proved require tier.is_of(contest.rules)
   claim (old known.all).is_prefix_of(known.all)
-    and are_portion_pools(result, tier, contest, known.all)
+    and if succeeds { are_portion_pools(result, tier, contest, known.all) }
 
   slots = contest.rules[tier.rule].slots
   var numbers = List<Size>()
   for portion in tier.portions {
-    numbers.push(known.find_or_add(:demand, slots[portion.slot].accepts))
+    categories = slots[portion.slot].accepts
+    if needs_prices(tier) {
+      pool = Pool { role: :offer, categories, percent: tier.percent }
+      numbers.push(known.find_or_add_offer(pool, edit budget))
+    } else {
+      numbers.push(known.find_or_add(:demand, categories))
+    }
   }
 
   numbers
@@ -136,7 +162,7 @@ pub fn Network.program(self, contest: Contest) -> Program {
     invariant @are_wide_enough(contest, ranges)
 
     entries: List<Entry> = [Entry { row: link.from, factor: -1 }, Entry { row: link.to, factor: 1 }]
-    columns.push(Column { gain: 0, entries })
+    columns.push(Column { gain: link.gain, entries })
     ranges.push(Range { low: 0, high: capacities[link.from] })
   }
 

@@ -7,7 +7,10 @@ const sample = Contest {
   rules: [rule(12, [slot(1, "a"), slot(1, "a")], limit: 3), rule(9, [slot(2, "a b")])],
 }
 
-fn network_for(contest: Contest) -> Network { Network.new(contest, first_tiers(contest.rules)) }
+fn network_for(contest: Contest) -> Network {
+  var budget = Budget.new(100_000)
+  Network.new(contest, first_tiers(contest.rules), edit budget)
+}
 
 fn bundles_for(solution: [Int]) -> List<Bundle> {
   var budget = Budget.new(1000)

@@ -4,12 +4,22 @@
 // theirs, and a slot that accepts several has one that each of theirs feeds. Items or slots with
 // the same categories share a pool, so the number of links doesn't depend on how many ways they can
 // combine.
+//
+// That's enough for a fixed price, which saves a unit's whole price wherever it goes. Any other
+// offer has to know what its units cost. So its items only share a pool if their prices are equal,
+// and those pools feed the offer's own directly.
 
-import ./basket { Item, overlap }
+import ./basket { Item, Percent, overlap, percent_of }
+import ./budget { Budget, steps_per_category, steps_to_build }
+import ./tiers { Band, any_price }
 
-pub type Role = supply | category | demand
-pub data Pool { role: Role, categories: List<Text> }
-pub data Link { from: Size, to: Size }
+pub type Role = supply | category | demand | offer
+
+// Its units have prices in the band, and each saves `percent` of its price.
+pub data Pool { role: Role, categories: List<Text>, band: Band = any_price, percent: Percent = 100 }
+
+// `gain` is how much more a unit saves once it has crossed, which is never more than 0.
+pub data Link { from: Size, to: Size, gain: Int = 0 }
 
 // `all` has the pools by their numbers.
 pub type Pools {
@@ -27,25 +37,45 @@ spec fn are_numbered(numbers: Map<Pool, Size>, all: [Pool]) -> Bool {
 }
 
 pub spec fn Pool.may_hold(self, item: Item) -> Bool {
-  if @role is :supply {
-    item.categories == @categories
-  } else {
-    overlap(item.categories, @categories)
-  }
+  @band.has(item.price)
+    and if @role is :supply {
+      item.categories == @categories
+    } else {
+      overlap(item.categories, @categories)
+    }
 }
 
 pub spec fn Pool.is_of(self, category: Text) -> Bool {
-  @role is :category and @categories == [category]
+  @role is :category and @categories == [category] and @band == any_price and @percent == 100
 }
 
-pub spec fn Pool.feeds(self, next: Pool) -> Bool {
-  (@role is :supply and any category in @categories { next.is_of(category) })
-    or (next.role is :demand and any category in next.categories { @is_of(category) })
+// It's the pool of some items that have one price.
+pub fn Pool.is_priced(self) -> Bool { @role is :supply and @band.low == @band.high }
+
+pub spec fn Pool.feeds(self, next: Pool, gain: Int) -> Bool {
+  if next.role is :offer {
+    return next.band.includes(@band)
+      and if @role is :offer {
+        @categories == next.categories and @percent == next.percent and gain == 0
+      } else {
+        @is_priced()
+          and overlap(@categories, next.categories)
+          and @percent == 100
+          and gain == @band.low * next.percent / 100 - @band.low
+      }
+  }
+
+  gain == 0
+    and @percent == 100
+    and next.percent == 100
+    and next.band == any_price
+    and ((@role is :supply and any category in @categories { next.is_of(category) })
+      or (next.role is :demand and any category in next.categories { @is_of(category) }))
 }
 
 pub spec fn all_feed(links: [Link], all: [Pool]) -> Bool {
   every link in links {
-    link.from < all.size and link.to < all.size and all[link.from].feeds(all[link.to])
+    link.from < all.size and link.to < all.size and all[link.from].feeds(all[link.to], link.gain)
   }
 }
 
@@ -90,17 +120,22 @@ pub fn Pools.count(self) -> Size {
 }
 
 // Returns the number of an item's or a slot's pool. All of the items have to come first.
-pub fn Pools.find_or_add(edit self, role: Role, categories: [Text]) -> Size {
+pub fn Pools.find_or_add(
+  edit self,
+  role: Role,
+  categories: [Text],
+  band: Band = any_price,
+) -> Size {
   proved require role is :demand or (role is :supply and has_no_demand(@all))
   claim (old @all).is_prefix_of(@all) and is_pool_for(@all, result, role, categories)
   claim if role is :supply { has_no_demand(@all) }
 
-  if categories.size == 1 {
+  if categories.size == 1 and band == any_price {
     return number_of(Pool { role: :category, categories }, edit @numbers, edit @all)
   }
 
   next = @numbers.size
-  pool = number_of(Pool { role, categories }, edit @numbers, edit @all)
+  pool = number_of(Pool { role, categories, band }, edit @numbers, edit @all)
   if pool < next { return pool }
 
   for done, category in categories {
@@ -117,6 +152,28 @@ pub fn Pools.find_or_add(edit self, role: Role, categories: [Text]) -> Size {
   }
 
   pool
+}
+
+// Returns the number of an offer's pool.
+pub fn Pools.find_or_add_offer(edit self, pool: Pool, edit budget: Budget) -> Size {
+  budget.spend(steps_to_build + steps_per_category * pool.categories.size)
+  if @numbers.get(pool) is some(number) { return number }
+
+  to = @numbers.size
+  var links = List<Link>()
+  accepted = Set.of(pool.categories)
+  budget.spend(@numbers.size)
+  for source, from in @numbers {
+    if not (source.is_priced() and pool.band.includes(source.band)) { continue }
+    budget.spend(steps_per_category * source.categories.size)
+    if not source.categories.any(category => accepted.has(category)) { continue }
+    budget.spend(steps_to_build)
+    price = source.band.low
+    links.push(Link { from, to, gain: percent_of(price, pool.percent) - price })
+  }
+
+  @links.append(links)
+  number_of(pool, edit @numbers, edit @all)
 }
 
 // Gives the pool the next number if it has none yet.

@@ -1,12 +1,21 @@
 // Describes the uses of a rule in a way that an integer program can add up.
 
-import ./basket { Count, Rule, Slot }
+import ./basket { Count, Money, Percent, Rule, Slot }
+
+// The prices from `low` to `high`, including both.
+pub data Band { low: Money, high: Money }
+
+pub const any_price = Band { low: 0, high: Int.max_value() }
+
+pub fn Band.has(self, price: Int) -> Bool { @low <= price <= @high }
+pub fn Band.includes(self, other: Band) -> Bool { @low <= other.low and other.high <= @high }
 
 // Some of the units of a slot.
 pub data Portion { slot: Size, count: Count }
 
-// The uses of a rule that fill these portions. Each saves `base`, plus the price of its units.
-pub data Tier { rule: Size, portions: List<Portion>, base: Int }
+// The uses of a rule that fill these portions. Each saves `base`, plus `percent` of each unit's
+// price.
+pub data Tier { rule: Size, portions: List<Portion>, base: Int = 0, percent: Percent = 0 }
 
 // Filling the portions fills the slots.
 pub spec fn make_up(portions: [Portion], slots: [Slot]) -> Bool {
@@ -27,7 +36,11 @@ pub fn first_tiers(rules: [Rule]) -> List<Tier> {
 
   var tiers = List<Tier>()
   for at, rule in rules {
-    tiers.push(Tier { rule: at, portions: whole_slots(rule.slots), base: -rule.price })
+    portions = whole_slots(rule.slots)
+    match rule.offer() {
+      :price(price) => tiers.push(Tier { rule: at, portions, base: -price, percent: 100 })
+      :percent_off(percent) => tiers.push(Tier { rule: at, portions, percent })
+    }
   }
 
   tiers

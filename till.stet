@@ -1,7 +1,7 @@
 // What a grouping costs when it's rung up at a till. This is only for claims. It never reads what a
 // bundle says that it saves, so a mistake in working out savings can't hide an overcharge.
 
-import ./basket { Item, Rule, usual_price }
+import ./basket { Item, Offer, Rule, usual_price }
 import ./grouping {
   Bundle, Pick, fills, is_allowed, none_saves_more, saving_of, times_used, units_bundled,
   units_picked, usual_price_of,
@@ -9,12 +9,22 @@ import ./grouping {
 
 // The bundles' prices, plus the usual price of every unit that's left over.
 pub spec fn till_total(items: [Item], rules: [Rule], bundles: [Bundle]) -> Int {
-  bundles.sum(bundle => charge(bundle, rules)) + price_of_rest(items, bundles)
+  bundles.sum(bundle => charge(bundle, items, rules)) + price_of_rest(items, bundles)
 }
 
-pub spec fn charge(bundle: Bundle, rules: [Rule]) -> Int {
-  (rules.get(bundle.rule)?.price else 0) * bundle.times
+pub spec fn charge(bundle: Bundle, items: [Item], rules: [Rule]) -> Int {
+  rule = rules.get(bundle.rule) else return 0
+  charge_for_use(bundle.picks, items, rule.offer()) * bundle.times
 }
+
+pub spec fn charge_for_use(picks: [Pick], items: [Item], offer: Offer) -> Int {
+  match offer {
+    :price(price) => price
+    :percent_off(percent) => picks.sum(pick => reduced(pick.price(items), percent) * pick.units)
+  }
+}
+
+pub spec fn reduced(price: Int, percent: Int) -> Int { price - price * percent / 100 }
 
 pub spec fn price_of_rest(items: [Item], bundles: [Bundle]) -> Int {
   item = items.last() else return 0
@@ -75,13 +85,13 @@ spec fn worthwhile(items: [Item], rules: [Rule], bundles: [Bundle]) -> List<Bund
   claim every at in 0..items.size { units_bundled(result, at) <= units_bundled(bundles, at) }
   claim every at in 0..rules.size { times_used(result, at) <= times_used(bundles, at) }
   claim saving_of(result)
-    >= price_of_bundled(items, bundles) - bundles.sum(bundle => charge(bundle, rules))
+    >= price_of_bundled(items, bundles) - bundles.sum(bundle => charge(bundle, items, rules))
 
   last = bundles.last() else return []
   usual = usual_price_of(last.picks, last.times, items)
   prove 0 <= usual <= price_of_bundled(items, bundles)
   earlier = worthwhile(items, rules, bundles[..bundles.size - 1])
-  saving = usual - charge(last, rules)
+  saving = usual - charge(last, items, rules)
   if saving > 0 { earlier + [Bundle { ..last, saving }] } else { earlier }
 }
 

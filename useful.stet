@@ -2,10 +2,10 @@
 
 part proofs/stock
 
-import ./basket { Item, Rule, Slot, overlap }
+import ./basket { Item, Offer, Rule, Slot, overlap }
 import ./categories { only_those_in }
 import ./grouping {
-  Pick, fills, picked_items_have_units, units_in_slot, units_picked, usual_price_of,
+  Pick, fills, picked_items_have_units, saving_on, units_in_slot, units_picked, usual_price_of,
 }
 
 // Returns rules with their positions. Their slots only keep the categories that the basket has.
@@ -45,7 +45,7 @@ pub spec fn is_trimmed_rule(trimmed: Rule, rule: Rule, items: [Item]) -> Bool {
 
 pub spec fn cannot_save(rule: Rule, items: [Item]) -> Bool {
   rule.limit == 0 or every picks: List<Pick> {
-    if can_be_picked(picks, items, rule.slots) { usual_price_of(picks, 1, items) <= rule.price }
+    if can_be_picked(picks, items, rule.slots) { saving_on(picks, items, rule.offer()) <= 0 }
   }
 }
 
@@ -95,8 +95,8 @@ fn add_stock(edit stock: Map<Text, Stock>, item: Item) {
   }
 }
 
-// False if there are too few units for the rule, or if even the dearest cost no more than its
-// price. Only the claims read `items`.
+// False if there are too few units for the rule, or if it plainly saves nothing on even the
+// dearest. Only the claims read `items`.
 fn might_save(rule: Rule, items: [Item], stock: Map<Text, Stock>, basket_units: Int) -> Bool {
   proved require is_stock_of(stock, items), basket_units == items.sum(item => item.quantity)
   claim result or cannot_save(rule, items)
@@ -126,5 +126,12 @@ fn might_save(rule: Rule, items: [Item], stock: Map<Text, Stock>, basket_units: 
     }
   }
 
-  dearest > rule.price
+  might_save_on(rule.offer(), dearest)
+}
+
+fn might_save_on(offer: Offer, usual_price: i128) -> Bool {
+  match offer {
+    :price(price) => usual_price > price
+    :percent_off(percent) => percent > 0
+  }
 }

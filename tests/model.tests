@@ -9,6 +9,18 @@ fn accepts(slot: Slot, item: Item) -> Bool {
   item.categories.any(category => slot.accepts.has(category))
 }
 
+// What one use of a rule costs, given the usual price and the number of each of its kinds of unit.
+fn charge(rule: Rule, units: [(Int, Int)]) -> Int {
+  usual = units.sum(((price, count)) => price * count)
+  if rule.percent_off is some(percent) {
+    return usual - units.sum(((price, count)) => hundredths(price, percent) * count)
+  }
+
+  rule.price
+}
+
+fn hundredths(price: Int, count: Int) -> Int { price / 100 * count + price % 100 * count / 100 }
+
 data Model { items: List<Item>, rules: List<Rule>, known: Map<(List<Int>, Int, Int), Int> = Map() }
 
 // The lowest price for the units that are left, using only the rules from `rule` on.
@@ -23,7 +35,9 @@ fn Model.lowest(edit self, left: [Int], rule: Int, uses: Int) -> Int {
   var lowest = @lowest(left, rule + 1, 0)
   if @rules[rule].limit != uses and not @rules[rule].slots.is_empty() {
     for rest in ways_to_fill(@rules[rule], @items, left) {
-      lowest = min(lowest, @rules[rule].price + @lowest(rest, rule, uses + 1))
+      taken = List.filled_by(left.size, at => (Int(@items[at].price), left[at] - rest[at]))
+      price = charge(@rules[rule], taken.filter(((_, count)) => count > 0))
+      lowest = min(lowest, price + @lowest(rest, rule, uses + 1))
     }
   }
 
@@ -66,7 +80,11 @@ fn expect_sound(items: [Item], rules: [Rule], quote: Quote) {
     rule = rules[bundle.rule]
     uses[bundle.rule] += bundle.times
     expect uses[bundle.rule] <= (rule.limit else Int.max_value())
-    total += rule.price * bundle.times
+    units = bundle.picks.map(pick => (Int(items[pick.item].price), Int(pick.units)))
+    usual = units.sum(((price, count)) => price * count)
+    expect 0 <= charge(rule, units) < usual
+    expect bundle.saving == (usual - charge(rule, units)) * bundle.times
+    total += charge(rule, units) * bundle.times
     for at, slot in rule.slots {
       expect bundle.picks.filter(pick => pick.slot == at).sum(pick => pick.units) == slot.count
     }
@@ -132,9 +150,25 @@ fn random_basket(seed: Int, unit: Int) -> (List<Item>, List<Rule>) {
   (items, rules)
 }
 
+// The same, with every kind of offer.
+fn mixed_basket(seed: Int, unit: Int) -> (List<Item>, List<Rule>) {
+  (items, rules) = random_basket(seed, unit)
+  var rng = random.new(~seed)
+  (items, rules.map(rule => with_any_offer(rule, edit rng)))
+}
+
+fn with_any_offer(rule: Rule, edit rng: random.Rng) -> Rule {
+  percent = if rng.chance(0.2) { 100 } else { rng.below(100) }
+  match rng.below(2) {
+    0 => helpers.percent_off(percent, rule.slots, rule.limit)
+    else => rule
+  }
+}
+
 // With the last unit, floats can't tell some of the prices apart.
 test "it finds the lowest total, and knows that it has" (seed: Int) {
-  (items, rules) = random_basket(seed, each(1, 100, 1 << 54))
+  unit = each(1, 100, 1 << 54)
+  (items, rules) = each(random_basket(seed, unit), mixed_basket(seed, unit))
   quote = choose(items, rules)
   expect_sound(items, rules, quote)
   expect quote.total == lowest_total(items, rules)
@@ -142,7 +176,7 @@ test "it finds the lowest total, and knows that it has" (seed: Int) {
 }
 
 test "a quote is sound whenever the budget runs out, and is only called best if it is" (seed: Int) {
-  (items, rules) = random_basket(seed, 10)
+  (items, rules) = each(random_basket(seed, 10), mixed_basket(seed, 10))
   lowest = lowest_total(items, rules)
   needed = choose(items, rules).steps
   for tenths in 0..=10 {
@@ -170,7 +204,7 @@ fn marginal_basket(seed: Int) -> (List<Item>, List<Rule>) {
 // Each budget is one step short of what the last quote spent, so this tries every place at which
 // the search can stop.
 test "a larger budget never gives a higher total" (seed: Int) {
-  (items, rules) = each(marginal_basket(seed), random_basket(seed, 10))
+  (items, rules) = each(marginal_basket(seed), random_basket(seed, 10), mixed_basket(seed, 10))
   var quote = choose(items, rules, budget: 20_000)
   while quote.steps > 0 {
     earlier = choose(items, rules, budget: quote.steps - 1)
@@ -199,6 +233,8 @@ test "a quote is sound however large the numbers are" (seed: Int, price_bits: Am
   }
 
   expect_sound(items, rules, choose(items, rules, budget: 200_000))
+  mixed = rules.map(rule => with_any_offer(rule, edit rng))
+  expect_sound(items, mixed, choose(items, mixed, budget: 200_000))
 }
 
 test "any basket at all is quoted soundly, or refused as too large" (
