@@ -144,11 +144,7 @@ pub fn Program.add_sum(edit self, terms: [Multiple]) -> Bool {
   claim @stands_for(old self)
 
   range = range_of_sum(terms, @ranges) else return false
-  row = @row_count
-  add_row(edit @columns, row, terms)
-  @columns.push(Column { gain: 0, entries: [Entry { row, factor: -1 }] })
-  @ranges.push(range)
-  @row_count += 1
+  @add_column_for(terms, range)
   prove every values: List<Int> {
     if values.size == @columns.size { @matches_without_sum(old self, terms, values) }
   } by {
@@ -157,6 +153,24 @@ pub fn Program.add_sum(edit self, terms: [Multiple]) -> Bool {
 
   proof sum_stands_for_program(self, old self, terms, range)
   true
+}
+
+// Adds a sum whose range rules out the solutions in which it's less than 0 or more than `most`.
+pub fn Program.add_limit(edit self, terms: [Multiple], most: Int) {
+  require @ranges.size == @columns.size
+  require @columns.all(column => column.entries.all(entry => entry.row < @row_count))
+
+  // A range that's far too wide would cost the floats some of their accuracy.
+  high = if range_of_sum(terms, @ranges) is some(range) { min(range.high, most) } else { most }
+  @add_column_for(terms, Range { low: 0, high })
+}
+
+fn Program.add_column_for(edit self, terms: [Multiple], range: Range) {
+  row = @row_count
+  add_row(edit @columns, row, terms)
+  @columns.push(Column { gain: 0, entries: [Entry { row, factor: -1 }] })
+  @ranges.push(range)
+  @row_count += 1
 }
 
 pub spec fn Program.matches_without_sum(
