@@ -42,7 +42,9 @@ fn Work.new(contest: Contest, take tiers: List<Tier>, to_beat: Int, edit budget:
   }
 
   network = Network.new(contest, tiers, edit budget)
-  search = Search.new(network.program(contest), to_beat)
+  var written = network.program(contest)
+  network.share_limits(contest, edit written, edit budget)
+  search = Search.new(written, to_beat)
   Work { network, search }
 }
 
@@ -61,7 +63,7 @@ pub fn Attempt.start(edit self, edit budget: Budget) {
 pub fn Attempt.advance(edit self, edit budget: Budget) {
   claim pick_count(@cheapest) - pick_count(old @cheapest) <= old budget.left - budget.left
 
-  work = @work.take() else Work.new(@contest, first_tiers(@contest.rules), @saving(), edit budget)
+  work = @work.take() else @first_work(edit budget)
   var Work { network, search } = take work
   search.advance(edit budget)
 
@@ -75,6 +77,11 @@ pub fn Attempt.advance(edit self, edit budget: Budget) {
 
   keep_cheapest(edit @cheapest, read_each(search.take_finds(), network, @contest, edit budget))
   @work = Work { network, search }
+}
+
+fn Attempt.first_work(self, edit budget: Budget) -> Work {
+  first = first_tiers(@contest.items, @contest.rules, edit budget)
+  Work.new(@contest, first, @saving(), edit budget)
 }
 
 // A solution's bundles save more than it gains if any that lose money are left out. So the one that

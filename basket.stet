@@ -36,17 +36,24 @@ pub data Rule {
   slots: List<Slot>,
   limit: Quantity? = none,
   percent_off: Percent? = none,
-} where Int(price != no_price) + Int(percent_off is not none) == 1, "has to make exactly one offer"
+  percent_off_cheapest: Percent? = none,
+}
+  where Int(price != no_price)
+        + Int(percent_off is not none)
+        + Int(percent_off_cheapest is not none)
+      == 1, "has to make exactly one offer"
 
-pub type Offer = price(Money) | percent_off(Percent)
+pub type Offer = price(Money) | percent_off(Percent) | percent_off_cheapest(Percent)
 
 pub fn Rule.offer(self) -> Offer {
   claim match result {
     :price(price) => @price == price
     :percent_off(percent) => @percent_off == percent
+    :percent_off_cheapest(percent) => @percent_off_cheapest == percent
   }
 
   if @percent_off is some(percent) { return :percent_off(percent) }
+  if @percent_off_cheapest is some(percent) { return :percent_off_cheapest(percent) }
   :price(@price)
 }
 

@@ -37,11 +37,26 @@ pub spec fn saving_on(picks: [Pick], items: [Item], offer: Offer) -> Int {
   match offer {
     :price(price) => usual_price_of(picks, 1, items) - price
     :percent_off(percent) => percent_of_each(picks, items, percent)
+    :percent_off_cheapest(percent) => lowest_price(picks, items) * percent / 100
   }
 }
 
 pub spec fn percent_of_each(picks: [Pick], items: [Item], percent: Int) -> Int {
   picks.sum(pick => pick.price(items) * percent / 100 * pick.units)
+}
+
+// A rule with no slots has no picks, and saves nothing.
+pub spec fn lowest_price(picks: [Pick], items: [Item]) -> Int {
+  claim every pick in picks { result <= pick.price(items) }
+  claim if picks.is_empty() {
+    result == 0
+  } else {
+    any pick in picks { result == pick.price(items) }
+  }
+
+  last = picks.last() else return 0
+  if picks.size == 1 { return last.price(items) }
+  min(lowest_price(picks[..picks.size - 1], items), last.price(items))
 }
 
 // The usual price of one of its units.
@@ -54,7 +69,25 @@ fn saving_for_use(picks: [Pick], items: [Item], offer: Offer) -> Int {
     :price(price) => picks.sum(pick => items[pick.item].price * pick.units) - price
     :percent_off(percent) =>
       picks.sum(pick => percent_of(items[pick.item].price, percent) * pick.units)
+    :percent_off_cheapest(percent) =>
+      percent_of(picks.map(pick => items[pick.item].price).min() else 0, percent)
   }
+}
+
+// Joins identical bundles into one.
+pub fn listed_once(take bundles: List<Bundle>) -> List<Bundle> {
+  var joined = List<Bundle>(), positions = Map<(Size, List<Pick>), Size>()
+  for bundle in take bundles {
+    at = positions.get_or_insert((bundle.rule, bundle.picks), joined.size)
+    if at == joined.size {
+      joined.push(bundle)
+    } else {
+      joined[at].times += bundle.times
+      joined[at].saving += bundle.saving
+    }
+  }
+
+  joined
 }
 
 // No unit is in two bundles, every bundle is complete, and no rule is used too often.

@@ -58,3 +58,8 @@ test "a bundle can't name a rule, a slot or an item that isn't there" {
   expect not passes_check(lunch, deals, [meal(1, [wrap, juice, Pick { ..tea, slot: 2 }], 50)])
   expect not passes_check(lunch, deals, [meal(1, [wrap, juice, Pick { ..tea, item: 3 }], 50)])
 }
+
+test "identical bundles are joined" {
+  (mixed, juices) = (meal(1, [wrap, juice, tea], 50), meal(1, [wrap, juice, juice], 100))
+  expect listed_once([mixed, juices, mixed]) == [meal(2, mixed.picks, 100), juices]
+}

@@ -19,6 +19,10 @@ pub fn percent_off(percent: Percent, slots: [Slot], limit: Quantity? = none) -> 
   Rule { name: "", percent_off: percent, slots, limit }
 }
 
+pub fn off_cheapest(percent: Percent, slots: [Slot], limit: Quantity? = none) -> Rule {
+  Rule { name: "", percent_off_cheapest: percent, slots, limit }
+}
+
 // An integer program in which each of the `choices` has a gain and uses up some of `capacity`. The
 // last column is the capacity that's used.
 pub fn knapsack(capacity: Int, choices: [(Int, Int)]) -> Program {

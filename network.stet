@@ -8,8 +8,8 @@ import ./basket { Item, Quantity, Slot }
 import ./budget { Budget, steps_per_category, steps_per_pick }
 import ./contests { Contest }
 import ./grouping {
-  Bundle, Pick, is_allowed, none_saves_more, pick_count, saving_of, times_used, units_bundled,
-  units_in_slot, units_picked, usual_price_of,
+  Bundle, Pick, is_allowed, listed_once, none_saves_more, pick_count, saving_of, times_used,
+  units_bundled, units_in_slot, units_picked, usual_price_of,
 }
 import ./lots {
   Lot, are_divided, are_ready, deal, dearest_last, empty_piles_are_worthless, take_units,
@@ -18,7 +18,9 @@ import ./lots {
 import ./pools {
   Link, Pool, Pools, all_feed, are_connected, are_in_order, has_no_demand, is_linked, is_pool_for,
 }
-import ./solver/program { Column, Entry, Program, Range, factor_in, is_inside, row_sum, total_gain }
+import ./solver/program {
+  Column, Entry, Multiple, Program, Range, factor_in, is_inside, row_sum, total_gain,
+}
 import ./tiers { Band, Portion, Tier, any_price }
 
 // Pools are given by number. Only the proofs need `pools`, which says what each one is for.
@@ -75,7 +77,8 @@ pub fn Network.new(contest: Contest, take tiers: List<Tier>, edit budget: Budget
       are_portion_pools(portion_pools[at], tiers[at], contest, known.all)
     }
 
-    portion_pools.push(pools_for(tier, contest, edit known, edit budget))
+    previous = if done > 0 { tiers[done - 1].portions[..] } else { [] }
+    portion_pools.push(pools_for(tier, previous, contest, edit known, edit budget))
   }
 
   Network {
@@ -89,7 +92,9 @@ pub fn Network.new(contest: Contest, take tiers: List<Tier>, edit budget: Budget
 }
 
 // Whether it matters to the tier which units it gets, beyond what they cost in all.
-fn needs_prices(tier: Tier) -> Bool { tier.percent != 100 }
+fn needs_prices(tier: Tier) -> Bool {
+  tier.percent != 100 or tier.portions.any(portion => portion.band != any_price)
+}
 
 // The categories whose items have to be told apart by price.
 fn priced_categories(contest: Contest, tiers: [Tier], edit budget: Budget) -> Set<Text> {
@@ -105,18 +110,24 @@ fn priced_categories(contest: Contest, tiers: [Tier], edit budget: Budget) -> Se
   priced
 }
 
-fn pools_for(tier: Tier, contest: Contest, edit known: Pools, edit budget: Budget) -> List<Size> {
+fn pools_for(
+  tier: Tier,
+  previous: [Portion],
+  contest: Contest,
+  edit known: Pools,
+  edit budget: Budget,
+) -> List<Size> {
   proved require tier.is_of(contest.rules)
   claim (old known.all).is_prefix_of(known.all)
     and if succeeds { are_portion_pools(result, tier, contest, known.all) }
 
   slots = contest.rules[tier.rule].slots
   var numbers = List<Size>()
-  for portion in tier.portions {
+  for at, portion in tier.portions {
     categories = slots[portion.slot].accepts
     if needs_prices(tier) {
-      pool = Pool { role: :offer, categories, percent: tier.percent }
-      numbers.push(known.find_or_add_offer(pool, edit budget))
+      pool = Pool { role: :offer, categories, band: portion.band, percent: tier.percent }
+      numbers.push(known.find_or_add_offer(pool, previous.get(at)?.band, edit budget))
     } else {
       numbers.push(known.find_or_add(:demand, categories))
     }
@@ -167,6 +178,24 @@ pub fn Network.program(self, contest: Contest) -> Program {
   }
 
   Program { row_count: @pool_count, columns, ranges, decision_count: @tiers.size }
+}
+
+// A tier's range keeps it within its rule's limit. This does so for a rule's tiers together.
+pub fn Network.share_limits(self, contest: Contest, edit written: Program, edit budget: Budget) {
+  for rule, terms in @uses_by_rule(contest) {
+    if terms.size > 1 and contest.rules[rule].limit is some(limit) {
+      budget.spend(written.entry_count())
+      written.add_limit(terms, limit)
+    }
+  }
+}
+
+// The columns that add up to the times that each rule is used.
+fn Network.uses_by_rule(self, contest: Contest) -> List<List<Multiple>> {
+  var sums = List.filled(contest.rules.size, List<Multiple>())
+  for column, tier in @tiers { sums[tier.rule].push(Multiple { column, factor: 1 }) }
+
+  sums
 }
 
 // For each pool, a number of units that can't be exceeded.
@@ -281,7 +310,9 @@ pub fn Network.bundles(
   }
 
   proof empty_piles_are_worthless(piles, contest.items)
-  bundles
+
+  // Two tiers of a rule may have been dealt the same items.
+  if @tiers.any(tier => needs_prices(tier)) { listed_once(bundles) } else { bundles }
 }
 
 // There's a pile for each pool, which only has items of that pool's categories.

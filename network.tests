@@ -9,7 +9,8 @@ const sample = Contest {
 
 fn network_for(contest: Contest) -> Network {
   var budget = Budget.new(100_000)
-  Network.new(contest, first_tiers(contest.rules), edit budget)
+  first = first_tiers(contest.items, contest.rules, edit budget)
+  Network.new(contest, first, edit budget)
 }
 
 fn bundles_for(solution: [Int]) -> List<Bundle> {

@@ -154,17 +154,26 @@ pub fn Pools.find_or_add(
   pool
 }
 
-// Returns the number of an offer's pool.
-pub fn Pools.find_or_add_offer(edit self, pool: Pool, edit budget: Budget) -> Size {
+// Returns the number of an offer's pool. If there's one like it with the `inner` band, that one
+// passes on its units, so a series of ever wider bands only has one link from each item.
+pub fn Pools.find_or_add_offer(edit self, pool: Pool, inner: Band?, edit budget: Budget) -> Size {
   budget.spend(steps_to_build + steps_per_category * pool.categories.size)
   if @numbers.get(pool) is some(number) { return number }
 
   to = @numbers.size
-  var links = List<Link>()
+  var links = List<Link>(), passed_on: Band? = none
+  if inner is some(band)
+      and pool.band.includes(band)
+      and @numbers.get(Pool { ..pool, band }) is some(from) {
+    links.push(Link { from, to })
+    passed_on = band
+  }
+
   accepted = Set.of(pool.categories)
   budget.spend(@numbers.size)
   for source, from in @numbers {
     if not (source.is_priced() and pool.band.includes(source.band)) { continue }
+    if passed_on is some(band) and band.includes(source.band) { continue }
     budget.spend(steps_per_category * source.categories.size)
     if not source.categories.any(category => accepted.has(category)) { continue }
     budget.spend(steps_to_build)

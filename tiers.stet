@@ -1,6 +1,7 @@
 // Describes the uses of a rule in a way that an integer program can add up.
 
-import ./basket { Count, Money, Percent, Rule, Slot }
+import ./basket { Count, Item, Money, Percent, Rule, Slot, percent_of }
+import ./budget { Budget, steps_per_category, steps_to_build }
 
 // The prices from `low` to `high`, including both.
 pub data Band { low: Money, high: Money }
@@ -10,8 +11,8 @@ pub const any_price = Band { low: 0, high: Int.max_value() }
 pub fn Band.has(self, price: Int) -> Bool { @low <= price <= @high }
 pub fn Band.includes(self, other: Band) -> Bool { @low <= other.low and other.high <= @high }
 
-// Some of the units of a slot.
-pub data Portion { slot: Size, count: Count }
+// Some of the units of a slot, all with prices in the band.
+pub data Portion { slot: Size, count: Count, band: Band = any_price }
 
 // The uses of a rule that fill these portions. Each saves `base`, plus `percent` of each unit's
 // price.
@@ -31,19 +32,84 @@ pub spec fn Tier.is_of(self, rules: [Rule]) -> Bool {
   @rule < rules.size and make_up(@portions, rules[@rule].slots)
 }
 
-pub fn first_tiers(rules: [Rule]) -> List<Tier> {
-  claim every tier in result { tier.is_of(rules) }
-
+pub fn first_tiers(items: [Item], rules: [Rule], edit budget: Budget) -> List<Tier> {
   var tiers = List<Tier>()
-  for at, rule in rules {
-    portions = whole_slots(rule.slots)
-    match rule.offer() {
-      :price(price) => tiers.push(Tier { rule: at, portions, base: -price, percent: 100 })
-      :percent_off(percent) => tiers.push(Tier { rule: at, portions, percent })
+  for at, rule in rules { tiers.append(tiers_for(at, rule, items, edit budget)) }
+
+  tiers
+}
+
+fn tiers_for(at: Size, rule: Rule, items: [Item], edit budget: Budget) -> List<Tier> {
+  whole = Tier { rule: at, portions: whole_slots(rule.slots) }
+  match rule.offer() {
+    :price(price) => [Tier { ..whole, base: -price, percent: 100 }]
+    :percent_off(percent) => [Tier { ..whole, percent }]
+    :percent_off_cheapest(percent) => {
+      prices = prices_by_slot(rule.slots, items, edit budget)
+      tiers_by_cheapest(whole, percent, prices, edit budget)
     }
+  }
+}
+
+// There's a tier for each price that the cheapest unit could have, from the dearest down. It takes
+// any units that cost at least that much.
+fn tiers_by_cheapest(
+  whole: Tier,
+  percent: Percent,
+  prices: [List<Money>],
+  edit budget: Budget,
+) -> List<Tier> {
+  all_prices = in_order(prices.flat_map(each => each))
+  var tiers = List<Tier>()
+  for low in reverse all_prices {
+    budget.spend(prices.sum(each => steps_to_build + each.size))
+    portions = portions_from(low, whole.portions, prices) else continue
+    tiers.push(Tier { rule: whole.rule, portions, base: percent_of(low, percent) })
   }
 
   tiers
+}
+
+// Returns none if one of the slots has nothing that costs as much as `low`.
+fn portions_from(low: Money, whole: [Portion], prices: [List<Money>]) -> List<Portion>? {
+  var portions = List<Portion>()
+  for portion in whole {
+    band = try Band { ..any_price, low }.shrunk_to(prices[portion.slot])
+    portions.push(Portion { ..portion, band })
+  }
+
+  portions
+}
+
+// The narrowest band that has the same ones of these prices, if it has any.
+fn Band.shrunk_to(self, prices: [Money]) -> Band? {
+  inside = prices.filter(price => @has(price))
+  Band { low: try inside.min(), high: try inside.max() }
+}
+
+// The prices of the items that each slot accepts.
+fn prices_by_slot(slots: [Slot], items: [Item], edit budget: Budget) -> List<List<Money>> {
+  var prices = List<List<Money>>()
+  for slot in slots { prices.push(prices_for(slot, items, edit budget)) }
+
+  prices
+}
+
+fn prices_for(slot: Slot, items: [Item], edit budget: Budget) -> List<Money> {
+  budget.spend(steps_per_category * (slot.accepts.size + items.sum(item => item.categories.size)))
+  accepted = Set.of(slot.accepts)
+  var prices = List<Money>()
+  for item in items {
+    if item.categories.any(category => accepted.has(category)) { prices.push(item.price) }
+  }
+
+  in_order(prices)
+}
+
+fn in_order(take prices: List<Money>) -> List<Money> {
+  prices.sort()
+  prices.dedup()
+  prices
 }
 
 fn whole_slots(slots: [Slot]) -> List<Portion> {

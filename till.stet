@@ -3,8 +3,8 @@
 
 import ./basket { Item, Offer, Rule, usual_price }
 import ./grouping {
-  Bundle, Pick, fills, is_allowed, none_saves_more, saving_of, times_used, units_bundled,
-  units_picked, usual_price_of,
+  Bundle, Pick, fills, is_allowed, lowest_price, none_saves_more, saving_of, times_used,
+  units_bundled, units_picked, usual_price_of,
 }
 
 // The bundles' prices, plus the usual price of every unit that's left over.
@@ -21,6 +21,10 @@ pub spec fn charge_for_use(picks: [Pick], items: [Item], offer: Offer) -> Int {
   match offer {
     :price(price) => price
     :percent_off(percent) => picks.sum(pick => reduced(pick.price(items), percent) * pick.units)
+    :percent_off_cheapest(percent) => {
+      cheapest = lowest_price(picks, items)
+      usual_price_of(picks, 1, items) - cheapest + reduced(cheapest, percent)
+    }
   }
 }
 

@@ -80,6 +80,8 @@ pub spec fn factor_in(entries: [Entry], row: Int) -> Int {
   entries.sum(entry => if entry.row == row { entry.factor } else { 0 })
 }
 
+pub fn Program.entry_count(self) -> Size { @columns.sum(column => column.entries.size) }
+
 // Returns none if the values aren't a solution.
 pub fn Program.gain_of(self, values: [Int]) -> i128? {
   require values.size == @columns.size, values.size == @ranges.size

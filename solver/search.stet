@@ -53,7 +53,7 @@ pub fn Search.advance(edit self, edit budget: Budget) {
   if @descent == 0 { @move_to_most_hopeful(edit budget) }
   branch = @frontier.current()
   budget.spend(steps_per_column * (branch.ranges.size + branch.origin.cuts.size))
-  budget.spend(steps_per_entry * @frontier.program.columns.sum(column => column.entries.size))
+  budget.spend(steps_per_entry * @frontier.program.entry_count())
   relaxation = @simplex.solve(branch.ranges, edit budget)
   if relaxation.is_possible() { @history.learn(branch.origin, relaxation.gain) }
   @frontier.consider(relaxation.rounded())

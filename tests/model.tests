@@ -16,6 +16,10 @@ fn charge(rule: Rule, units: [(Int, Int)]) -> Int {
     return usual - units.sum(((price, count)) => hundredths(price, percent) * count)
   }
 
+  if rule.percent_off_cheapest is some(percent) {
+    return usual - hundredths(units.sorted()[0].0, percent)
+  }
+
   rule.price
 }
 
@@ -104,6 +108,11 @@ fn expect_sound(items: [Item], rules: [Rule], quote: Quote) {
   expect quote.total == total and total <= items.sum(item => item.price * item.quantity)
   expect quote.shares.sum(share => share.to_pay) == total
   expect quote.bundles.map(bundle => bundle.rule).is_sorted()
+  expect Set.of(
+    quote.bundles.map(
+      bundle => (bundle.rule, bundle.picks.sorted_by(pick => (pick.slot, pick.item)))
+    )
+  ).size == quote.bundles.size
   expect_in_proportion(items, quote)
 }
 
@@ -159,8 +168,9 @@ fn mixed_basket(seed: Int, unit: Int) -> (List<Item>, List<Rule>) {
 
 fn with_any_offer(rule: Rule, edit rng: random.Rng) -> Rule {
   percent = if rng.chance(0.2) { 100 } else { rng.below(100) }
-  match rng.below(2) {
+  match rng.below(3) {
     0 => helpers.percent_off(percent, rule.slots, rule.limit)
+    1 => helpers.off_cheapest(percent, rule.slots, rule.limit)
     else => rule
   }
 }

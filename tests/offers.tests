@@ -1,7 +1,7 @@
 // Worked examples of the offers other than a fixed price.
 
 import ../bundles { Item, Quote, Rule, choose }
-import ../helpers { item, percent_off, rule, slot }
+import ../helpers { item, off_cheapest, percent_off, rule, slot }
 
 fn best(items: [Item], rules: [Rule]) -> Quote {
   quote = choose(items, rules)
@@ -28,4 +28,42 @@ test "a percentage that comes to nothing isn't used" {
 test "a fixed price gets the dear units, and a percentage the rest" {
   rules = [percent_off(60, [slot(1, "a")]), rule(200, [slot(1, "a")], limit: 1)]
   expect uses(best([item(1000, 1, "a"), item(800, 1, "a")], rules)) == [(0, 1, 480), (1, 1, 800)]
+}
+
+const three_for_two = off_cheapest(100, [slot(3, "book")])
+
+fn books(prices: [Int]) -> List<Item> { prices.map(price => item(price, 1, "book")) }
+
+test "every third book is free, and each book in a bundle has a share of that" {
+  quote = best(books([1000, 900, 800, 300, 200, 100, 50]), [three_for_two])
+  expect quote.total == 2450
+  expect quote.shares.map(share => share.saving) == [296, 267, 237, 50, 33, 17, 0]
+}
+
+test "a unit that costs nothing counts as the cheapest" {
+  quote = best(books([600, 500, 0]), [three_for_two])
+  expect quote.total == 1100 and quote.bundles.is_empty()
+}
+
+test "a second unit at half price is rounded down for each use" {
+  quote = best([item(199, 5, "a")], [off_cheapest(50, [slot(2, "a")])])
+  expect uses(quote) == [(0, 2, 198)] and quote.total == 797
+  expect best([item(199, 5, "a")], [off_cheapest(50, [slot(2, "a")], limit: 1)]).total == 896
+}
+
+test "the cheapest unit may be in any slot" {
+  items = [item(450, 1, "main"), item(500, 1, "drink"), item(150, 1, "drink")]
+  quote = best(items, [off_cheapest(100, [slot(1, "main"), slot(1, "drink")])])
+  expect uses(quote) == [(0, 1, 450)] and quote.total == 650
+  expect quote.bundles[0].picks.map(pick => pick.item) == [0, 1]
+}
+
+test "a limit covers a rule's uses at every price" {
+  quote = best(books([900, 800, 700, 600, 500, 400]), [Rule { ..three_for_two, limit: 1 }])
+  expect uses(quote) == [(0, 1, 700)]
+}
+
+test "millions of books are three for two" {
+  items = [item(300, 1_000_000, "book"), item(200, 1_000_001, "book")]
+  expect best(items, [three_for_two]).total == 333_333_500
 }
