@@ -1,13 +1,13 @@
 // The work on one contest, and the cheapest grouping that it has found.
 
-import ./budget { Budget }
+import ./budget { Budget, steps_to_build }
 import ./contests { Contest }
 import ./greedy
 import ./grouping { Bundle, is_allowed, none_saves_more, pick_count, saving_of }
 import ./network { Network, program_misses_no_grouping, solution_is_flow }
 import ./solver/program { total_gain }
 import ./solver/search { Search }
-import ./tiers { Tier, first_tiers }
+import ./tiers { Tier, finer_tiers, first_tiers }
 
 // The work starts once the greedy answer is complete, and is dropped if the budget runs out.
 pub type Attempt {
@@ -75,8 +75,17 @@ pub fn Attempt.advance(edit self, edit budget: Budget) {
     solution_is_flow(network, @contest, search.frontier.original, solution)
   }
 
-  keep_cheapest(edit @cheapest, read_each(search.take_finds(), network, @contest, edit budget))
-  @work = Work { network, search }
+  finds = search.take_finds()
+  keep_cheapest(edit @cheapest, read_each(finds, network, @contest, edit budget))
+
+  // A search that has counted on too large a saving may have ruled out the best grouping.
+  if finds.last() is some(solution) and @saving() < search.frontier.best_gain {
+    finer = finer_tiers(network.tiers, solution, @contest.items, @contest.rules, edit budget)
+    budget.spend(steps_to_build * solution.size)
+    @work = Work.new(@contest, finer, @saving(), edit budget)
+  } else {
+    @work = Work { network, search }
+  }
 }
 
 fn Attempt.first_work(self, edit budget: Budget) -> Work {

@@ -35,23 +35,31 @@ pub data Rule {
   price: Price = no_price,
   slots: List<Slot>,
   limit: Quantity? = none,
+  amount_off: Money? = none,
   percent_off: Percent? = none,
   percent_off_cheapest: Percent? = none,
 }
   where Int(price != no_price)
+        + Int(amount_off is not none)
         + Int(percent_off is not none)
         + Int(percent_off_cheapest is not none)
       == 1, "has to make exactly one offer"
 
-pub type Offer = price(Money) | percent_off(Percent) | percent_off_cheapest(Percent)
+pub type Offer =
+  | price(Money)
+  | amount_off(Money)
+  | percent_off(Percent)
+  | percent_off_cheapest(Percent)
 
 pub fn Rule.offer(self) -> Offer {
   claim match result {
     :price(price) => @price == price
+    :amount_off(amount) => @amount_off == amount
     :percent_off(percent) => @percent_off == percent
     :percent_off_cheapest(percent) => @percent_off_cheapest == percent
   }
 
+  if @amount_off is some(amount) { return :amount_off(amount) }
   if @percent_off is some(percent) { return :percent_off(percent) }
   if @percent_off_cheapest is some(percent) { return :percent_off_cheapest(percent) }
   :price(@price)

@@ -36,6 +36,7 @@ pub fn bundle_if_cheaper(
 pub spec fn saving_on(picks: [Pick], items: [Item], offer: Offer) -> Int {
   match offer {
     :price(price) => usual_price_of(picks, 1, items) - price
+    :amount_off(amount) => min(amount, usual_price_of(picks, 1, items))
     :percent_off(percent) => percent_of_each(picks, items, percent)
     :percent_off_cheapest(percent) => lowest_price(picks, items) * percent / 100
   }
@@ -65,8 +66,10 @@ pub spec fn Pick.price(self, items: [Item]) -> Int { items.get(@item)?.price els
 fn saving_for_use(picks: [Pick], items: [Item], offer: Offer) -> Int {
   claim result == saving_on(picks, items, offer)
 
+  usual = picks.sum(pick => items[pick.item].price * pick.units)
   match offer {
-    :price(price) => picks.sum(pick => items[pick.item].price * pick.units) - price
+    :price(price) => usual - price
+    :amount_off(amount) => min(amount, usual)
     :percent_off(percent) =>
       picks.sum(pick => percent_of(items[pick.item].price, percent) * pick.units)
     :percent_off_cheapest(percent) =>

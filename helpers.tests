@@ -15,6 +15,10 @@ pub fn rule(price: Money, slots: [Slot], limit: Quantity? = none) -> Rule {
   Rule { name: "", price, slots, limit }
 }
 
+pub fn amount_off(amount: Money, slots: [Slot], limit: Quantity? = none) -> Rule {
+  Rule { name: "", amount_off: amount, slots, limit }
+}
+
 pub fn percent_off(percent: Percent, slots: [Slot], limit: Quantity? = none) -> Rule {
   Rule { name: "", percent_off: percent, slots, limit }
 }

@@ -1,7 +1,9 @@
 // Describes the uses of a rule in a way that an integer program can add up.
 
+part amounts
+
 import ./basket { Count, Item, Money, Percent, Rule, Slot, percent_of }
-import ./budget { Budget, steps_per_category, steps_to_build }
+import ./budget { Budget, OutOfBudget, steps_per_category, steps_to_build }
 
 // The prices from `low` to `high`, including both.
 pub data Band { low: Money, high: Money }
@@ -14,8 +16,8 @@ pub fn Band.includes(self, other: Band) -> Bool { @low <= other.low and other.hi
 // Some of the units of a slot, all with prices in the band.
 pub data Portion { slot: Size, count: Count, band: Band = any_price }
 
-// The uses of a rule that fill these portions. Each saves `base`, plus `percent` of each unit's
-// price.
+// The uses of a rule that fill these portions. Each is taken to save `base`, plus `percent` of each
+// unit's price. Every use has a tier that takes it to save at least as much as it does.
 pub data Tier { rule: Size, portions: List<Portion>, base: Int = 0, percent: Percent = 0 }
 
 // Filling the portions fills the slots.
@@ -43,6 +45,11 @@ fn tiers_for(at: Size, rule: Rule, items: [Item], edit budget: Budget) -> List<T
   whole = Tier { rule: at, portions: whole_slots(rule.slots) }
   match rule.offer() {
     :price(price) => [Tier { ..whole, base: -price, percent: 100 }]
+    :amount_off(amount) => {
+      prices = prices_by_slot(rule.slots, items, edit budget)
+      portions = portions_from(0, whole.portions, prices) else return []
+      [tier_for_amount(at, portions, amount)]
+    }
     :percent_off(percent) => [Tier { ..whole, percent }]
     :percent_off_cheapest(percent) => {
       prices = prices_by_slot(rule.slots, items, edit budget)

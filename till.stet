@@ -20,6 +20,7 @@ pub spec fn charge(bundle: Bundle, items: [Item], rules: [Rule]) -> Int {
 pub spec fn charge_for_use(picks: [Pick], items: [Item], offer: Offer) -> Int {
   match offer {
     :price(price) => price
+    :amount_off(amount) => max(usual_price_of(picks, 1, items) - amount, 0)
     :percent_off(percent) => picks.sum(pick => reduced(pick.price(items), percent) * pick.units)
     :percent_off_cheapest(percent) => {
       cheapest = lowest_price(picks, items)

@@ -132,6 +132,7 @@ fn might_save(rule: Rule, items: [Item], stock: Map<Text, Stock>, basket_units: 
 fn might_save_on(offer: Offer, usual_price: i128) -> Bool {
   match offer {
     :price(price) => usual_price > price
+    :amount_off(amount) => amount > 0
     :percent_off(percent) | :percent_off_cheapest(percent) => percent > 0
   }
 }

@@ -12,6 +12,10 @@ fn accepts(slot: Slot, item: Item) -> Bool {
 // What one use of a rule costs, given the usual price and the number of each of its kinds of unit.
 fn charge(rule: Rule, units: [(Int, Int)]) -> Int {
   usual = units.sum(((price, count)) => price * count)
+  if rule.amount_off is some(amount) {
+    return if amount < usual { usual - amount } else { 0 }
+  }
+
   if rule.percent_off is some(percent) {
     return usual - units.sum(((price, count)) => hundredths(price, percent) * count)
   }
@@ -168,9 +172,10 @@ fn mixed_basket(seed: Int, unit: Int) -> (List<Item>, List<Rule>) {
 
 fn with_any_offer(rule: Rule, edit rng: random.Rng) -> Rule {
   percent = if rng.chance(0.2) { 100 } else { rng.below(100) }
-  match rng.below(3) {
+  match rng.below(4) {
     0 => helpers.percent_off(percent, rule.slots, rule.limit)
     1 => helpers.off_cheapest(percent, rule.slots, rule.limit)
+    2 => helpers.amount_off(rule.price, rule.slots, rule.limit)
     else => rule
   }
 }
@@ -179,6 +184,35 @@ fn with_any_offer(rule: Rule, edit rng: random.Rng) -> Rule {
 test "it finds the lowest total, and knows that it has" (seed: Int) {
   unit = each(1, 100, 1 << 54)
   (items, rules) = each(random_basket(seed, unit), mixed_basket(seed, unit))
+  quote = choose(items, rules)
+  expect_sound(items, rules, quote)
+  expect quote.total == lowest_total(items, rules)
+  expect quote.is_best
+}
+
+// Each amount is near what its units cost, so which units share a use decides how much of it is
+// lost.
+fn close_amounts(seed: Int) -> (List<Item>, List<Rule>) {
+  var rng = random.new(seed)
+  categories = ["a", "a", "b", "a b"]
+  items = List.filled_by(
+    3 + rng.below(4),
+    _ => helpers.item(rng.below(100), 1 + rng.below(3), categories[rng.below(4)]),
+  )
+  rules = List.filled_by(1 + rng.below(2), _ => {
+    slots = List.filled_by(
+      1 + rng.below(2),
+      _ => helpers.slot(1 + rng.below(3), categories[rng.below(4)]),
+    )
+    limit = if rng.chance(0.3) { some(1 + rng.below(3)) } else { none }
+    helpers.amount_off((30 + rng.below(40)) * slots.sum(slot => slot.count), slots, limit)
+  })
+
+  (items, rules)
+}
+
+test "it finds the lowest total when part of an amount off may be lost" (seed: Int) {
+  (items, rules) = close_amounts(seed)
   quote = choose(items, rules)
   expect_sound(items, rules, quote)
   expect quote.total == lowest_total(items, rules)

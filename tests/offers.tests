@@ -1,7 +1,7 @@
 // Worked examples of the offers other than a fixed price.
 
 import ../bundles { Item, Quote, Rule, choose }
-import ../helpers { item, off_cheapest, percent_off, rule, slot }
+import ../helpers { amount_off, item, off_cheapest, percent_off, rule, slot }
 
 fn best(items: [Item], rules: [Rule]) -> Quote {
   quote = choose(items, rules)
@@ -66,4 +66,39 @@ test "a limit covers a rule's uses at every price" {
 test "millions of books are three for two" {
   items = [item(300, 1_000_000, "book"), item(200, 1_000_001, "book")]
   expect best(items, [three_for_two]).total == 333_333_500
+}
+
+test "an amount off saves no more than its units cost" {
+  quote = best([item(100, 2, "a")], [amount_off(500, [slot(2, "a")])])
+  expect uses(quote) == [(0, 1, 200)] and quote.total == 0
+}
+
+test "dear units are paired with cheap ones, so that none of the amount is lost" {
+  quote = best([item(450, 2, "a"), item(100, 2, "a")], [amount_off(500, [slot(2, "a")])])
+  expect uses(quote) == [(0, 2, 1000)] and quote.total == 100
+  expect quote.bundles[0].picks.map(pick => pick.item) == [0, 1]
+}
+
+test "what's left of an amount doesn't pass to another use" {
+  quote = best([item(900, 1, "a"), item(50, 3, "a")], [amount_off(500, [slot(2, "a")])])
+  expect quote.saving == 600
+}
+
+test "billions of units are paired as well as a few" {
+  billion = 1_000_000_000
+  items = [item(450, billion, "a"), item(250, billion + 1, "a"), item(100, billion, "a")]
+  quote = best(items, [amount_off(500, [slot(2, "a")])])
+  expect quote.saving == 750 * billion and quote.steps < 100_000
+}
+
+test "all four kinds of offer compete for the same units" {
+  items = [item(450, 3, "main"), item(150, 2, "drink"), item(100, 3, "snack")]
+  rules = [
+    rule(400, [slot(1, "main"), slot(1, "drink")], limit: 1),
+    off_cheapest(50, [slot(2, "main")]),
+    percent_off(20, [slot(1, "drink"), slot(1, "snack")]),
+    amount_off(60, [slot(2, "snack")]),
+  ]
+  quote = best(items, rules)
+  expect uses(quote) == [(0, 1, 200), (1, 1, 225), (2, 1, 50), (3, 1, 60)] and quote.total == 1415
 }
