@@ -44,7 +44,13 @@ fn Work.new(contest: Contest, take tiers: List<Tier>, to_beat: Int, edit budget:
   network = Network.new(contest, tiers, edit budget)
   var written = network.program(contest)
   network.share_limits(contest, edit written, edit budget)
-  search = Search.new(written, to_beat)
+  search = if network.is_plain() {
+    Search.new(written, to_beat)
+  } else {
+    totals = network.totals(contest, written.columns.size)
+    Search.thorough(written, totals, to_beat, edit budget)
+  }
+
   Work { network, search }
 }
 

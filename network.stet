@@ -96,6 +96,9 @@ fn needs_prices(tier: Tier) -> Bool {
   tier.percent != 100 or tier.portions.any(portion => portion.band != any_price)
 }
 
+// A contest whose rules all have fixed prices has a plain network.
+pub fn Network.is_plain(self) -> Bool { not @tiers.any(tier => needs_prices(tier)) }
+
 // The categories whose items have to be told apart by price.
 fn priced_categories(contest: Contest, tiers: [Tier], edit budget: Budget) -> Set<Text> {
   var priced = Set<Text>()
@@ -188,6 +191,28 @@ pub fn Network.share_limits(self, contest: Contest, edit written: Program, edit 
       written.add_limit(terms, limit)
     }
   }
+}
+
+// A cut in one tier is made up for by another, so the search should cut these totals. There's one
+// for each rule with several tiers, and for a percentage off the cheapest, one for its uses at each
+// price or more. They will be the columns from `first_column` on.
+pub fn Network.totals(self, contest: Contest, first_column: Size) -> List<List<Multiple>> {
+  var totals = List<List<Multiple>>()
+  for rule, terms in @uses_by_rule(contest) {
+    if terms.size <= 1 { continue }
+    if contest.rules[rule].offer() is not :percent_off_cheapest(_) {
+      totals.push(terms)
+      continue
+    }
+
+    var so_far = terms[0]
+    for term in terms[1..] {
+      totals.push([so_far, term])
+      so_far = Multiple { column: first_column + totals.size - 1, factor: 1 }
+    }
+  }
+
+  totals
 }
 
 // The columns that add up to the times that each rule is used.
@@ -312,7 +337,7 @@ pub fn Network.bundles(
   proof empty_piles_are_worthless(piles, contest.items)
 
   // Two tiers of a rule may have been dealt the same items.
-  if @tiers.any(tier => needs_prices(tier)) { listed_once(bundles) } else { bundles }
+  if not @is_plain() { listed_once(bundles) } else { bundles }
 }
 
 // There's a pile for each pool, which only has items of that pool's categories.

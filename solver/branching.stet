@@ -6,6 +6,10 @@ import ./program { Range }
 // A value that's nearer than this to a whole number counts as that number.
 pub const min_fraction = 1e-6
 
+pub fn has_fraction(value: F64) -> Bool {
+  min_fraction < value - value.floor() < 1.0 - min_fraction
+}
+
 // Remembers how much gain was lost by moving each column up or down (its "pseudocosts"). A cut that
 // loses a lot on both sides is soon closed.
 pub type History {
@@ -41,8 +45,8 @@ fn History.expected_loss(self, column: Size, move: F64) -> F64 {
 pub fn History.cut_at_fraction(self, columns: [Size], ranges: [Range], values: [F64]) -> Cut? {
   var best: Cut? = none, top_score = 0.0
   for column in columns {
+    if not has_fraction(values[column]) { continue }
     fraction = values[column] - values[column].floor()
-    if not (min_fraction < fraction < 1.0 - min_fraction) { continue }
     score = @expected_loss(column, -fraction) * @expected_loss(column, 1.0 - fraction)
     if score > top_score and cut_at(column, ranges[column], values[column]) is some(cut) {
       (best, top_score) = (cut, score)

@@ -7,6 +7,7 @@ import ./frontier { Cut, Frontier }
 import ./program { Multiple, Program }
 import ./rounding { round_off }
 import ./simplex { Simplex }
+import ./tightening { tighten }
 
 // For the exact arithmetic and the copies that each branch takes.
 const steps_per_column = 16
@@ -30,6 +31,7 @@ pub type Search {
   history: History,
   cuttable: List<Size>,  // The decisions, and the sums that have been added.
   sum_columns: Map<List<Multiple>, Size> = Map(),
+  is_thorough: Bool = false,
   descent: Size = 0,
   cut_count: Size = 0,
   next_rounding: Size = 0,
@@ -44,11 +46,43 @@ pub fn Search.new(take program: Program, to_beat: Int) -> Search {
   Search { frontier: Frontier.new(program, to_beat), simplex, history: History.new(), cuttable }
 }
 
+// A search that does more work in order to explore fewer branches. It suits a program in which many
+// decisions can stand in for each other. `totals` are sums of those that are worth cutting. Each
+// becomes the program's next column, so it can be a term of a later one.
+pub fn Search.thorough(
+  take program: Program,
+  totals: [List<Multiple>],
+  to_beat: Int,
+  edit budget: Budget,
+) -> Search {
+  claim budget.left <= old budget.left
+  claim if succeeds { identical(result.frontier.original, old program) }
+  claim if succeeds {
+    result.frontier.best_gain == to_beat and result.frontier.finds.is_empty()
+  }
+
+  var cuttable = List.filled_by(program.decision_count, column => Size(column))
+  var frontier = Frontier.new(program, to_beat)
+  for terms in totals {
+    budget.spend(frontier.program.entry_count())
+    if not frontier.add_sum(terms) { break }
+    cuttable.push(frontier.program.columns.size - 1)
+  }
+
+  simplex = Simplex.new(frontier.program)
+  Search { frontier, simplex, history: History.new(), cuttable, is_thorough: true }
+}
+
 // Explores one branch. If the budget runs out, the frontier is still right, but the search can't be
 // advanced again.
 pub fn Search.advance(edit self, edit budget: Budget) {
   require not @frontier.is_finished()
   claim @frontier.follows(old @frontier) and budget.left <= old budget.left
+
+  if @is_thorough and @cut_count == 0 {
+    tighten(edit @frontier, edit @simplex, @cuttable, edit budget)
+    if @frontier.is_finished() { return }
+  }
 
   if @descent == 0 { @move_to_most_hopeful(edit budget) }
   branch = @frontier.current()

@@ -89,9 +89,7 @@ pub fn Simplex.solve(edit self, ranges: [Range], edit budget: Budget) -> Relaxat
 // for a cut in this one, they can't as easily make up for a cut in the sum. (This is the split
 // behind Gomory's cuts.) Returns none if it would have no other terms, or very large ones.
 pub fn Simplex.steady_sum(self, column: Size, edit budget: Budget) -> List<Multiple>? {
-  var targets = @basis.zeros()
-  targets[try @basis.members.find(column)] = 1.0
-  effects = @basis.costs_at(@basis.prices_for(targets, edit budget), edit budget)
+  effects = @basis.costs_at(try @inverse_row(column, edit budget), edit budget)
 
   var terms = List<Multiple>()
   for at, variable in @variables {
@@ -103,6 +101,19 @@ pub fn Simplex.steady_sum(self, column: Size, edit budget: Budget) -> List<Multi
   }
 
   if terms.size > 1 { terms } else { none }
+}
+
+// Prices that show how large a column can be, given the ranges of those outside the basis. Returns
+// none if it's one of those.
+pub fn Simplex.prices_to_cap(self, column: Size, edit budget: Budget) -> Prices? {
+  Prices { ..in_whole_numbers(try @inverse_row(column, edit budget)), scale: 0 }
+}
+
+// The prices at which this member costs 1, and the others cost nothing.
+fn Simplex.inverse_row(self, column: Size, edit budget: Budget) -> List<F64>? {
+  var targets = @basis.zeros()
+  targets[try @basis.members.find(column)] = 1.0
+  @basis.prices_for(targets, edit budget)
 }
 
 // Larger factors would cost the floats too much of their accuracy.

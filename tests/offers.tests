@@ -102,3 +102,7 @@ test "all four kinds of offer compete for the same units" {
   quote = best(items, rules)
   expect uses(quote) == [(0, 1, 200), (1, 1, 225), (2, 1, 50), (3, 1, 60)] and quote.total == 1415
 }
+
+test "forty books at forty prices are three for two" {
+  expect best(books(List.filled_by(40, at => 100 * (at + 1))), [three_for_two]).total == 56_000
+}
