@@ -88,11 +88,12 @@ pub fn Search.advance(edit self, edit budget: Budget) {
   branch = @frontier.current()
   budget.spend(steps_per_column * (branch.ranges.size + branch.origin.cuts.size))
   budget.spend(steps_per_entry * @frontier.program.entry_count())
-  relaxation = @simplex.solve(branch.ranges, edit budget)
+  relaxation = @simplex.solve(branch.ranges, edit budget, @cutoff())
   if relaxation.is_possible() { @history.learn(branch.origin, relaxation.gain) }
   @frontier.consider(relaxation.rounded())
   if @frontier.try_to_close(relaxation.prices) {
-    @descent = 0
+    // The next branch is much like this one, so it's quicker to solve than the most hopeful.
+    @descent = if @is_thorough { (@descent + 1) % max_descent } else { 0 }
     return
   }
 
@@ -101,6 +102,11 @@ pub fn Search.advance(edit self, edit budget: Budget) {
   @frontier.split(cut, relaxation.gain)
   @cut_count += 1
   @descent = (@descent + 1) % max_descent
+}
+
+// A branch that gains less than this can be closed, even allowing for rounding errors.
+fn Search.cutoff(self) -> F64? {
+  if @is_thorough { F64(@frontier.best_gain) * (1.0 - 1e-11) + 0.5 } else { none }
 }
 
 // The better and better solutions that have been found since this was last called.

@@ -2,7 +2,14 @@ import ../budget { OutOfBudget }
 import ../helpers { knapsack }
 
 fn searched(program: Program, to_beat: Int, steps: Size) -> Frontier {
-  var search = Search.new(program, to_beat), budget = Budget.new(steps)
+  var budget = Budget.new(steps)
+  is_thorough = each(false, true)
+  var search = if is_thorough {
+    Search.thorough(program, [], to_beat, edit budget)
+  } else {
+    Search.new(program, to_beat)
+  }
+
   while not search.frontier.is_finished() {
     search.advance(edit budget) catch OutOfBudget { break }
   }

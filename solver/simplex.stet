@@ -59,7 +59,14 @@ pub fn Simplex.new(program: Program) -> Simplex {
   Simplex { basis, variables, tolerance: min(1e-7 + 1e-14 * largest, 0.1) }
 }
 
-pub fn Simplex.solve(edit self, ranges: [Range], edit budget: Budget) -> Relaxation {
+// Each pass lowers the gain. If it falls below `cutoff`, this stops with prices that should show
+// so, and values that may be out of range.
+pub fn Simplex.solve(
+  edit self,
+  ranges: [Range],
+  edit budget: Budget,
+  cutoff: F64? = none,
+) -> Relaxation {
   claim budget.left <= old budget.left
 
   for at, range in ranges {
@@ -70,6 +77,7 @@ pub fn Simplex.solve(edit self, ranges: [Range], edit budget: Budget) -> Relaxat
   @refresh(edit budget)
   var impossible: Prices? = none
   while impossible is none and @furthest_out() is some(position) {
+    if cutoff is some(gain) and @gain() < gain { break }
     impossible = @bring_into_range(position, edit budget)
     if @basis.is_worn() {
       @basis.rebuild(edit budget)
