@@ -53,12 +53,14 @@ pub fn magnitude(column: [Term]) -> F64 {
 // The smallest number that it's safe to divide by.
 pub fn Basis.min_pivot(self) -> F64 { pivot_limit / @largest }
 
-// The basis for a program that has had a sum added. The sum's column joins the members.
-pub fn Basis.with_sum(self, program: Program, edit budget: Budget) -> Basis {
-  sum = program.columns.size - 1
+// The basis for a program that has had sums added. Their columns join the members.
+pub fn Basis.with_sums(self, program: Program, edit budget: Budget) -> Basis {
+  added = program.row_count - @rows.size
+  first = program.columns.size - added
   var basis = Basis.new(program)
-  basis.members = @members.map(column => Size(if column < sum { column } else { column + 1 }))
-  basis.members.push(sum)
+  basis.members = @members.map(column => Size(if column < first { column } else { column + added }))
+  for sum in first..program.columns.size { basis.members.push(sum) }
+
   basis.rebuild(edit budget)
   basis
 }

@@ -7,7 +7,7 @@ import ./frontier { Cut, Frontier }
 import ./program { Multiple, Program }
 import ./rounding { round_off }
 import ./simplex { Simplex }
-import ./tightening { tighten }
+import ./tightening { cap_columns, cap_sums }
 
 // For the exact arithmetic and the copies that each branch takes.
 const steps_per_column = 16
@@ -25,6 +25,9 @@ const max_repeats = 2
 // Each sum makes every later solve slower.
 const max_sums = 60
 
+// A thorough search rounds first, so that it has a good answer if tightening uses up the budget.
+type Stage = rounding | tightening | branching
+
 pub type Search {
   pub readonly frontier: Frontier,
   simplex: Simplex,
@@ -32,6 +35,7 @@ pub type Search {
   cuttable: List<Size>,  // The decisions, and the sums that have been added.
   sum_columns: Map<List<Multiple>, Size> = Map(),
   is_thorough: Bool = false,
+  stage: Stage = :branching,
   descent: Size = 0,
   cut_count: Size = 0,
   next_rounding: Size = 0,
@@ -70,19 +74,39 @@ pub fn Search.thorough(
   }
 
   simplex = Simplex.new(frontier.program)
-  Search { frontier, simplex, history: History.new(), cuttable, is_thorough: true }
+  Search {
+    frontier,
+    simplex,
+    history: History.new(),
+    cuttable,
+    is_thorough: true,
+    stage: :rounding,
+  }
 }
 
-// Explores one branch. If the budget runs out, the frontier is still right, but the search can't be
-// advanced again.
+// Explores one branch, or does one of the stages before that. If the budget runs out, the frontier
+// is still right, but the search can't be advanced again.
 pub fn Search.advance(edit self, edit budget: Budget) {
   require not @frontier.is_finished()
   claim @frontier.follows(old @frontier) and budget.left <= old budget.left
 
-  if @is_thorough and @cut_count == 0 {
-    tighten(edit @frontier, edit @simplex, @cuttable, edit budget)
-    if @frontier.is_finished() { return }
+  match @stage {
+    :rounding => {
+      cap_columns(edit @frontier, edit @simplex, @cuttable, edit budget)
+      if not @frontier.is_finished() { @try_rounding(edit budget) }
+      @stage = :tightening
+    }
+    :tightening => {
+      cap_sums(edit @frontier, edit @simplex, @cuttable, edit budget)
+      @stage = :branching
+      @next_rounding = 0
+    }
+    :branching => @explore(edit budget)
   }
+}
+
+fn Search.explore(edit self, edit budget: Budget) {
+  claim @frontier.follows(old @frontier) and budget.left <= old budget.left
 
   if @descent == 0 { @move_to_most_hopeful(edit budget) }
   branch = @frontier.current()
@@ -130,7 +154,7 @@ fn Search.cut_sum_instead(edit self, column: Size, values: [F64], edit budget: B
     if @sum_columns.size == max_sums { return none }
     budget.spend(@frontier.open.size)
     if not @frontier.add_sum(terms) { return none }
-    @simplex.add_sum(@frontier.program, edit budget)
+    @simplex.add_sums(@frontier.program, edit budget)
     @sum_columns[terms] = values.size
     @cuttable.push(values.size)
   }

@@ -117,6 +117,44 @@ pub fn Simplex.prices_to_cap(self, column: Size, edit budget: Budget) -> Prices?
   Prices { ..in_whole_numbers(try @inverse_row(column, edit budget)), scale: 0 }
 }
 
+// A sum that has a fraction in the last solution, and that no other column can make any larger, as
+// the prices should show. `depth` estimates how much is lost if it's held to its whole part.
+pub data CappedSum { terms: List<Multiple>, prices: Prices, depth: F64 }
+
+// Returns Gomory's cuts for a column that has a fraction, and for its negative.
+pub fn Simplex.capped_sums(self, column: Size, edit budget: Budget) -> List<CappedSum> {
+  row = @inverse_row(column, edit budget) else return []
+
+  // Whole multiples of the rows would only add terms.
+  prices = row.map(price => price - (price + 1e-6).round())
+  effects = @basis.costs_at(prices, edit budget)
+  budget.spend(2 * effects.size)
+  [1.0, -1.0].filter_map(sign => @capped_sum(sign, prices, effects))
+}
+
+fn Simplex.capped_sum(self, sign: F64, prices: [F64], effects: [F64]) -> CappedSum? {
+  var terms = List<Multiple>(), value = 0.0, squares = 1e-9
+  for at, variable in @variables {
+    if variable.low == variable.high or effects[at] == 0.0 { continue }
+    effect = sign * effects[at]
+    factor = variable.rounded_factor(effect)
+    squares += (effect - factor) * (effect - factor)
+    value += factor * variable.value
+    if factor != 0.0 {
+      terms.push(Multiple { column: at, factor: try factor.to_int(-max_factor, max_factor) })
+    }
+  }
+
+  depth = (value - value.floor()) / squares.sqrt()
+  CappedSum { terms, prices: in_whole_numbers(prices.map(price => sign * price)), depth }
+}
+
+// Rounds so that a move away from the end of its range can only lower a sum.
+fn Variable.rounded_factor(self, effect: F64) -> F64 {
+  if @is_member { return effect.round() }
+  if @value == @low { (effect + 1e-6).floor() } else { (effect - 1e-6).ceil() }
+}
+
 // The prices at which this member costs 1, and the others cost nothing.
 fn Simplex.inverse_row(self, column: Size, edit budget: Budget) -> List<F64>? {
   var targets = @basis.zeros()
@@ -127,11 +165,14 @@ fn Simplex.inverse_row(self, column: Size, edit budget: Budget) -> List<F64>? {
 // Larger factors would cost the floats too much of their accuracy.
 const max_factor = 1000
 
-// Catches up with a program that has had a sum added.
-pub fn Simplex.add_sum(edit self, program: Program, edit budget: Budget) {
-  @basis = @basis.with_sum(program, edit budget)
-  @variables.insert(program.columns.size - 1, Variable { gain: 0.0 })
-  @variables.push(Variable { gain: 0.0 })
+// Catches up with a program that has had sums added.
+pub fn Simplex.add_sums(edit self, program: Program, edit budget: Budget) {
+  added = program.row_count - @basis.members.size
+  @basis = @basis.with_sums(program, edit budget)
+  for sum in program.columns.size - added..program.columns.size {
+    @variables.insert(sum, Variable { gain: 0.0 })
+    @variables.push(Variable { gain: 0.0 })
+  }
 }
 
 fn Simplex.gain(self) -> F64 {
