@@ -62,7 +62,9 @@ fn Tier.split_into(
   mixes = split_widest(@portions, prices, edit budget)
   var tiers = List<Tier>()
   for portions in mixes {
-    tier = tier_for_amount(@rule, portions, amount)
+    // One that's still rough counts as its parent did, so splitting never overstates a use by more.
+    fresh = tier_for_amount(@rule, portions, amount)
+    tier = if fresh.is_rough(amount) { Tier { ..self, portions } } else { fresh }
     tiers.append(tier.split_into(pieces / mixes.size, amount, prices, edit budget))
   }
 

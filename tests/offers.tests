@@ -106,3 +106,9 @@ test "all four kinds of offer compete for the same units" {
 test "forty books at forty prices are three for two" {
   expect best(books(List.filled_by(40, at => 100 * (at + 1))), [three_for_two]).total == 56_000
 }
+
+test "an amount that few mixes would lose is soon proven best" {
+  items = List.filled_by(60, at => item(50 + 16 * at, 2, "a"))
+  quote = choose(items, [amount_off(1000, [slot(5, "a")])], budget: 5_000_000)
+  expect quote.saving == 24 * 1000 and quote.is_best
+}
