@@ -4,7 +4,9 @@ import random
 import ../bundles { Item, Rule, Slot }
 
 // With `has_ties`, the items of a category cost the same and every rule saves 100 for each unit, so
-// many groupings are equally good. That makes it hard to show that none is better.
+// many groupings are equally good. That makes it hard to show that none is better. With `is_mixed`,
+// the four kinds of offer are equally likely. An amount off is a twentieth to a third of the usual
+// price, or with `has_large_amounts`, anything from a fifth of it to more than all of it.
 data Shape {
   name: Text,
   lines: Size,
@@ -12,6 +14,8 @@ data Shape {
   categories: Int,
   rules: Size,
   has_ties: Bool = false,
+  is_mixed: Bool = false,
+  has_large_amounts: Bool = false,
   baskets: Int = 200,
 }
 
@@ -26,6 +30,24 @@ const licenses = Shape {
   rules: 20,
 }
 
+const wholesale = Shape {
+  name: "wholesale",
+  lines: 300,
+  max_quantity: 20,
+  categories: 50,
+  rules: 100,
+  baskets: 10,
+}
+
+const warehouse = Shape {
+  name: "warehouse",
+  lines: 10_000,
+  max_quantity: 100,
+  categories: 300,
+  rules: 1000,
+  baskets: 2,
+}
+
 const shapes: List<Shape> = [
   lunch,
   shop,
@@ -33,22 +55,15 @@ const shapes: List<Shape> = [
   licenses,
   Shape { ..licenses, name: "licenses, ties", has_ties: true },
   Shape { ..shop, name: "large catalog", categories: 2000, rules: 10_000, baskets: 20 },
-  Shape {
-    name: "wholesale",
-    lines: 300,
-    max_quantity: 20,
-    categories: 50,
-    rules: 100,
-    baskets: 10,
-  },
-  Shape {
-    name: "warehouse",
-    lines: 10_000,
-    max_quantity: 100,
-    categories: 300,
-    rules: 1000,
-    baskets: 2,
-  },
+  wholesale,
+  warehouse,
+  Shape { ..lunch, name: "lunch, mixed", is_mixed: true },
+  Shape { ..shop, name: "weekly shop, mixed", is_mixed: true },
+  Shape { ..shop, name: "weekly shop, mixed, in bulk", is_mixed: true, max_quantity: 100_000 },
+  Shape { ..shop, name: "weekly shop, large amounts", is_mixed: true, has_large_amounts: true },
+  Shape { ..licenses, name: "licenses, mixed", is_mixed: true },
+  Shape { ..wholesale, name: "wholesale, mixed", is_mixed: true },
+  Shape { ..warehouse, name: "warehouse, mixed", is_mixed: true },
 ]
 
 fn typical_price(category: Int) -> Int { 300 + category * 137 % 700 }
@@ -62,7 +77,7 @@ fn random_item(shape: Shape, edit rng: random.Rng) -> Item {
 }
 
 fn random_rule(shape: Shape, edit rng: random.Rng) -> Rule {
-  var slots = List<Slot>(), price = 0
+  var slots = List<Slot>(), price = 0, usual_total = 0
   for _ in 0..1 + rng.below(3) {
     category = rng.below(shape.categories)
     var accepts: List<Text> = ["{category}"]
@@ -70,11 +85,23 @@ fn random_rule(shape: Shape, edit rng: random.Rng) -> Rule {
     count = 1 + rng.below(3)
     slots.push(Slot { accepts, count })
     usual = typical_price(category)
+    usual_total += count * usual
     price += count * (if shape.has_ties { usual - 100 } else { usual * (65 + rng.below(30)) / 100 })
   }
 
   limit = if rng.chance(0.3) { some(1 + rng.below(shape.max_quantity)) } else { none }
-  Rule { name: "", price, slots, limit }
+  match if shape.is_mixed { rng.below(4) } else { 0 } {
+    0 => Rule { name: "", price, slots, limit }
+    1 => Rule { name: "", percent_off: 5 + rng.below(30), slots, limit }
+    2 => Rule { name: "", percent_off_cheapest: 50 + 50 * rng.below(2), slots, limit }
+    _ if shape.has_large_amounts => Rule {
+      name: "",
+      amount_off: usual_total * (20 + rng.below(100)) / 100,
+      slots,
+      limit,
+    }
+    else => Rule { name: "", amount_off: usual_total - price, slots, limit }
+  }
 }
 
 fn report(shape: Shape) {
