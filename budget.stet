@@ -10,9 +10,13 @@ pub data OutOfBudget {}
 // The cost of putting some units of an item in a slot.
 pub const steps_per_pick = 10
 
-// The cost of looking a category up, and of adding a link or a portion to a program.
-pub const steps_per_category = 10
+// The cost of adding a link or a portion to a program.
 pub const steps_to_build = 200
+
+// The cost of copying some categories, or of looking them up.
+pub fn steps_to_read(categories: [Text]) -> Quantity {
+  categories.sum(category => 8 + category.size)
+}
 
 pub fn Budget.new(steps: Quantity) -> Budget { Budget { left: steps } }
 

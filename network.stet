@@ -5,7 +5,7 @@
 part proofs/capacities, proofs/flows, proofs/routes, proofs/shortages
 
 import ./basket { Item, Quantity, Slot }
-import ./budget { Budget, steps_per_category, steps_per_pick }
+import ./budget { Budget, steps_per_pick, steps_to_read }
 import ./contests { Contest }
 import ./grouping {
   Bundle, Pick, is_allowed, listed_once, none_saves_more, pick_count, saving_of, times_used,
@@ -105,7 +105,7 @@ fn priced_categories(contest: Contest, tiers: [Tier], edit budget: Budget) -> Se
   for tier in tiers {
     if not needs_prices(tier) { continue }
     for slot in contest.rules[tier.rule].slots {
-      budget.spend(steps_per_category * slot.accepts.size)
+      budget.spend(steps_to_read(slot.accepts))
       priced.extend(slot.accepts)
     }
   }
@@ -188,6 +188,8 @@ pub fn Network.share_limits(self, contest: Contest, edit written: Program, edit 
   for rule, terms in @uses_by_rule(contest) {
     if terms.size > 1 and contest.rules[rule].limit is some(limit) {
       budget.spend(written.entry_count())
+
+      // allow(slow-guard): The budget has just paid for this check.
       written.add_limit(terms, limit)
     }
   }

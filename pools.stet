@@ -10,7 +10,7 @@
 // and those pools feed the offer's own directly.
 
 import ./basket { Item, Percent, overlap, percent_of }
-import ./budget { Budget, steps_per_category, steps_to_build }
+import ./budget { Budget, steps_to_build, steps_to_read }
 import ./tiers { Band, any_price }
 
 pub type Role = supply | category | demand | offer
@@ -157,7 +157,7 @@ pub fn Pools.find_or_add(
 // Returns the number of an offer's pool. If there's one like it with the `inner` band, that one
 // passes on its units, so a series of ever wider bands only has one link from each item.
 pub fn Pools.find_or_add_offer(edit self, pool: Pool, inner: Band?, edit budget: Budget) -> Size {
-  budget.spend(steps_to_build + steps_per_category * pool.categories.size)
+  budget.spend(steps_to_build + steps_to_read(pool.categories))
   if @numbers.get(pool) is some(number) { return number }
 
   to = @numbers.size
@@ -174,7 +174,7 @@ pub fn Pools.find_or_add_offer(edit self, pool: Pool, inner: Band?, edit budget:
   for source, from in @numbers {
     if not (source.is_priced() and pool.band.includes(source.band)) { continue }
     if passed_on is some(band) and band.includes(source.band) { continue }
-    budget.spend(steps_per_category * source.categories.size)
+    budget.spend(steps_to_read(source.categories))
     if not source.categories.any(category => accepted.has(category)) { continue }
     budget.spend(steps_to_build)
     price = source.band.low

@@ -3,7 +3,7 @@
 part amounts
 
 import ./basket { Count, Item, Money, Percent, Rule, Slot, percent_of }
-import ./budget { Budget, OutOfBudget, steps_per_category, steps_to_build }
+import ./budget { Budget, OutOfBudget, steps_to_build, steps_to_read }
 
 // The prices from `low` to `high`, including both.
 pub data Band { low: Money, high: Money }
@@ -103,7 +103,7 @@ fn prices_by_slot(slots: [Slot], items: [Item], edit budget: Budget) -> List<Lis
 }
 
 fn prices_for(slot: Slot, items: [Item], edit budget: Budget) -> List<Money> {
-  budget.spend(steps_per_category * (slot.accepts.size + items.sum(item => item.categories.size)))
+  budget.spend(steps_to_read(slot.accepts) + items.sum(item => steps_to_read(item.categories)))
   accepted = Set.of(slot.accepts)
   var prices = List<Money>()
   for item in items {
