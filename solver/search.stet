@@ -99,7 +99,6 @@ pub fn Search.advance(edit self, edit budget: Budget) {
     :tightening => {
       cap_sums(edit @frontier, edit @simplex, @cuttable, edit budget)
       @stage = :branching
-      @next_rounding = 0
     }
     :branching => @explore(edit budget)
   }
