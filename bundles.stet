@@ -4,7 +4,10 @@
 pub module
 
 import ./basket { is_too_large, unbundled_total, usual_price }
-import ./grouping { is_allowed, none_saves_more, passes_check, pick_count }
+import ./grouping {
+  is_allowed, none_saves_more, passes_check, pick_count, saves_no_more_than_usual, saving_on,
+  usual_price_of,
+}
 import ./planner
 import ./shares { is_in_proportion, is_share_for_each, share_out }
 import ./till { most_saved_is_least_paid, none_costs_less, savings_come_off_total, till_total }
@@ -43,6 +46,14 @@ export fn choose(items: [Item], rules: [Rule], budget: Quantity = default_budget
   claim fails == is_too_large(items)
   claim if succeeds { is_allowed(items, rules, result.bundles) }
 
+  // Each use saves just what its offer gives, and the shop never pays anyone to take its goods.
+  claim if succeeds {
+    every bundle in result.bundles {
+      bundle.saving == saving_on(bundle.picks, items, rules[bundle.rule].offer()) * bundle.times
+        and bundle.saving <= usual_price_of(bundle.picks, bundle.times, items)
+    }
+  }
+
   // The total is the usual price, less what the bundles save, and is never more than that price.
   claim if succeeds { result.unbundled == usual_price(items) }
   claim if succeeds { result.saving == result.bundles.sum(bundle => bundle.saving) }
@@ -68,6 +79,11 @@ export fn choose(items: [Item], rules: [Rule], budget: Quantity = default_budget
   unbundled = unbundled_total(items)
   plan = planner.plan(items, rules, budget)
   check(items, rules, plan.bundles)
+  prove every bundle in plan.bundles {
+    bundle.saving <= usual_price_of(bundle.picks, bundle.times, items)
+  } by {
+    saves_no_more_than_usual(bundle.picks, bundle.times, items, rules[bundle.rule].offer())
+  }
 
   saving = plan.bundles.sum(bundle => bundle.saving)
   proof savings_come_off_total(items, rules, plan.bundles)

@@ -3,11 +3,12 @@
 
 part proofs/groups, proofs/renumbering
 
-import ./basket { Item, Rule, Slot }
+import ./basket { Item, Offer, Rule, Slot }
 import ./categories { merge_categories, only_those_in }
 import ./grouping {
-  Bundle, Pick, fills, is_allowed, none_saves_more, picked_items_have_units, picks_repeat,
-  prices_repeat, saving_of, times_used, units_bundled, units_in_slot, units_picked, usual_price_of,
+  Bundle, Pick, fills, is_allowed, lowest_price, none_saves_more, picked_items_have_units,
+  picks_repeat, saving_of, saving_on, times_used, units_bundled, units_in_slot, units_picked,
+  usual_price_of,
 }
 import ./rivals { Rivals }
 import ./useful { are_useful_rules, can_be_picked, cannot_save, useful_rules }

@@ -1,6 +1,6 @@
 // The bundles that a basket is grouped into, and the check that every answer has to pass.
 
-import ./basket { Count, Item, Money, Offer, Rule, Slot, percent_of }
+import ./basket { Count, Item, Money, Offer, Percent, Rule, Slot, percent_of }
 
 // Some units of one item, in one slot of a bundle. Both are given by position: `slot` in the rule's
 // slots, and `item` in the basket.
@@ -77,20 +77,54 @@ fn saving_for_use(picks: [Pick], items: [Item], offer: Offer) -> Int {
   }
 }
 
-// Joins identical bundles into one.
-pub fn listed_once(take bundles: List<Bundle>) -> List<Bundle> {
+// Joins identical bundles into one. Only the claims read `items` and `rules`.
+pub fn listed_once(bundles: [Bundle], items: [Item], rules: [Rule]) -> List<Bundle> {
+  claim is_as_good(result, bundles, items, rules)
+
   var joined = List<Bundle>(), positions = Map<(Size, List<Pick>), Size>()
-  for bundle in take bundles {
-    at = positions.get_or_insert((bundle.rule, bundle.picks), joined.size)
-    if at == joined.size {
-      joined.push(bundle)
+  for done, bundle in bundles {
+    invariant is_as_good(joined, bundles[..done], items, rules)
+    invariant every key, at in positions {
+      at < joined.size and joined[at].rule == key.0 and joined[at].picks == key.1
+    }
+
+    if positions.get((bundle.rule, bundle.picks)) is some(at) {
+      joined[at] = joined[at].joined_with(bundle, items, rules)
     } else {
-      joined[at].times += bundle.times
-      joined[at].saving += bundle.saving
+      positions[(bundle.rule, bundle.picks)] = joined.size
+      joined.push(bundle)
     }
   }
 
   joined
+}
+
+fn Bundle.joined_with(self, other: Bundle, items: [Item], rules: [Rule]) -> Bundle {
+  proved require @rule == other.rule, @picks == other.picks
+  claim if @is_complete(items, rules) and other.is_complete(items, rules) {
+    result.is_complete(items, rules)
+  }
+
+  claim every at in 0..items.size {
+    units_picked(result.picks, result.times, at)
+      == units_picked(@picks, @times, at) + units_picked(other.picks, other.times, at)
+  } by {
+    picks_repeat(@picks, @times, at)
+    picks_repeat(@picks, other.times, at)
+    picks_repeat(@picks, @times + other.times, at)
+  }
+
+  Bundle { ..self, times: @times + other.times, saving: @saving + other.saving }
+}
+
+pub spec fn is_as_good(joined: [Bundle], bundles: [Bundle], items: [Item], rules: [Rule]) -> Bool {
+  saving_of(joined) == saving_of(bundles)
+    and pick_count(joined) <= pick_count(bundles)
+    and (every at in 0..items.size { units_bundled(joined, at) == units_bundled(bundles, at) })
+    and (every at in 0..rules.size { times_used(joined, at) == times_used(bundles, at) })
+    and if bundles.all(bundle => bundle.is_complete(items, rules)) {
+      every bundle in joined { bundle.is_complete(items, rules) }
+    }
 }
 
 // No unit is in two bundles, every bundle is complete, and no rule is used too often.
@@ -169,6 +203,25 @@ pub proof fn prices_repeat(picks: [Pick], times: Int, items: [Item]) {
   claim usual_price_of(picks, times, items) == usual_price_of(picks, 1, items) * times
 
   if picks.size > 0 { prices_repeat(picks[..picks.size - 1], times, items) }
+}
+
+pub proof fn saves_no_more_than_usual(picks: [Pick], times: Count, items: [Item], offer: Offer) {
+  claim saving_on(picks, items, offer) * times <= usual_price_of(picks, times, items)
+
+  prices_repeat(picks, times, items)
+  if offer is :percent_off(percent) { percent_is_at_most_all(picks, items, percent) }
+  prove 0 <= lowest_price(picks, items) <= usual_price_of(picks, 1, items)
+  prove saving_on(picks, items, offer) <= usual_price_of(picks, 1, items)
+}
+
+pub proof fn percent_is_at_most_all(picks: [Pick], items: [Item], percent: Percent) {
+  claim percent_of_each(picks, items, percent) <= usual_price_of(picks, 1, items)
+  claim percent_of_each(picks, items, 100) == usual_price_of(picks, 1, items)
+  claim percent_of_each(picks, items, 0) == 0
+
+  if picks.size > 0 {
+    percent_is_at_most_all(picks[..picks.size - 1], items, percent)
+  }
 }
 
 pub proof fn picked_items_have_units(picks: [Pick], times: Count) {

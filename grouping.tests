@@ -61,5 +61,5 @@ test "a bundle can't name a rule, a slot or an item that isn't there" {
 
 test "identical bundles are joined" {
   (mixed, juices) = (meal(1, [wrap, juice, tea], 50), meal(1, [wrap, juice, juice], 100))
-  expect listed_once([mixed, juices, mixed]) == [meal(2, mixed.picks, 100), juices]
+  expect listed_once([mixed, juices, mixed], lunch, deals) == [meal(2, mixed.picks, 100), juices]
 }

@@ -339,7 +339,7 @@ pub fn Network.bundles(
   proof empty_piles_are_worthless(piles, contest.items)
 
   // Two tiers of a rule may have been dealt the same items.
-  if not @is_plain() { listed_once(bundles) } else { bundles }
+  if not @is_plain() { listed_once(bundles, contest.items, contest.rules) } else { bundles }
 }
 
 // There's a pile for each pool, which only has items of that pool's categories.

@@ -1,7 +1,9 @@
 // Divides the bundles' savings among the items that are in them.
 
 import ./basket { Item, Money, Rule, usual_price }
-import ./grouping { Bundle, Pick, is_allowed, units_bundled, units_picked, usual_price_of }
+import ./grouping {
+  Bundle, Pick, is_allowed, saves_no_more_than_usual, units_bundled, units_picked, usual_price_of,
+}
 
 // One item's part of a quote, for all of its units together.
 pub data Share { saving: Money, to_pay: Money }
@@ -26,6 +28,7 @@ pub fn share_out(items: [Item], rules: [Rule], bundles: [Bundle]) -> List<Share>
 
     invariant every at in 0..items.size { is_fair(savings[at], bundles[..done], items, at) }
 
+    proof saves_no_more_than_usual(bundle.picks, bundle.times, items, rules[bundle.rule].offer())
     add_saving(edit savings, bundle, items)
   }
 

@@ -1,9 +1,13 @@
 // Describes the uses of a rule in a way that an integer program can add up.
 
-part amounts
+part amounts, proofs/coverage
 
-import ./basket { Count, Item, Money, Percent, Rule, Slot, percent_of }
+import ./basket { Count, Item, Money, Offer, Percent, Rule, Slot, percent_of }
 import ./budget { Budget, OutOfBudget, steps_to_build, steps_to_read }
+import ./grouping {
+  Pick, fills, lowest_price, percent_is_at_most_all, percent_of_each, saving_on, units_in_slot,
+  units_picked, usual_price_of,
+}
 
 // The prices from `low` to `high`, including both.
 pub data Band { low: Money, high: Money }
@@ -35,54 +39,139 @@ pub spec fn Tier.is_of(self, rules: [Rule]) -> Bool {
 }
 
 pub fn first_tiers(items: [Item], rules: [Rule], edit budget: Budget) -> List<Tier> {
+  claim budget.left <= old budget.left
+  claim if succeeds { are_tiers_for(result, items, rules) }
+
   var tiers = List<Tier>()
-  for at, rule in rules { tiers.append(tiers_for(at, rule, items, edit budget)) }
+  for at, rule in rules {
+    invariant every tier in tiers { tier.is_of(rules) }
+    invariant every done in 0..at { cover_rule(tiers, done, rules[done], items) }
+
+    tiers.append(tiers_for(at, rule, items, edit budget))
+  }
 
   tiers
 }
 
 fn tiers_for(at: Size, rule: Rule, items: [Item], edit budget: Budget) -> List<Tier> {
-  whole = Tier { rule: at, portions: whole_slots(rule.slots) }
+  claim budget.left <= old budget.left
+  claim if succeeds { cover_rule(result, at, rule, items) }
+  claim if succeeds {
+    every tier in result { tier.rule == at and make_up(tier.portions, rule.slots) }
+  }
+
+  whole = Tier { rule: at, portions: whole_slots(rule.slots, items) }
+  prove every picks: List<Pick> {
+    percent_of_each(picks, items, 100) == usual_price_of(picks, 1, items)
+  } by {
+    percent_is_at_most_all(picks, items, 100)
+  }
+
   match rule.offer() {
     :price(price) => [Tier { ..whole, base: -price, percent: 100 }]
     :amount_off(amount) => {
       prices = prices_by_slot(rule.slots, items, edit budget)
-      portions = portions_from(0, whole.portions, prices) else return []
-      [tier_for_amount(at, portions, amount)]
+      portions = portions_from(0, whole.portions, prices, items) else return []
+      [tier_for_amount(at, portions, amount, is_nearer_amount(portions, amount), items)]
     }
     :percent_off(percent) => [Tier { ..whole, percent }]
     :percent_off_cheapest(percent) => {
       prices = prices_by_slot(rule.slots, items, edit budget)
-      tiers_by_cheapest(whole, percent, prices, edit budget)
+      tiers_by_cheapest(whole, percent, prices, items, edit budget)
     }
   }
 }
 
 // There's a tier for each price that the cheapest unit could have, from the dearest down. It takes
-// any units that cost at least that much.
+// any units that cost at least that much. Only the claims read `items`.
 fn tiers_by_cheapest(
   whole: Tier,
   percent: Percent,
   prices: [List<Money>],
+  items: [Item],
   edit budget: Budget,
 ) -> List<Tier> {
-  all_prices = in_order(prices.flat_map(each => each))
+  spec offer = Offer.percent_off_cheapest(percent)
+
+  claim budget.left <= old budget.left
+  claim if succeeds { are_pieces_of(result, whole) }
+  claim if succeeds {
+    every picks: List<Pick> {
+      if picks.size > 0 and is_use_of(whole.portions, picks, prices, items) {
+        any_covers(result, whole.rule, offer, picks, items)
+      }
+    }
+  }
+
+  lows = in_order(prices.flat_map(each => each)).reversed()
+  prove every each in prices {
+    every price in each { lists(lows, price) }
+  }
+
   var tiers = List<Tier>()
-  for low in reverse all_prices {
+  for done, low in lows {
+    invariant are_pieces_of(tiers, whole)
+    invariant every picks: List<Pick> {
+      if lists(lows[..done], lowest_price(picks, items))
+          and is_use_of(whole.portions, picks, prices, items) {
+        any_covers(tiers, whole.rule, offer, picks, items)
+      }
+    }
+
     budget.spend(prices.sum(each => steps_to_build + each.size))
-    portions = portions_from(low, whole.portions, prices) else continue
-    tiers.push(Tier { rule: whole.rule, portions, base: percent_of(low, percent) })
+    portions = portions_from(low, whole.portions, prices, items) else continue
+    tier = Tier { rule: whole.rule, portions, base: percent_of(low, percent) }
+    prove every picks: List<Pick> {
+      if lowest_price(picks, items) == low and is_use_of(whole.portions, picks, prices, items) {
+        tier.covers(offer, picks, items)
+      }
+    }
+
+    tiers.push(tier)
   }
 
   tiers
 }
 
-// Returns none if one of the slots has nothing that costs as much as `low`.
-fn portions_from(low: Money, whole: [Portion], prices: [List<Money>]) -> List<Portion>? {
+// Returns none if one of the slots has nothing that costs as much as `low`. Only the claims read
+// `items`.
+fn portions_from(
+  low: Money,
+  whole: [Portion],
+  prices: [List<Money>],
+  items: [Item],
+) -> List<Portion>? {
+  claim if result is some(portions) { count_alike(portions, whole) }
+  claim every picks: List<Pick> {
+    if is_use_of(whole, picks, prices, items) and low <= lowest_price(picks, items) {
+      result is some(portions) and are_filled(portions, picks, items)
+    }
+  }
+
   var portions = List<Portion>()
-  for portion in whole {
-    band = try Band { ..any_price, low }.shrunk_to(prices[portion.slot])
-    portions.push(Portion { ..portion, band })
+  for done, portion in whole {
+    invariant are_narrowed(portions, whole[..done], low, prices)
+      and count_alike(portions, whole[..done])
+
+    from_low = Band { ..portion.band, low: max(low, portion.band.low) }
+    band = from_low.shrunk_to(prices[portion.slot])
+    prove every picks: List<Pick> {
+      if is_use_of(whole, picks, prices, items) and low <= lowest_price(picks, items) {
+        band is not none
+      }
+    } by {
+      prove any pick in picks { portion.has(pick, items) }
+    }
+
+    portions.push(Portion { ..portion, band: try band })
+  }
+
+  prove every picks: List<Pick> {
+    if is_use_of(whole, picks, prices, items) and low <= lowest_price(picks, items) {
+      are_filled(portions, picks, items)
+    }
+  } by {
+    narrowing_keeps_use(portions, whole, low, picks, prices, items)
   }
 
   portions
@@ -90,12 +179,20 @@ fn portions_from(low: Money, whole: [Portion], prices: [List<Money>]) -> List<Po
 
 // The narrowest band that has the same ones of these prices, if it has any.
 fn Band.shrunk_to(self, prices: [Money]) -> Band? {
+  claim if result is some(band) { @includes(band) }
+  claim every price in prices {
+    if @has(price) { result is some(band) and band.has(price) }
+  }
+
   inside = prices.filter(price => @has(price))
   Band { low: try inside.min(), high: try inside.max() }
 }
 
 // The prices of the items that each slot accepts.
 fn prices_by_slot(slots: [Slot], items: [Item], edit budget: Budget) -> List<List<Money>> {
+  claim budget.left <= old budget.left
+  claim if succeeds { are_prices_for(result, slots, items) }
+
   var prices = List<List<Money>>()
   for slot in slots { prices.push(prices_for(slot, items, edit budget)) }
 
@@ -103,10 +200,15 @@ fn prices_by_slot(slots: [Slot], items: [Item], edit budget: Budget) -> List<Lis
 }
 
 fn prices_for(slot: Slot, items: [Item], edit budget: Budget) -> List<Money> {
+  claim budget.left <= old budget.left
+  claim if succeeds { has_prices_for(result, slot, items) }
+
   budget.spend(steps_to_read(slot.accepts) + items.sum(item => steps_to_read(item.categories)))
   accepted = Set.of(slot.accepts)
   var prices = List<Money>()
-  for item in items {
+  for done, item in items {
+    invariant has_prices_for(prices, slot, items[..done])
+
     if item.categories.any(category => accepted.has(category)) { prices.push(item.price) }
   }
 
@@ -114,11 +216,40 @@ fn prices_for(slot: Slot, items: [Item], edit budget: Budget) -> List<Money> {
 }
 
 fn in_order(take prices: List<Money>) -> List<Money> {
+  claim every price in old prices { lists(result, price) }
+
   prices.sort()
   prices.dedup()
   prices
 }
 
-fn whole_slots(slots: [Slot]) -> List<Portion> {
-  List.filled_by(slots.size, at => Portion { slot: at, count: slots[at].count })
+// Only the claims read `items`.
+fn whole_slots(slots: [Slot], items: [Item]) -> List<Portion> {
+  claim make_up(result, slots)
+  claim every picks: List<Pick> {
+    if fills(picks, items, slots) { are_filled(result, picks, items) }
+  }
+
+  var portions = List<Portion>()
+  for at, slot in slots {
+    invariant every portion in portions {
+      portion.slot < at and portion.count == slots[portion.slot].count and portion.band == any_price
+    }
+
+    invariant every other, each in slots {
+      count_for(portions, other) == if other < at { each.count } else { 0 }
+    }
+
+    invariant every pick: Pick { places_for(pick, portions, items) == Int(pick.slot < at) }
+
+    portions.push(Portion { slot: at, count: slot.count })
+  }
+
+  prove every picks: List<Pick> {
+    every portion in portions {
+      portion.units_of(picks, items) == units_in_slot(picks, portion.slot)
+    }
+  }
+
+  portions
 }

@@ -3,8 +3,8 @@
 
 import ./basket { Item, Offer, Rule, usual_price }
 import ./grouping {
-  Bundle, Pick, fills, is_allowed, lowest_price, none_saves_more, saving_of, times_used,
-  units_bundled, units_picked, usual_price_of,
+  Bundle, Pick, fills, is_allowed, lowest_price, none_saves_more, prices_repeat, saving_of,
+  saving_on, times_used, units_bundled, units_picked, usual_price_of,
 }
 
 // The bundles' prices, plus the usual price of every unit that's left over.
@@ -55,9 +55,29 @@ pub spec fn none_costs_less(items: [Item], rules: [Rule], total: Int) -> Bool {
   }
 }
 
+proof fn charge_is_usual_less_saving(bundle: Bundle, items: [Item], rules: [Rule]) {
+  require bundle.rule < rules.size
+
+  spec offer = rules[bundle.rule].offer()
+  claim charge(bundle, items, rules)
+    == usual_price_of(bundle.picks, bundle.times, items)
+      - saving_on(bundle.picks, items, offer) * bundle.times
+
+  prices_repeat(bundle.picks, bundle.times, items)
+  prove charge_for_use(bundle.picks, items, offer)
+    == usual_price_of(bundle.picks, 1, items) - saving_on(bundle.picks, items, offer)
+}
+
 pub proof fn savings_come_off_total(items: [Item], rules: [Rule], bundles: [Bundle]) {
   require is_allowed(items, rules, bundles)
   claim till_total(items, rules, bundles) == usual_price(items) - saving_of(bundles)
+
+  prove every bundle in bundles {
+    charge(bundle, items, rules)
+      == usual_price_of(bundle.picks, bundle.times, items) - bundle.saving
+  } by {
+    charge_is_usual_less_saving(bundle, items, rules)
+  }
 
   rest_is_what_is_not_bundled(items, bundles)
 }
@@ -97,6 +117,7 @@ spec fn worthwhile(items: [Item], rules: [Rule], bundles: [Bundle]) -> List<Bund
   prove 0 <= usual <= price_of_bundled(items, bundles)
   earlier = worthwhile(items, rules, bundles[..bundles.size - 1])
   saving = usual - charge(last, items, rules)
+  proof charge_is_usual_less_saving(last, items, rules)
   if saving > 0 { earlier + [Bundle { ..last, saving }] } else { earlier }
 }
 

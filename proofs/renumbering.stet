@@ -62,6 +62,26 @@ proof fn same_picks_add_up_alike(
   }
 }
 
+proof fn same_picks_save_alike(
+  contest: Contest,
+  items: [Item],
+  rules: [Rule],
+  own: [Pick],
+  picks: [Pick],
+  offer: Offer,
+) {
+  require contest.is_part_of(items, rules), contest.are_same_picks(own, picks)
+  claim lowest_price(own, contest.items) == lowest_price(picks, items)
+  claim saving_on(own, contest.items, offer) == saving_on(picks, items, offer)
+
+  same_picks_add_up_alike(contest, items, rules, own, picks, 1)
+  last = picks.size - 1
+  if last >= 0 {
+    same_picks_save_alike(contest, items, rules, own[..last], picks[..last], offer)
+    prove own[last].price(contest.items) == picks[last].price(items)
+  }
+}
+
 proof fn same_bundle_is_complete(
   contest: Contest,
   items: [Item],
@@ -73,6 +93,7 @@ proof fn same_bundle_is_complete(
   claim own.is_complete(contest.items, contest.rules) == bundle.is_complete(items, rules)
 
   same_picks_add_up_alike(contest, items, rules, own.picks, bundle.picks, bundle.times)
+  same_picks_save_alike(contest, items, rules, own.picks, bundle.picks, rules[bundle.rule].offer())
   own_slots = contest.rules[own.rule].slots
   slots = rules[bundle.rule].slots
 
@@ -137,7 +158,6 @@ proof fn bundle_can_be_picked(items: [Item], rules: [Rule], bundles: [Bundle], a
   claim every pick in bundle.picks { items[pick.item].quantity > 0 }
 
   prove can_be_picked(bundle.picks, items, rules[bundle.rule].slots)
-  prices_repeat(bundle.picks, bundle.times, items)
 }
 
 // Renumbers one of the basket's bundles to refer to the contest.
