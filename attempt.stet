@@ -4,10 +4,9 @@ import ./budget { Budget, steps_to_build }
 import ./contests { Contest }
 import ./greedy
 import ./grouping { Bundle, is_allowed, none_saves_more, pick_count, saving_of }
-import ./network { Network, program_misses_no_grouping, solution_is_flow }
-import ./solver/program { total_gain }
+import ./network { Network }
 import ./solver/search { Search }
-import ./tiers { Tier, finer_tiers, first_tiers }
+import ./tiers { Tier, are_tiers_for, finer_tiers, first_tiers }
 
 // The work starts once the greedy answer is complete, and is dropped if the budget runs out.
 pub type Attempt {
@@ -30,20 +29,19 @@ data Work { network: Network, search: Search }
 
 spec fn Work.is_for(self, contest: Contest) -> Bool {
   @network.is_for(contest)
-    and @network.is_written_as(contest, @search.frontier.original)
-    and @network.are_wide_enough(contest, @search.frontier.original.ranges)
+    and @network.is_solved_by(contest, @search.frontier.original)
     and @search.frontier.finds.is_empty()
 }
 
 fn Work.new(contest: Contest, take tiers: List<Tier>, to_beat: Int, edit budget: Budget) -> Work {
+  proved require are_tiers_for(tiers, contest.items, contest.rules)
   claim budget.left <= old budget.left
   claim if succeeds {
     result.is_for(contest) and result.search.frontier.best_gain == to_beat
   }
 
   network = Network.new(contest, tiers, edit budget)
-  var written = network.program(contest)
-  network.share_limits(contest, edit written, edit budget)
+  written = network.limited_program(contest, edit budget)
   search = if network.is_plain() {
     Search.new(written, to_beat)
   } else {
@@ -72,15 +70,6 @@ pub fn Attempt.advance(edit self, edit budget: Budget) {
   work = @work.take() else @first_work(edit budget)
   var Work { network, search } = take work
   search.advance(edit budget)
-
-  prove every solution in search.frontier.finds {
-    network.is_flow(@contest, solution)
-      and network.gain_of_flow(@contest, solution)
-        == total_gain(search.frontier.original.columns, solution)
-  } by {
-    solution_is_flow(network, @contest, search.frontier.original, solution)
-  }
-
   finds = search.take_finds()
   keep_cheapest(edit @cheapest, read_each(finds, network, @contest, edit budget))
 
@@ -108,19 +97,21 @@ fn read_each(
   edit budget: Budget,
 ) -> List<List<Bundle>> {
   proved require network.is_for(contest),
-    every solution in solutions { network.is_flow(contest, solution) }
+    every solution in solutions { network.starts_with_flow(contest, solution) }
   claim budget.left <= old budget.left
   claim if succeeds {
     result.size == solutions.size and every at, found in result {
       is_allowed(contest.items, contest.rules, found)
-        and saving_of(found) >= network.gain_of_flow(contest, solutions[at])
+        and (if network.has_fixed_prices(contest) {
+          saving_of(found) >= network.gain_of_flow(contest, solutions[at][..network.column_count()])
+        })
         and pick_count(found) <= old budget.left - budget.left
     }
   }
 
   var groupings = List<List<Bundle>>()
   for solution in solutions {
-    groupings.push(network.bundles(contest, solution, edit budget))
+    groupings.push(network.bundles(contest, solution[..network.column_count()], edit budget))
   }
 
   groupings
@@ -141,12 +132,7 @@ pub fn Attempt.is_finished(self) -> Bool {
     none_saves_more(@contest.items, @contest.rules, saving_of(@cheapest))
   }
 
-  Work { network, search } = @work else return false
-  if not search.frontier.is_finished() { return false }
-  proof program_misses_no_grouping(
-    network, @contest, search.frontier.original, search.frontier.best_gain,
-  )
-  true
+  @work is some(work) and work.search.frontier.is_finished()
 }
 
 pub fn Attempt.bundles_in_basket(self) -> List<Bundle> {

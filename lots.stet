@@ -3,8 +3,8 @@
 import ./basket { Count, Item, Quantity, Rule, Slot, overlap }
 import ./budget { Budget, steps_per_pick }
 import ./grouping {
-  Bundle, Pick, bundle_if_cheaper, fills, pick_count, saving_of, times_used, units_bundled,
-  units_in_slot, units_picked, usual_price_of,
+  Bundle, Pick, bundle_if_cheaper, fills, pick_count, prices_repeat, saving_of, times_used,
+  units_bundled, units_in_slot, units_picked, usual_price_of,
 }
 import ./tiers { Portion, Tier, count_for, make_up }
 
@@ -145,7 +145,9 @@ pub fn deal(
     })
       and times_used(result, tier.rule) <= uses
       and (every at in 0..items.size { units_bundled(result, at) <= total_units_of(old piles, at) })
-      and saving_of(result) >= total_worth(old piles, items) - rules[tier.rule].price * uses
+      and (if rules[tier.rule].offer() is :price(price) {
+        saving_of(result) >= total_worth(old piles, items) - price * uses
+      })
       and pick_count(result) <= old budget.left - budget.left
   }
 
@@ -158,12 +160,15 @@ pub fn deal(
       units_bundled(bundles, at) + total_units_of(piles, at) <= total_units_of(old piles, at)
     }
 
-    invariant saving_of(bundles) + total_worth(piles, items)
-      >= total_worth(old piles, items) - rules[tier.rule].price * (uses - uses_left)
+    invariant if rules[tier.rule].offer() is :price(price) {
+      saving_of(bundles) + total_worth(piles, items)
+        >= total_worth(old piles, items) - price * (uses - uses_left)
+    }
 
     times = repeats(piles, tier.portions, uses_left)
     picks = take_picks(edit piles, tier.portions, times, items, slots)
     budget.spend(steps_per_pick * picks.size)
+    proof prices_repeat(picks, times, items)
     if bundle_if_cheaper(items, rules, tier.rule, times, picks) is some(bundle) {
       bundles.push(bundle)
     }

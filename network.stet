@@ -2,77 +2,111 @@
 //
 // Units flow through pools, and each pool is a row: as many units leave it as enter.
 
-part proofs/capacities, proofs/flows, proofs/routes, proofs/shortages
+part proofs/capacities, proofs/flows, proofs/limits, proofs/routes, proofs/shortages
 
 import ./basket { Item, Quantity, Slot }
 import ./budget { Budget, steps_per_pick, steps_to_read }
 import ./contests { Contest }
 import ./grouping {
-  Bundle, Pick, is_allowed, listed_once, none_saves_more, pick_count, saving_of, times_used,
-  units_bundled, units_in_slot, units_picked, usual_price_of,
+  Bundle, Pick, is_allowed, listed_once, none_saves_more, percent_of_each, pick_count, picks_repeat,
+  saving_of, times_used, units_bundled, units_in_slot, units_picked, usual_price_of,
 }
 import ./lots {
   Lot, are_divided, are_ready, deal, dearest_last, empty_piles_are_worthless, take_units,
   total_units_of, total_worth, units_in, units_of,
 }
 import ./pools {
-  Link, Pool, Pools, all_feed, are_connected, are_in_order, has_no_demand, is_linked, is_pool_for,
+  Link, Pool, Pools, all_feed, are_connected, are_in_order, has_no_demand, is_fed, is_linked,
+  is_pool_for,
 }
 import ./solver/program {
-  Column, Entry, Multiple, Program, Range, factor_in, is_inside, row_sum, total_gain,
+  Column, Entry, Limit, Multiple, Program, Range, factor_in, is_inside, row_sum, total_gain,
+  value_of, with_sums,
 }
-import ./tiers { Band, Portion, Tier, any_price }
+import ./tiers { Band, Portion, Tier, any_covers, any_price, are_tiers_for }
 
-// Pools are given by number. Only the proofs need `pools`, which says what each one is for.
+// Pools are given by number. Only the proofs need `pools`, which says what each one is for, and
+// `priced`, which has the categories whose items are told apart by price.
 pub type Network {
   pub readonly tiers: List<Tier>,
   pool_count: Size,
   pools: ProofOnly<List<Pool>>,
+  priced: ProofOnly<Set<Text>>,
   item_pools: List<Size>,
   portion_pools: List<List<Size>>,
   links: List<Link>,
 }
   claim @pools.size == @pool_count and all_feed(@links, @pools) and are_in_order(@links)
 
-// An item's units can get to a portion's pool just if its slot accepts them.
+// An item's units can get to a portion's pool just if the portion accepts them.
 pub spec fn Network.is_for(self, contest: Contest) -> Bool {
-  are_item_pools(@item_pools, contest.items, @pools)
+  are_tiers_for(@tiers, contest.items, contest.rules)
+    and are_item_pools(@item_pools, contest.items, @pools, @priced)
+    and (every tier in @tiers { has_prices(tier, contest, @priced) })
     and @portion_pools.size == @tiers.size
     and (every at, tier in @tiers { are_portion_pools(@portion_pools[at], tier, contest, @pools) })
     and are_connected(@pools, @links)
 }
 
-pub spec fn are_item_pools(numbers: [Size], items: [Item], all: [Pool]) -> Bool {
-  numbers.size == items.size
-    and every at, item in items { is_pool_for(all, numbers[at], :supply, item.categories) }
+pub spec fn are_item_pools(numbers: [Size], items: [Item], all: [Pool], priced: Set<Text>) -> Bool {
+  numbers.size == items.size and every at, item in items {
+    is_pool_for(all, numbers[at], :supply, item.categories, band_for(item, priced))
+  }
+}
+
+pub spec fn has_prices(tier: Tier, contest: Contest, priced: Set<Text>) -> Bool {
+  if needs_prices(tier) and contest.rules.get(tier.rule) is some(rule) {
+    every slot in rule.slots {
+      every category in slot.accepts { priced.has(category) }
+    }
+  } else {
+    true
+  }
 }
 
 pub spec fn are_portion_pools(numbers: [Size], tier: Tier, contest: Contest, all: [Pool]) -> Bool {
   tier.is_of(contest.rules)
     and numbers.size == tier.portions.size
     and every at, portion in tier.portions {
-      is_pool_for(all, numbers[at], :demand, contest.rules[tier.rule].slots[portion.slot].accepts)
+      is_portion_pool(all, numbers[at], tier, portion, contest.rules[tier.rule].slots[portion.slot])
     }
 }
 
+pub spec fn is_portion_pool(
+  all: [Pool],
+  number: Size,
+  tier: Tier,
+  portion: Portion,
+  slot: Slot,
+) -> Bool {
+  if not needs_prices(tier) {
+    return is_pool_for(all, number, :demand, slot.accepts, any_price)
+  }
+
+  all.get(number) is some(pool)
+    and pool.role is :offer
+    and pool.categories == slot.accepts
+    and pool.band == portion.band
+    and pool.percent == tier.percent
+}
+
 pub fn Network.new(contest: Contest, take tiers: List<Tier>, edit budget: Budget) -> Network {
-  proved require every tier in tiers { tier.is_of(contest.rules) }
+  proved require are_tiers_for(tiers, contest.items, contest.rules)
+  claim budget.left <= old budget.left
   claim if succeeds { result.is_for(contest) }
 
   priced = priced_categories(contest, tiers, edit budget)
   var known = Pools.new()
   var item_pools = List<Size>(), portion_pools = List<List<Size>>()
   for done, item in contest.items {
-    invariant are_item_pools(item_pools, contest.items[..done], known.all)
+    invariant are_item_pools(item_pools, contest.items[..done], known.all, priced)
       and has_no_demand(known.all)
 
-    is_priced = item.categories.any(category => priced.has(category))
-    band = if is_priced { Band { low: item.price, high: item.price } } else { any_price }
-    item_pools.push(known.find_or_add(:supply, item.categories, band))
+    item_pools.push(known.find_or_add(:supply, item.categories, band_for(item, priced)))
   }
 
   for done, tier in tiers {
-    invariant are_item_pools(item_pools, contest.items, known.all)
+    invariant are_item_pools(item_pools, contest.items, known.all, priced)
     invariant portion_pools.size == done and every at in 0..done {
       are_portion_pools(portion_pools[at], tiers[at], contest, known.all)
     }
@@ -85,6 +119,7 @@ pub fn Network.new(contest: Contest, take tiers: List<Tier>, edit budget: Budget
     tiers,
     pool_count: known.count(),
     pools: proof_only(known.all),
+    priced: proof_only(priced),
     item_pools,
     portion_pools,
     links: known.links,
@@ -101,8 +136,15 @@ pub fn Network.is_plain(self) -> Bool { not @tiers.any(tier => needs_prices(tier
 
 // The categories whose items have to be told apart by price.
 fn priced_categories(contest: Contest, tiers: [Tier], edit budget: Budget) -> Set<Text> {
+  claim budget.left <= old budget.left
+  claim if succeeds {
+    every tier in tiers { has_prices(tier, contest, result) }
+  }
+
   var priced = Set<Text>()
-  for tier in tiers {
+  for done, tier in tiers {
+    invariant every at in 0..done { has_prices(tiers[at], contest, priced) }
+
     if not needs_prices(tier) { continue }
     for slot in contest.rules[tier.rule].slots {
       budget.spend(steps_to_read(slot.accepts))
@@ -113,6 +155,11 @@ fn priced_categories(contest: Contest, tiers: [Tier], edit budget: Budget) -> Se
   priced
 }
 
+pub fn band_for(item: Item, priced: Set<Text>) -> Band {
+  is_priced = item.categories.any(category => priced.has(category))
+  if is_priced { Band { low: item.price, high: item.price } } else { any_price }
+}
+
 fn pools_for(
   tier: Tier,
   previous: [Portion],
@@ -121,12 +168,18 @@ fn pools_for(
   edit budget: Budget,
 ) -> List<Size> {
   proved require tier.is_of(contest.rules)
+  claim budget.left <= old budget.left
   claim (old known.all).is_prefix_of(known.all)
-    and if succeeds { are_portion_pools(result, tier, contest, known.all) }
+  claim if succeeds { are_portion_pools(result, tier, contest, known.all) }
 
   slots = contest.rules[tier.rule].slots
   var numbers = List<Size>()
   for at, portion in tier.portions {
+    invariant (old known.all).is_prefix_of(known.all) and numbers.size == at
+    invariant every done, each in tier.portions[..at] {
+      is_portion_pool(known.all, numbers[done], tier, each, slots[each.slot])
+    }
+
     categories = slots[portion.slot].accepts
     if needs_prices(tier) {
       pool = Pool { role: :offer, categories, band: portion.band, percent: tier.percent }
@@ -183,16 +236,38 @@ pub fn Network.program(self, contest: Contest) -> Program {
   Program { row_count: @pool_count, columns, ranges, decision_count: @tiers.size }
 }
 
-// A tier's range keeps it within its rule's limit. This does so for a rule's tiers together.
-pub fn Network.share_limits(self, contest: Contest, edit written: Program, edit budget: Budget) {
-  for rule, terms in @uses_by_rule(contest) {
-    if terms.size > 1 and contest.rules[rule].limit is some(limit) {
-      budget.spend(written.entry_count())
+// A tier's range keeps it within its rule's limit. This adds sums that do so for a rule's tiers
+// together.
+pub fn Network.limited_program(self, contest: Contest, edit budget: Budget) -> Program {
+  proved require @is_for(contest)
+  claim budget.left <= old budget.left
+  claim if succeeds { @is_solved_by(contest, result) }
 
-      // allow(slow-guard): The budget has just paid for this check.
-      written.add_limit(terms, limit)
+  var written = @program(contest)
+  spec unlimited = written
+  limits = @shared_limits(contest)
+  budget.spend(limits.size * written.entry_count())
+  written.add_limits(limits)
+  proof limits_are_enough(self, contest, unlimited, limits, written)
+  written
+}
+
+// How many of a solution's values aren't sums.
+pub fn Network.column_count(self) -> Int { @tiers.size + @item_pools.size + @links.size }
+
+fn Network.shared_limits(self, contest: Contest) -> List<Limit> {
+  claim @are_shared_limits(contest, result, contest.rules.size)
+
+  var limits = List<Limit>()
+  for rule, terms in @uses_by_rule(contest) {
+    invariant @are_shared_limits(contest, limits, rule)
+
+    if terms.size > 1 and contest.rules[rule].limit is some(most) {
+      limits.push(Limit { terms, most })
     }
   }
+
+  limits
 }
 
 // A cut in one tier is made up for by another, so the search should cut these totals. There's one
@@ -219,8 +294,15 @@ pub fn Network.totals(self, contest: Contest, first_column: Size) -> List<List<M
 
 // The columns that add up to the times that each rule is used.
 fn Network.uses_by_rule(self, contest: Contest) -> List<List<Multiple>> {
+  claim result.size == contest.rules.size
+  claim every rule, terms in result { @are_uses_of(terms, rule, @tiers.size) }
+
   var sums = List.filled(contest.rules.size, List<Multiple>())
-  for column, tier in @tiers { sums[tier.rule].push(Multiple { column, factor: 1 }) }
+  for column, tier in @tiers {
+    invariant every rule, terms in sums { @are_uses_of(terms, rule, column) }
+
+    sums[tier.rule].push(Multiple { column, factor: 1 })
+  }
 
   sums
 }
@@ -301,7 +383,10 @@ pub fn Network.bundles(
   proved require @is_for(contest), @is_flow(contest, solution)
   claim budget.left <= old budget.left
   claim if succeeds { is_allowed(contest.items, contest.rules, result) }
-  claim if succeeds { saving_of(result) >= @gain_of_flow(contest, solution) }
+  claim if succeeds and @has_fixed_prices(contest) {
+    saving_of(result) >= @gain_of_flow(contest, solution)
+  }
+
   claim if succeeds { pick_count(result) <= old budget.left - budget.left }
 
   spec flow = @flow_in(contest, solution)
@@ -323,8 +408,10 @@ pub fn Network.bundles(
       units_bundled(bundles, item) + total_units_of(piles, item) <= units
     }
 
-    invariant saving_of(bundles) + total_worth(piles, contest.items)
-      >= total_worth(supplied, contest.items) + weighted(@bases(), flow.uses, at)
+    invariant if @has_fixed_prices(contest) {
+      saving_of(bundles) + total_worth(piles, contest.items)
+        >= total_worth(supplied, contest.items) + weighted(@bases(), flow.uses, at)
+    }
 
     prove every pool, pile in piles { @needs(pool)[at] * flow.uses[at] <= units_in(pile) } by {
       tiers_have_enough(self, contest, solution, pool, at + 1)
@@ -337,6 +424,7 @@ pub fn Network.bundles(
   }
 
   proof empty_piles_are_worthless(piles, contest.items)
+  prove if @has_fixed_prices(contest) { weighted(@link_gains(), flow.crossing, @links.size) == 0 }
 
   // Two tiers of a rule may have been dealt the same items.
   if not @is_plain() { listed_once(bundles, contest.items, contest.rules) } else { bundles }

@@ -52,31 +52,40 @@ pub spec fn Pool.is_of(self, category: Text) -> Bool {
 // It's the pool of some items that have one price.
 pub fn Pool.is_priced(self) -> Bool { @role is :supply and @band.low == @band.high }
 
-pub spec fn Pool.feeds(self, next: Pool, gain: Int) -> Bool {
-  if next.role is :offer {
-    return next.band.includes(@band)
-      and if @role is :offer {
-        @categories == next.categories and @percent == next.percent and gain == 0
-      } else {
-        @is_priced()
-          and overlap(@categories, next.categories)
-          and @percent == 100
-          and gain == @band.low * next.percent / 100 - @band.low
-      }
-  }
+// This offer's pool should be able to get the source's units.
+pub spec fn Pool.draws_on(self, source: Pool) -> Bool {
+  @role is :offer
+    and source.is_priced()
+    and @band.includes(source.band)
+    and overlap(source.categories, @categories)
+}
 
-  gain == 0
-    and @percent == 100
-    and next.percent == 100
-    and next.band == any_price
-    and ((@role is :supply and any category in @categories { next.is_of(category) })
-      or (next.role is :demand and any category in next.categories { @is_of(category) }))
+pub spec fn Pool.feeds(self, next: Pool) -> Bool {
+  (@role is :supply and any category in @categories { next.is_of(category) })
+    or (next.role is :demand
+      and next.band == any_price
+      and any category in next.categories { @is_of(category) })
+    or next.draws_on(self)
+    or (@role is :offer
+      and next.role is :offer
+      and next.band.includes(@band)
+      and @categories == next.categories
+      and @percent == next.percent)
+}
+
+// What a unit of this price saves here, compared with saving its whole price.
+pub spec fn Pool.gain_at(self, price: Int) -> Int { price * @percent / 100 - price }
+
+pub spec fn Pool.gain_to(self, next: Pool) -> Int {
+  if @role is :supply and next.role is :offer { next.gain_at(@band.low) } else { 0 }
 }
 
 pub spec fn all_feed(links: [Link], all: [Pool]) -> Bool {
-  every link in links {
-    link.from < all.size and link.to < all.size and all[link.from].feeds(all[link.to], link.gain)
-  }
+  every link in links { link.to < all.size and link.feeds(all, all[link.to]) }
+}
+
+pub spec fn Link.feeds(self, all: [Pool], next: Pool) -> Bool {
+  @from < all.size and all[@from].feeds(next) and @gain == all[@from].gain_to(next)
 }
 
 // The links into a pool come before the links out of it.
@@ -86,12 +95,31 @@ pub spec fn are_in_order(links: [Link]) -> Bool {
   }
 }
 
-// No two pools are alike, and each is linked with those of all of its categories.
+// No two pools are alike. An offer's pool is fed by all that it draws on, and any other is linked
+// with those of all of its categories.
 pub spec fn are_connected(all: [Pool], links: [Link]) -> Bool {
-  all.all_distinct(pool => pool) and every number, pool in all {
-    pool.role is :category
+  all.all_distinct(pool => pool) and are_offers_fed(all, links) and every number, pool in all {
+    pool.role is :category | :offer
       or every category in pool.categories { is_linked(all, links, number, category) }
   }
+}
+
+pub spec fn are_offers_fed(all: [Pool], links: [Link]) -> Bool {
+  every number, pool in all {
+    every source in 0..all.size {
+      if pool.draws_on(all[source]) { is_fed(all, links, number, source) }
+    }
+  }
+}
+
+pub spec fn is_fed(all: [Pool], links: [Link], number: Int, source: Int) -> Bool {
+  any link in links { link.to == number and link.brings(all, source) }
+}
+
+pub spec fn Link.brings(self, all: [Pool], source: Int) -> Bool {
+  @from < all.size
+    and 0 <= source < all.size
+    and (@from == source or all[@from].draws_on(all[source]))
 }
 
 pub spec fn is_linked(all: [Pool], links: [Link], number: Int, category: Text) -> Bool {
@@ -101,14 +129,23 @@ pub spec fn is_linked(all: [Pool], links: [Link], number: Int, category: Text) -
   }
 }
 
-pub spec fn is_pool_for(all: [Pool], number: Size, role: Role, categories: [Text]) -> Bool {
+pub spec fn is_pool_for(
+  all: [Pool],
+  number: Size,
+  role: Role,
+  categories: [Text],
+  band: Band,
+) -> Bool {
   number < all.size
     and all[number].categories == categories
-    and all[number].role == if categories.size == 1 { Role.category } else { role }
+    and all[number].band == band
+    and all[number].percent == 100
+    and all[number].role
+      == if categories.size == 1 and band == any_price { Role.category } else { role }
 }
 
 pub spec fn has_no_demand(all: [Pool]) -> Bool {
-  every pool in all { pool.role is not :demand }
+  every pool in all { pool.role is :supply | :category }
 }
 
 pub fn Pools.new() -> Pools { Pools {} }
@@ -126,8 +163,9 @@ pub fn Pools.find_or_add(
   categories: [Text],
   band: Band = any_price,
 ) -> Size {
-  proved require role is :demand or (role is :supply and has_no_demand(@all))
-  claim (old @all).is_prefix_of(@all) and is_pool_for(@all, result, role, categories)
+  proved require (role is :demand and band == any_price)
+    or (role is :supply and has_no_demand(@all))
+  claim (old @all).is_prefix_of(@all) and is_pool_for(@all, result, role, categories, band)
   claim if role is :supply { has_no_demand(@all) }
 
   if categories.size == 1 and band == any_price {
@@ -141,7 +179,7 @@ pub fn Pools.find_or_add(
   for done, category in categories {
     invariant are_numbered(@numbers, @all) and all_feed(@links, @all) and are_in_order(@links)
     invariant (old @all).is_prefix_of(@all) and (old @links).is_prefix_of(@links)
-    invariant is_pool_for(@all, pool, role, categories)
+    invariant is_pool_for(@all, pool, role, categories, band)
     invariant every later in pool + 1..@all.size { @all[later].role is :category }
     invariant every at in 0..done { is_linked(@all, @links, pool, categories[at]) }
 
@@ -157,8 +195,31 @@ pub fn Pools.find_or_add(
 // Returns the number of an offer's pool. If there's one like it with the `inner` band, that one
 // passes on its units, so a series of ever wider bands only has one link from each item.
 pub fn Pools.find_or_add_offer(edit self, pool: Pool, inner: Band?, edit budget: Budget) -> Size {
+  proved require pool.role is :offer
+  claim (old @all).is_prefix_of(@all) and budget.left <= old budget.left
+  claim if succeeds { result < @all.size and @all[result] == pool }
+
   budget.spend(steps_to_build + steps_to_read(pool.categories))
   if @numbers.get(pool) is some(number) { return number }
+
+  links = @links_into(pool, inner, edit budget)
+  @links.append(links)
+  number_of(pool, edit @numbers, edit @all)
+}
+
+// The links that an offer's pool needs, if it's the next to be added.
+fn Pools.links_into(self, pool: Pool, inner: Band?, edit budget: Budget) -> List<Link> {
+  proved require pool.role is :offer
+  claim budget.left <= old budget.left
+  claim if succeeds {
+    every link in result { link.to == @all.size and link.feeds(@all, pool) }
+  }
+
+  claim if succeeds {
+    every number, source in @all {
+      if pool.draws_on(source) { is_fed(@all, result, @all.size, number) }
+    }
+  }
 
   to = @numbers.size
   var links = List<Link>(), passed_on: Band? = none
@@ -172,6 +233,14 @@ pub fn Pools.find_or_add_offer(edit self, pool: Pool, inner: Band?, edit budget:
   accepted = Set.of(pool.categories)
   budget.spend(@numbers.size)
   for source, from in @numbers {
+    invariant every link in links { link.to == to and link.feeds(@all, pool) }
+    invariant every number, other in @all {
+      if pool.draws_on(other)
+          and (not _rest.has(other) or (passed_on is some(band) and band.includes(other.band))) {
+        is_fed(@all, links, to, number)
+      }
+    }
+
     if not (source.is_priced() and pool.band.includes(source.band)) { continue }
     if passed_on is some(band) and band.includes(source.band) { continue }
     budget.spend(steps_to_read(source.categories))
@@ -181,8 +250,7 @@ pub fn Pools.find_or_add_offer(edit self, pool: Pool, inner: Band?, edit budget:
     links.push(Link { from, to, gain: percent_of(price, pool.percent) - price })
   }
 
-  @links.append(links)
-  number_of(pool, edit @numbers, edit @all)
+  links
 }
 
 // Gives the pool the next number if it has none yet.

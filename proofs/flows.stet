@@ -38,6 +38,7 @@ spec fn item_prices(contest: Contest) -> List<Int> { contest.items.map(item => I
 spec fn counts(portions: [Portion]) -> List<Int> { portions.map(portion => Int(portion.count)) }
 spec fn Network.bases(self) -> List<Int> { @tiers.map(tier => tier.base) }
 spec fn Network.rules(self) -> List<Size> { @tiers.map(tier => tier.rule) }
+spec fn Network.link_gains(self) -> List<Int> { @links.map(link => link.gain) }
 spec fn Network.starts(self) -> List<Size> { @links.map(link => link.from) }
 spec fn Network.ends(self) -> List<Size> { @links.map(link => link.to) }
 
@@ -99,9 +100,24 @@ spec fn Network.keeps_limits(self, contest: Contest, flow: Flow) -> Bool {
     }
 }
 
+spec fn Network.keeps_shared_limits(self, contest: Contest, uses: [Int]) -> Bool {
+  every at, rule in contest.rules {
+    if rule.limit is some(limit) { at_pool(@rules(), uses, at, @tiers.size) <= limit }
+  }
+}
+
+pub spec fn Network.has_fixed_prices(self, contest: Contest) -> Bool {
+  (every link in @links { link.gain == 0 }) and every tier in @tiers {
+    tier.rule < contest.rules.size
+      and contest.rules[tier.rule].offer() is :price(price)
+      and tier.base == -price
+  }
+}
+
 spec fn Network.gain(self, contest: Contest, flow: Flow) -> Int {
   weighted(item_prices(contest), flow.supplied, contest.items.size)
     + weighted(@bases(), flow.uses, @tiers.size)
+    + weighted(@link_gains(), flow.crossing, @links.size)
 }
 
 spec fn is_tier_column(
@@ -127,7 +143,7 @@ spec fn is_item_column(column: Column, range: Range, item: Item, owner: Size) ->
 }
 
 spec fn is_link_column(column: Column, range: Range, link: Link) -> Bool {
-  column.gain == 0 and range.low == 0 and every pool: Size {
+  column.gain == link.gain and range.low == 0 and every pool: Size {
     factor_in(column.entries, pool) == Int(pool == link.to) - Int(pool == link.from)
   }
 }
@@ -175,9 +191,9 @@ proof fn first_columns_add_up(
   pool: Size,
   count: Int,
 ) {
-  spec rules = min(count, network.tiers.size)
-  spec items = min(count - rules, contest.items.size)
-  spec links = count - rules - items
+  spec tiers = min(count, network.tiers.size)
+  spec items = min(count - tiers, contest.items.size)
+  spec links = count - tiers - items
 
   require network.is_written_as(contest, written),
     network.has_shape(contest, flow),
@@ -185,12 +201,13 @@ proof fn first_columns_add_up(
 
   claim total_gain(written.columns[..count], flow.values())
     == weighted(item_prices(contest), flow.supplied, items)
-      + weighted(network.bases(), flow.uses, rules)
+      + weighted(network.bases(), flow.uses, tiers)
+      + weighted(network.link_gains(), flow.crossing, links)
   claim row_sum(written.columns[..count], flow.values(), pool)
     == at_pool(network.item_pools, flow.supplied, pool, items)
       + at_pool(network.ends(), flow.crossing, pool, links)
       - at_pool(network.starts(), flow.crossing, pool, links)
-      - weighted(network.needs(pool), flow.uses, rules)
+      - weighted(network.needs(pool), flow.uses, tiers)
 
   if count > 0 {
     first_columns_add_up(network, contest, written, flow, pool, count - 1)
@@ -218,18 +235,10 @@ pub spec fn Network.is_flow(self, contest: Contest, values: [Int]) -> Bool {
   @has_shape(contest, flow)
     and @balances(flow)
     and @keeps_limits(contest, flow)
+    and @keeps_shared_limits(contest, flow.uses)
     and flow.crossing.all(units => units >= 0)
 }
 
 pub spec fn Network.gain_of_flow(self, contest: Contest, values: [Int]) -> Int {
   @gain(contest, @flow_in(contest, values))
-}
-
-pub proof fn solution_is_flow(network: Network, contest: Contest, written: Program, values: [Int]) {
-  require network.is_written_as(contest, written), written.is_solution(values)
-  claim network.is_flow(contest, values)
-    and network.gain_of_flow(contest, values) == total_gain(written.columns, values)
-
-  flow = network.flow_in(contest, values)
-  program_describes_flow(network, contest, written, flow)
 }

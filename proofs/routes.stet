@@ -1,5 +1,5 @@
-// Why a contest's program misses no grouping. Sending each pick's units from its item to its slot
-// gives a solution, which gains what the grouping saves.
+// Why a contest's program misses no grouping. Sending each pick's units from its item to its
+// portion gives a flow, which gains at least what the grouping saves.
 
 part of network
 
@@ -42,7 +42,7 @@ spec fn Network.category_pool(self, number: Int, category: Text) -> Int {
   require are_connected(@pools, @links),
     0 <= number < @pools.size,
     @pools[number].categories.has(category)
-  require @pools[number].role is not :category or @pools[number].categories.size == 1
+  require @pools[number].role is :supply | :demand or @pools[number].is_of(category)
   claim 0 <= result < @pools.size and @pools[result].is_of(category)
   claim @pools[number].role is :demand or @is_step(number, result)
   claim @pools[number].role is :supply or @is_step(result, number)
@@ -50,6 +50,18 @@ spec fn Network.category_pool(self, number: Int, category: Text) -> Int {
   prove @pools[number].is_of(category) or is_linked(@pools, @links, number, category)
 
   @pools.find_where(pool => pool.is_of(category)) else 0
+}
+
+spec fn Network.link_gain(self, flow: Flow) -> Int {
+  weighted(@link_gains(), flow.crossing, @links.size)
+}
+
+spec fn Network.step_gain(self, from: Int, to: Int) -> Int {
+  if @pools.get(from) is some(first) and @pools.get(to) is some(next) {
+    first.gain_to(next)
+  } else {
+    0
+  }
 }
 
 // Sends units across the link between two pools, unless they're the same pool.
@@ -61,6 +73,7 @@ spec fn Network.crossed(self, flow: Flow, from: Int, to: Int, units: Int) -> Flo
     flow.crossing.size == @links.size,
     flow.crossing.all(amount => amount >= 0)
   claim result.uses == flow.uses and result.supplied == flow.supplied
+  claim @link_gain(result) == @link_gain(flow) + @step_gain(from, to) * units
   claim result.crossing.size == @links.size and result.crossing.all(amount => amount >= 0)
   claim every pool in 0..@pool_count {
     @has_passed(
@@ -88,6 +101,7 @@ spec fn Network.crossed(self, flow: Flow, from: Int, to: Int, units: Int) -> Flo
     at_pool_increased(@ends(), flow.crossing, at, units, pool, @links.size)
   }
 
+  proof weighted_increased(@link_gains(), flow.crossing, at, units, @links.size)
   after
 }
 
@@ -104,61 +118,176 @@ spec fn Network.has_passed(
     and @surplus(after, pool, @links.size) == @surplus(before, pool, @links.size) + entered - left
 }
 
-// Sends an item's units to a slot's pool, by way of a category that they share.
-spec fn Network.sent(
+// Units have gone from one pool to another, and haven't entered any twice.
+spec fn Network.has_moved(
+  self,
+  before: Flow,
+  after: Flow,
+  start: Int,
+  end: Int,
+  units: Int,
+) -> Bool {
+  after.uses == before.uses
+    and after.supplied == before.supplied
+    and after.crossing.size == @links.size
+    and after.crossing.all(amount => amount >= 0)
+    and every pool in 0..@pool_count {
+      @entering(after, pool, @links.size)
+          <= @entering(before, pool, @links.size) + (if pool == start { 0 } else { units })
+        and @surplus(after, pool, @links.size)
+          == @surplus(before, pool, @links.size)
+            + (if pool == end { units } else { 0 })
+            - (if pool == start { units } else { 0 })
+    }
+}
+
+// Every link into the pool is among the first `count`.
+spec fn Network.is_filled_by(self, pool: Int, count: Int) -> Bool {
+  every at, link in @links { at < count or link.to != pool }
+}
+
+// Sends units to an offer's pool, by way of any with narrower bands.
+spec fn Network.fed(self, flow: Flow, start: Int, end: Int, units: Int, count: Int) -> Flow {
+  opaque
+
+  require are_connected(@pools, @links), 0 <= start < @pool_count, 0 <= end < @pool_count
+  require @pools[end].draws_on(@pools[start]), count >= 0, @is_filled_by(end, count)
+  require units >= 0, flow.crossing.size == @links.size, flow.crossing.all(amount => amount >= 0)
+  decreases count
+  claim @has_moved(flow, result, start, end, units)
+  claim @link_gain(result) == @link_gain(flow) + @step_gain(start, end) * units
+  claim every pool in 0..@pool_count {
+    @is_filled_by(pool, count)
+      or @entering(result, pool, @links.size) == @entering(flow, pool, @links.size)
+  }
+
+  prove is_fed(@pools, @links, end, start)
+
+  at = @links.find_where(link => link.to == end and link.brings(@pools, start)) else return flow
+  from = @links[at].from
+  if from == start { return @crossed(flow, start, end, units) }
+  prove from != end and not @is_filled_by(end, at)
+  prove @step_gain(start, from) == @step_gain(start, end) and @step_gain(from, end) == 0
+  @crossed(@fed(flow, start, from, units, at), from, end, units)
+}
+
+// Sends units to the pool of a fixed price's slot, by way of a category that it accepts.
+spec fn Network.sent_by_category(
+  self,
+  flow: Flow,
+  start: Size,
+  end: Size,
+  units: Int,
+  item: Item,
+  slot: Slot,
+  band: Band,
+) -> Flow {
+  opaque
+
+  require are_connected(@pools, @links), slot.takes(item)
+  require is_pool_for(@pools, start, :supply, item.categories, band),
+    is_pool_for(@pools, end, :demand, slot.accepts, any_price)
+  require units >= 0, flow.crossing.size == @links.size, flow.crossing.all(amount => amount >= 0)
+  claim @has_moved(flow, result, start, end, units) and @link_gain(result) == @link_gain(flow)
+
+  category = item.categories.first_where(each => slot.accepts.has(each)) else return flow
+  middle = @category_pool(start, category)
+  other = @category_pool(end, category)
+  prove @pools[middle] == @pools[other]
+  prove middle == other
+
+  // The links are in order, so the route can't be a loop.
+  prove start != end or start == middle
+  prove @step_gain(start, middle) == 0 and @step_gain(middle, end) == 0
+  @crossed(@crossed(flow, start, middle, units), middle, end, units)
+}
+
+// The pick's `slot` is the position of one of the tier's portions, which accepts its item.
+spec fn suits(pick: Pick, tier: Tier, contest: Contest) -> Bool {
+  tier.portions.get(pick.slot) is some(portion)
+    and contest.items.get(pick.item) is some(item)
+    and contest.rules.get(tier.rule) is some(rule)
+    and rule.slots.get(portion.slot) is some(slot)
+    and slot.takes(item)
+    and portion.band.has(item.price)
+}
+
+// Sends units from a pick's item's pool to its portion's.
+spec fn Network.routed(
   self,
   contest: Contest,
   flow: Flow,
-  item: Int,
-  middle: Int,
-  end: Int,
+  tier: Size,
+  pick: Pick,
   units: Int,
 ) -> Flow {
   opaque
 
-  require @has_shape(contest, flow), @is_direct(flow), units >= 0
-  require @item_pools.size == contest.items.size, 0 <= item < contest.items.size
-  require @is_step(@item_pools[item], middle), @is_step(middle, end)
-  claim @has_shape(contest, result) and @is_direct(result)
-  claim result.uses == flow.uses and result.supplied == increased(flow.supplied, item, units)
-  claim every pool in 0..@pool_count {
-    @surplus(result, pool, @links.size)
-      == @surplus(flow, pool, @links.size) + if pool == end { units } else { 0 }
+  require @is_for(contest), tier < @tiers.size, suits(pick, @tiers[tier], contest)
+  require units >= 0, flow.crossing.size == @links.size, flow.crossing.all(amount => amount >= 0)
+
+  spec price = pick.price(contest.items)
+  claim @has_moved(flow, result, @item_pools[pick.item], @portion_pools[tier][pick.slot], units)
+  claim @link_gain(result)
+    == @link_gain(flow) + (price * @tiers[tier].percent / 100 - price) * units
+
+  (start, end) = (@item_pools[pick.item], @portion_pools[tier][pick.slot])
+  item = contest.items[pick.item]
+  portion = @tiers[tier].portions[pick.slot]
+  slot = contest.rules[@tiers[tier].rule].slots[portion.slot]
+  prove is_portion_pool(@pools, end, @tiers[tier], portion, slot)
+  if not needs_prices(@tiers[tier]) {
+    return @sent_by_category(flow, start, end, units, item, slot, band_for(item, @priced))
   }
 
-  start = @item_pools[item]
-  supplied = Flow { ..flow, supplied: increased(flow.supplied, item, units) }
+  prove item.categories.any(category => @priced.has(category))
+  prove @step_gain(start, end) == price * @tiers[tier].percent / 100 - price
+  @fed(flow, start, end, units, @links.size)
+}
+
+// Adds units of a pick's item, and sends them to its portion's pool.
+spec fn Network.sent(
+  self,
+  contest: Contest,
+  flow: Flow,
+  tier: Size,
+  pick: Pick,
+  units: Int,
+) -> Flow {
+  opaque
+
+  require @is_for(contest), tier < @tiers.size, suits(pick, @tiers[tier], contest)
+  require @has_shape(contest, flow), @is_direct(flow), units >= 0
+  claim @has_shape(contest, result) and @is_direct(result)
+  claim result.uses == flow.uses and result.supplied == increased(flow.supplied, pick.item, units)
+  claim @gain(contest, result)
+    == @gain(contest, flow) + pick.price(contest.items) * @tiers[tier].percent / 100 * units
+  claim every pool in 0..@pool_count {
+    @surplus(result, pool, @links.size)
+      == @surplus(flow, pool, @links.size)
+        + if pool == @portion_pools[tier][pick.slot] { units } else { 0 }
+  }
+
+  start = @item_pools[pick.item]
+  supplied = Flow { ..flow, supplied: increased(flow.supplied, pick.item, units) }
   prove every pool in 0..@pool_count {
     @has_passed(flow, supplied, pool, if pool == start { units } else { 0 }, 0)
   } by {
-    at_pool_increased(@item_pools, flow.supplied, item, units, pool, @item_pools.size)
+    at_pool_increased(@item_pools, flow.supplied, pick.item, units, pool, @item_pools.size)
   }
 
-  // The links are in order, so the route can't be a loop.
-  prove start != end or start == middle
+  proof weighted_increased(
+    item_prices(contest),
+    flow.supplied,
+    pick.item,
+    units,
+    contest.items.size,
+  )
   prove supplied.supplied.sum() == flow.supplied.sum() + units
-  @crossed(@crossed(supplied, start, middle, units), middle, end, units)
+  @routed(contest, supplied, tier, pick, units)
 }
 
-// The pool of a category by which a pick's slot accepts its item.
-spec fn Network.middle_of(self, contest: Contest, rule: Size, pick: Pick) -> Int {
-  opaque
-
-  require @is_for(contest), rule < @tiers.size, pick.fits(contest.items, contest.rules[rule].slots)
-  claim @is_step(@item_pools[pick.item], result)
-    and @is_step(result, @portion_pools[rule][pick.slot])
-
-  accepts = contest.rules[rule].slots[pick.slot].accepts
-  category =
-    contest.items[pick.item].categories.first_where(each => accepts.has(each)) else return 0
-  middle = @category_pool(@item_pools[pick.item], category)
-  other = @category_pool(@portion_pools[rule][pick.slot], category)
-  prove @pools[middle] == @pools[other]
-  prove middle == other
-  middle
-}
-
-// The units of a bundle's picks that are for this pool, in its first `count` slots.
+// The units of a bundle's picks that are for this pool, in its first `count` portions.
 spec fn picked_from(picks: [Pick], owners: [Size], pool: Int, count: Int) -> Int {
   picks.sum(
     pick => if pick.slot < count and owners.get(pick.slot) is some(owner) and owner == pool {
@@ -169,72 +298,65 @@ spec fn picked_from(picks: [Pick], owners: [Size], pool: Int, count: Int) -> Int
   )
 }
 
-proof fn picks_meet_need(picks: [Pick], slots: [Portion], owners: [Size], pool: Int, count: Int) {
-  require owners.size == slots.size, 0 <= count <= slots.size
-  require every at, slot in slots { units_in_slot(picks, at) == slot.count }
-  claim picked_from(picks, owners, pool, count) == at_pool(owners, counts(slots), pool, count)
+proof fn picks_meet_need(
+  picks: [Pick],
+  portions: [Portion],
+  owners: [Size],
+  pool: Int,
+  count: Int,
+) {
+  require owners.size == portions.size, 0 <= count <= portions.size
+  require every at, portion in portions { units_in_slot(picks, at) == portion.count }
+  claim picked_from(picks, owners, pool, count) == at_pool(owners, counts(portions), pool, count)
 
-  if count > 0 { picks_meet_need(picks, slots, owners, pool, count - 1) }
+  if count > 0 { picks_meet_need(picks, portions, owners, pool, count - 1) }
 }
 
 spec fn Network.with_picks(
   self,
   contest: Contest,
   flow: Flow,
-  rule: Size,
+  tier: Size,
   times: Int,
   picks: [Pick],
 ) -> Flow {
   require @is_for(contest),
     @has_shape(contest, flow),
     @is_direct(flow),
-    rule < @tiers.size,
+    tier < @tiers.size,
     times >= 0
-  require every pick in picks { pick.fits(contest.items, contest.rules[rule].slots) }
+  require every pick in picks { suits(pick, @tiers[tier], contest) }
   claim @has_shape(contest, result) and @is_direct(result) and result.uses == flow.uses
   claim every item, units in flow.supplied {
     result.supplied[item] == units + units_picked(picks, times, item)
   }
 
   claim result.supplied.sum() >= flow.supplied.sum() + if picks.size > 0 { times } else { 0 }
-  claim @gain(contest, result) == @gain(contest, flow) + usual_price_of(picks, times, contest.items)
+  claim @gain(contest, result)
+    == @gain(contest, flow) + percent_of_each(picks, contest.items, @tiers[tier].percent) * times
   claim every pool in 0..@pool_count {
     @surplus(result, pool, @links.size)
       == @surplus(flow, pool, @links.size)
-        + picked_from(picks, @portion_pools[rule], pool, @portion_pools[rule].size) * times
+        + picked_from(picks, @portion_pools[tier], pool, @portion_pools[tier].size) * times
   }
 
   pick = picks.last() else return flow
-  before = @with_picks(contest, flow, rule, times, picks[..picks.size - 1])
-  units = pick.units * times
-  proof weighted_increased(
-    item_prices(contest),
-    before.supplied,
-    pick.item,
-    units,
-    contest.items.size,
-  )
-  @sent(
-    contest,
-    before,
-    pick.item,
-    @middle_of(contest, rule, pick),
-    @portion_pools[rule][pick.slot],
-    units,
-  )
+  before = @with_picks(contest, flow, tier, times, picks[..picks.size - 1])
+  @sent(contest, before, tier, pick, pick.units * times)
 }
 
-// The flow balances, and has just these bundles' units, uses and saving.
+// The flow balances, has just these bundles' units and uses, and gains at least what they save.
 spec fn Network.carries(self, contest: Contest, flow: Flow, bundles: [Bundle]) -> Bool {
   @has_shape(contest, flow)
     and @is_direct(flow)
     and @balances(flow)
-    and @gain(contest, flow) == saving_of(bundles)
+    and @gain(contest, flow) >= saving_of(bundles)
     and (every item, units in flow.supplied {
       units == units_bundled(bundles, item) and units >= 0
     })
-    and every rule, uses in flow.uses {
-      uses == times_used(bundles, rule) and 0 <= uses <= flow.supplied.sum()
+    and (every uses in flow.uses { 0 <= uses <= flow.supplied.sum() })
+    and every rule in 0..contest.rules.size {
+      at_pool(@rules(), flow.uses, rule, @tiers.size) == times_used(bundles, rule)
     }
 }
 
@@ -252,19 +374,67 @@ spec fn Network.empty_flow(self, contest: Contest) -> Flow {
 
   claim @carries(contest, result, [])
 
-  (rules, items, links) = (@tiers.size, contest.items.size, @links.size)
-  flow = Flow { uses: zeros(rules), supplied: zeros(items), crossing: zeros(links) }
+  (tiers, items, links) = (@tiers.size, contest.items.size, @links.size)
+  flow = Flow { uses: zeros(tiers), supplied: zeros(items), crossing: zeros(links) }
   proof zeros_add_nothing([], item_prices(contest), items, 0, items)
-  proof zeros_add_nothing([], @bases(), rules, 0, rules)
+  proof zeros_add_nothing([], @bases(), tiers, 0, tiers)
+  proof zeros_add_nothing([], @link_gains(), links, 0, links)
   prove every pool in 0..@pool_count {
     @entering(flow, pool, links) == 0
       and @surplus(flow, pool, links) == 0
-      and weighted(@needs(pool), flow.uses, rules) == 0
+      and weighted(@needs(pool), flow.uses, tiers) == 0
   } by {
     zeros_add_nothing(@item_pools, [], items, pool, @item_pools.size)
     zeros_add_nothing(@starts(), [], links, pool, links)
     zeros_add_nothing(@ends(), [], links, pool, links)
-    zeros_add_nothing([], @needs(pool), rules, pool, rules)
+    zeros_add_nothing([], @needs(pool), tiers, pool, tiers)
+  }
+
+  flow
+}
+
+// Adds a bundle, as uses of a tier that covers it.
+spec fn Network.with_bundle(
+  self,
+  contest: Contest,
+  before: Flow,
+  tier: Size,
+  bundle: Bundle,
+) -> Flow {
+  opaque
+
+  require @is_for(contest), @has_shape(contest, before), @is_direct(before), @balances(before)
+  require bundle.is_complete(contest.items, contest.rules), bundle.picks.size > 0
+  require tier < @tiers.size, @tiers[tier].rule == bundle.rule
+  require @tiers[tier].covers(contest.rules[bundle.rule].offer(), bundle.picks, contest.items)
+  claim @has_shape(contest, result) and @is_direct(result) and @balances(result)
+  claim @gain(contest, result) >= @gain(contest, before) + bundle.saving
+  claim result.uses == increased(before.uses, tier, bundle.times)
+  claim result.supplied.sum() >= before.supplied.sum() + bundle.times
+  claim every item, units in before.supplied {
+    result.supplied[item] == units + units_picked(bundle.picks, bundle.times, item)
+  }
+
+  placed = @tiers[tier].placed(bundle.picks, contest.items)
+  filled = @with_picks(contest, before, tier, bundle.times, placed)
+  flow = Flow { ..filled, uses: increased(before.uses, tier, bundle.times) }
+  portions = @tiers[tier].portions
+  proof weighted_increased(@bases(), before.uses, tier, bundle.times, @tiers.size)
+  prove bundle.saving
+    <= (@tiers[tier].base + percent_of_each(placed, contest.items, @tiers[tier].percent))
+      * bundle.times
+  prove every item in 0..contest.items.size {
+    units_picked(placed, bundle.times, item) == units_picked(bundle.picks, bundle.times, item)
+  } by {
+    picks_repeat(placed, bundle.times, item)
+    picks_repeat(bundle.picks, bundle.times, item)
+  }
+
+  prove every pool in 0..@pool_count {
+    @surplus(flow, pool, @links.size) == weighted(@needs(pool), flow.uses, @tiers.size)
+  } by {
+    picks_meet_need(placed, portions, @portion_pools[tier], pool, portions.size)
+    weighted_increased(@needs(pool), before.uses, tier, bundle.times, @tiers.size)
   }
 
   flow
@@ -277,39 +447,18 @@ spec fn Network.flow_of(self, contest: Contest, bundles: [Bundle]) -> Flow {
 
   bundle = bundles.last() else return @empty_flow(contest)
   before = @flow_of(contest, bundles[..bundles.size - 1])
-  filled = @with_picks(contest, before, bundle.rule, bundle.times, bundle.picks)
-  flow = Flow { ..filled, uses: increased(before.uses, bundle.rule, bundle.times) }
-  slots = @tiers[bundle.rule].portions
-  proof weighted_increased(@bases(), before.uses, bundle.rule, bundle.times, @tiers.size)
-  prove every pool in 0..@pool_count {
-    @surplus(flow, pool, @links.size) == weighted(@needs(pool), flow.uses, @tiers.size)
+  offer = contest.rules[bundle.rule].offer()
+  prove bundle.picks.size > 0
+  prove any_covers(@tiers, bundle.rule, offer, bundle.picks, contest.items)
+  tier = @tiers.find_where(
+    each => each.rule == bundle.rule and each.covers(offer, bundle.picks, contest.items)
+  ) else return before
+  flow = @with_bundle(contest, before, tier, bundle)
+  prove every rule in 0..contest.rules.size {
+    at_pool(@rules(), flow.uses, rule, @tiers.size) == times_used(bundles, rule)
   } by {
-    picks_meet_need(bundle.picks, slots, @portion_pools[bundle.rule], pool, slots.size)
-    weighted_increased(@needs(pool), before.uses, bundle.rule, bundle.times, @tiers.size)
+    at_pool_increased(@rules(), before.uses, tier, bundle.times, rule, @tiers.size)
   }
 
   flow
-}
-
-pub proof fn program_misses_no_grouping(
-  network: Network,
-  contest: Contest,
-  written: Program,
-  gain: Int,
-) {
-  require network.is_for(contest),
-    network.is_written_as(contest, written),
-    network.are_wide_enough(contest, written.ranges)
-  require written.cannot_beat(gain)
-  claim none_saves_more(contest.items, contest.rules, gain)
-
-  prove every other: List<Bundle> {
-    if is_allowed(contest.items, contest.rules, other) { saving_of(other) <= gain }
-  } by {
-    spec flow = network.flow_of(contest, other)
-
-    // Each use takes a unit, so even the uses of a rule with no limit fit in an Int.
-    smaller_amounts([], flow.supplied, quantities(contest), 0, contest.items.size)
-    flow_is_solution(network, contest, written, flow)
-  }
 }

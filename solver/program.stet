@@ -149,25 +149,59 @@ pub fn Program.add_sum(edit self, terms: [Multiple]) -> Bool {
   @add_column_for(terms, range)
   prove every values: List<Int> {
     if values.size == @columns.size { @matches_without_sum(old self, terms, values) }
-  } by {
-    sum_keeps_solutions(self, old self, terms, values)
   }
 
   proof sum_stands_for_program(self, old self, terms, range)
   true
 }
 
-// Adds a sum whose range rules out the solutions in which it's less than 0 or more than `most`.
-pub fn Program.add_limit(edit self, terms: [Multiple], most: Int) {
+// Rules out the solutions in which a sum is less than 0 or more than `most`.
+pub data Limit { terms: List<Multiple>, most: Int }
+
+// Adds a sum for each limit, whose range enforces it.
+pub fn Program.add_limits(edit self, limits: [Limit]) {
+  proved require every limit in limits {
+    every term in limit.terms { term.column < @columns.size }
+  }
+
+  claim @is_limited(old self, limits)
+
+  for done, limit in limits {
+    invariant @is_limited(old self, limits[..done])
+
+    spec before = self
+
+    // allow(slow-guard): The caller pays for this check from its budget.
+    @add_limit(limit)
+    proof one_more_limit(self, before, old self, limits[..done + 1])
+  }
+}
+
+fn Program.add_limit(edit self, limit: Limit) {
   require @ranges.size == @columns.size
   require @columns.all(column => column.entries.all(entry => entry.row < @row_count))
+  claim @has_added(limit, old self)
 
   // A range that's far too wide would cost the floats some of their accuracy.
-  high = if range_of_sum(terms, @ranges) is some(range) { min(range.high, most) } else { most }
-  @add_column_for(terms, Range { low: 0, high })
+  high = if range_of_sum(limit.terms, @ranges) is some(range) {
+    min(range.high, limit.most)
+  } else {
+    limit.most
+  }
+
+  @add_column_for(limit.terms, Range { low: 0, high })
 }
 
 fn Program.add_column_for(edit self, terms: [Multiple], range: Range) {
+  proved require @ranges.size == @columns.size
+  proved require @columns.all(column => column.entries.all(entry => entry.row < @row_count))
+  claim @columns.size == old @columns.size + 1 and @ranges == old @ranges + [range]
+  claim every values: List<Int> {
+    if values.size == @columns.size { @has_sum(old self, terms, range, values) }
+  } by {
+    sum_keeps_solutions(self, old self, terms, values)
+  }
+
   row = @row_count
   add_row(edit @columns, row, terms)
   @columns.push(Column { gain: 0, entries: [Entry { row, factor: -1 }] })

@@ -54,7 +54,8 @@ test "a sum that could overflow isn't added" {
 
 test "a limit rules out just the solutions whose sum is over it" {
   var program = knapsack(10, [(5, 2), (4, 3)])
-  program.add_limit([Multiple { column: 0, factor: 1 }, Multiple { column: 1, factor: 1 }], 3)
+  terms: List<Multiple> = [Multiple { column: 0, factor: 1 }, Multiple { column: 1, factor: 1 }]
+  program.add_limits([Limit { terms, most: 3 }])
   expect program.gain_of([2, 1, 7, 3]) == 14
   expect program.gain_of([2, 2, 10, each(3, 4)]) is none
 }

@@ -1,4 +1,5 @@
-// Why `Program.add_sum` neither loses a solution nor makes one up.
+// Why `Program.add_sum` neither loses a solution nor makes one up, and `Program.add_limits` only
+// loses those that it should.
 
 part of program
 
@@ -62,6 +63,23 @@ proof fn unused_row_is_zero(columns: [Column], values: [Int], row: Int) {
   if columns.size > 0 { unused_row_is_zero(columns[..columns.size - 1], values, row) }
 }
 
+// The solutions are the old ones whose sums are in the range, each with its sum as a last value.
+spec fn Program.has_sum(
+  self,
+  before: Program,
+  terms: [Multiple],
+  range: Range,
+  values: [Int],
+) -> Bool {
+  sum = values.last() else return false
+  rest = values[..values.size - 1]
+  @is_solution(values)
+      == (before.is_solution(rest)
+        and sum == value_of(terms, rest)
+        and range.low <= sum <= range.high)
+    and total_gain(@columns, values) == total_gain(before.columns, rest)
+}
+
 proof fn sum_keeps_solutions(program: Program, before: Program, terms: [Multiple], values: [Int]) {
   spec last = before.columns.size
   spec added = before.row_count
@@ -81,11 +99,7 @@ proof fn sum_keeps_solutions(program: Program, before: Program, terms: [Multiple
     factor_in(program.columns[last].entries, row) == if row == added { -1 } else { 0 }
   }
 
-  require if is_inside(rest, before.ranges) {
-    program.ranges[last].low <= value_of(terms, rest) <= program.ranges[last].high
-  }
-
-  claim program.matches_without_sum(before, terms, values)
+  claim program.has_sum(before, terms, program.ranges[last], values)
 
   unused_row_is_zero(before.columns, rest, added)
   sums_with_added_row(program.columns[..last], before.columns, added, terms, values, rest, added)
@@ -131,4 +145,80 @@ proof fn sum_stands_for_program(
 pub proof fn stands_for_is_transitive(last: Program, middle: Program, first: Program) {
   require last.stands_for(middle), middle.stands_for(first)
   claim last.stands_for(first)
+}
+
+pub spec fn Limit.allows(self, values: [Int]) -> Bool { 0 <= value_of(@terms, values) <= @most }
+
+pub spec fn Program.is_solution_within(self, limits: [Limit], values: [Int]) -> Bool {
+  @is_solution(values) and every limit in limits { limit.allows(values) }
+}
+
+// Solving this program is as good as solving the original within the limits.
+pub spec fn Program.is_limited(self, original: Program, limits: [Limit]) -> Bool {
+  size = original.columns.size
+  size <= @columns.size
+    and (every values: List<Int> {
+      if original.is_solution_within(limits, values) { @is_solution(with_sums(values, limits)) }
+    })
+    and every values: List<Int> {
+      if @is_solution(values) {
+        original.is_solution_within(limits, values[..size])
+          and total_gain(original.columns, values[..size]) == total_gain(@columns, values)
+      }
+    }
+}
+
+spec fn Program.has_added(self, limit: Limit, before: Program) -> Bool {
+  @columns.size == before.columns.size + 1 and every values: List<Int> {
+    if values.size == @columns.size {
+      @has_sum(before, limit.terms, Range { low: 0, high: limit.most }, values)
+    }
+  }
+}
+
+proof fn later_values_are_unread(terms: [Multiple], values: [Int], size: Int) {
+  require 0 <= size <= values.size, every term in terms { term.column < size }
+  claim value_of(terms, values[..size]) == value_of(terms, values)
+}
+
+pub spec fn with_sums(values: [Int], limits: [Limit]) -> List<Int> {
+  values + limits.map(limit => value_of(limit.terms, values))
+}
+
+proof fn one_more_limit(program: Program, before: Program, original: Program, limits: [Limit]) {
+  require limits.size > 0
+
+  spec size = original.columns.size
+  spec earlier = limits[..limits.size - 1]
+  spec limit = limits[limits.size - 1]
+
+  require before.is_limited(original, earlier), program.has_added(limit, before)
+  require every term in limit.terms { term.column < size }
+
+  claim program.is_limited(original, limits)
+
+  prove every values: List<Int> {
+    if original.is_solution_within(limits, values) {
+      program.is_solution(with_sums(values, limits))
+    }
+  } by {
+    spec rest = with_sums(values, earlier)
+    spec longer = with_sums(values, limits)
+    prove original.is_solution_within(earlier, values)
+    prove before.is_solution(rest)
+    prove rest[..size] == values and longer[..longer.size - 1] == rest
+    later_values_are_unread(limit.terms, rest, size)
+    prove program.has_sum(before, limit.terms, Range { low: 0, high: limit.most }, longer)
+  }
+
+  prove every values: List<Int> {
+    if program.is_solution(values) {
+      original.is_solution_within(limits, values[..size])
+        and total_gain(original.columns, values[..size]) == total_gain(program.columns, values)
+    }
+  } by {
+    spec rest = values[..values.size - 1]
+    prove before.is_solution(rest) and rest[..size] == values[..size]
+    later_values_are_unread(limit.terms, rest, size)
+  }
 }
