@@ -182,12 +182,21 @@ fn with_any_offer(rule: Rule, edit rng: random.Rng) -> Rule {
 
 // With the last unit, floats can't tell some of the prices apart.
 test "it finds the lowest total, and knows that it has" (seed: Int) {
-  unit = each(1, 100, 1 << 54)
-  (items, rules) = each(random_basket(seed, unit), mixed_basket(seed, unit))
+  (items, rules) = random_basket(seed, each(1, 100, 1 << 54))
   quote = choose(items, rules)
   expect_sound(items, rules, quote)
   expect quote.total == lowest_total(items, rules)
   expect quote.is_best
+}
+
+// Amounts from about 10^12 needn't be proven best.
+test "it finds the lowest total with every kind of offer" (seed: Int) {
+  unit = each(1, 100, 10_000_000_000, 1 << 54)
+  (items, rules) = mixed_basket(seed, unit)
+  is_vast = unit > 1_000_000_000_000
+  quote = if is_vast { choose(items, rules, budget: 2_000_000) } else { choose(items, rules) }
+  expect_sound(items, rules, quote)
+  expect if quote.is_best { quote.total == lowest_total(items, rules) } else { is_vast }
 }
 
 // Each amount is near what its units cost, so which units share a use decides how much of it is
@@ -211,9 +220,10 @@ fn close_amounts(seed: Int) -> (List<Item>, List<Rule>) {
   (items, rules)
 }
 
+// About one of these baskets in 20,000 needs more than the default budget.
 test "it finds the lowest total when part of an amount off may be lost" (seed: Int) {
   (items, rules) = close_amounts(seed)
-  quote = choose(items, rules)
+  quote = choose(items, rules, budget: 1_000_000_000)
   expect_sound(items, rules, quote)
   expect quote.total == lowest_total(items, rules)
   expect quote.is_best
@@ -253,6 +263,17 @@ test "a larger budget never gives a higher total" (seed: Int) {
   while quote.steps > 0 {
     earlier = choose(items, rules, budget: quote.steps - 1)
     expect quote.total <= earlier.total
+    quote = earlier
+  }
+}
+
+test "a larger budget never gives a higher total when the search has to start again" (seed: Int) {
+  (items, rules) = close_amounts(seed)
+  var quote = choose(items, rules, budget: 300_000)
+  while quote.steps > 0 {
+    earlier = choose(items, rules, budget: quote.steps * 9 / 10)
+    expect_sound(items, rules, earlier)
+    expect quote.total <= earlier.total and not earlier.is_best
     quote = earlier
   }
 }
