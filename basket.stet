@@ -33,7 +33,7 @@ pub type Price = Int where it >= 0 or it == no_price
 pub data Rule {
   name: Text,
   price: Price = no_price,
-  slots: List<Slot>,
+  slots: List<Slot> = [],  // In Python, `price` can only have a default if the later fields do.
   limit: Quantity? = none,
   amount_off: Money? = none,
   percent_off: Percent? = none,
