@@ -26,8 +26,6 @@ fn tier_for_amount(
   claim result.rule == rule and result.portions == portions
   claim every picks: List<Pick> {
     if are_filled(portions, picks, items) { result.covers(:amount_off(amount), picks, items) }
-  } by {
-    percent_is_at_most_all(picks, items, 100)
   }
 
   if saves_amount {
@@ -111,7 +109,6 @@ fn Tier.split_into(
   mixes = split_widest(@portions, prices, items, edit budget)
   var tiers = List<Tier>()
   for done, portions in mixes {
-    invariant are_pieces_of(tiers, self) and budget.left <= old budget.left
     invariant every picks: List<Pick> {
       every at in 0..done {
         if is_use_of(mixes[at], picks, prices, items) {
@@ -170,7 +167,6 @@ fn split_widest(
   spec dear_half = Portion { ..widest, band: dear }
   var mixes = List<List<Portion>>()
   for dear_count in 0..widest.count + 1 {
-    invariant every mix in mixes { count_alike(mix, portions) }
     invariant every picks: List<Pick> {
       if is_use_of(portions, picks, prices, items)
           and dear_half.units_of(picks, items) < dear_count {
@@ -180,10 +176,6 @@ fn split_widest(
 
     halves = widest.shared_between(dear, cheap, dear_count, prices, items)
     mixes.push(replaced(portions, at, halves, items))
-  }
-
-  prove every picks: List<Pick> {
-    dear_half.units_of(picks, items) <= widest.units_of(picks, items)
   }
 
   mixes
@@ -217,8 +209,6 @@ fn Portion.shared_between(
         and Portion { ..self, band: dear }.units_of(picks, items) == dear_count {
       stand_in_for(result, self, picks, items)
     }
-  } by {
-    halves_share_picks(self, dear, cheap, picks, prices, items)
   }
 
   if dear_count == 0 { return [Portion { ..self, band: cheap }] }
@@ -238,6 +228,5 @@ fn replaced(portions: [Portion], at: Size, halves: [Portion], items: [Item]) -> 
     }
   }
 
-  prove portions == portions[..at] + [portions[at]] + portions[at + 1..]
   portions[..at] + halves + portions[at + 1..]
 }

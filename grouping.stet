@@ -108,10 +108,6 @@ fn Bundle.joined_with(self, other: Bundle, items: [Item], rules: [Rule]) -> Bund
   claim every at in 0..items.size {
     units_picked(result.picks, result.times, at)
       == units_picked(@picks, @times, at) + units_picked(other.picks, other.times, at)
-  } by {
-    picks_repeat(@picks, @times, at)
-    picks_repeat(@picks, other.times, at)
-    picks_repeat(@picks, @times + other.times, at)
   }
 
   Bundle { ..self, times: @times + other.times, saving: @saving + other.saving }
@@ -211,7 +207,6 @@ pub proof fn saves_no_more_than_usual(picks: [Pick], times: Count, items: [Item]
   prices_repeat(picks, times, items)
   if offer is :percent_off(percent) { percent_is_at_most_all(picks, items, percent) }
   prove 0 <= lowest_price(picks, items) <= usual_price_of(picks, 1, items)
-  prove saving_on(picks, items, offer) <= usual_price_of(picks, 1, items)
 }
 
 pub proof fn percent_is_at_most_all(picks: [Pick], items: [Item], percent: Percent) {

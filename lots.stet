@@ -224,7 +224,6 @@ fn take_picks(
 
   var picks = List<Pick>()
   for at, portion in portions {
-    invariant every later in at..portions.size { identical(piles[later], (old piles)[later]) }
     invariant every other in 0..at {
       units_in(piles[other]) == units_in((old piles)[other]) - portions[other].count * times
         and suits(piles[other], items, slots, portions[other])

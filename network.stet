@@ -142,9 +142,7 @@ fn priced_categories(contest: Contest, tiers: [Tier], edit budget: Budget) -> Se
   }
 
   var priced = Set<Text>()
-  for done, tier in tiers {
-    invariant every at in 0..done { has_prices(tiers[at], contest, priced) }
-
+  for tier in tiers {
     if not needs_prices(tier) { continue }
     for slot in contest.rules[tier.rule].slots {
       budget.spend(steps_to_read(slot.accepts))
@@ -176,9 +174,6 @@ fn pools_for(
   var numbers = List<Size>()
   for at, portion in tier.portions {
     invariant (old known.all).is_prefix_of(known.all) and numbers.size == at
-    invariant every done, each in tier.portions[..at] {
-      is_portion_pool(known.all, numbers[done], tier, each, slots[each.slot])
-    }
 
     categories = slots[portion.slot].accepts
     if needs_prices(tier) {
@@ -260,8 +255,6 @@ fn Network.shared_limits(self, contest: Contest) -> List<Limit> {
 
   var limits = List<Limit>()
   for rule, terms in @uses_by_rule(contest) {
-    invariant @are_shared_limits(contest, limits, rule)
-
     if terms.size > 1 and contest.rules[rule].limit is some(most) {
       limits.push(Limit { terms, most })
     }

@@ -179,7 +179,6 @@ pub fn Pools.find_or_add(
   for done, category in categories {
     invariant are_numbered(@numbers, @all) and all_feed(@links, @all) and are_in_order(@links)
     invariant (old @all).is_prefix_of(@all) and (old @links).is_prefix_of(@links)
-    invariant is_pool_for(@all, pool, role, categories, band)
     invariant every later in pool + 1..@all.size { @all[later].role is :category }
     invariant every at in 0..done { is_linked(@all, @links, pool, categories[at]) }
 
@@ -233,7 +232,6 @@ fn Pools.links_into(self, pool: Pool, inner: Band?, edit budget: Budget) -> List
   accepted = Set.of(pool.categories)
   budget.spend(@numbers.size)
   for source, from in @numbers {
-    invariant every link in links { link.to == to and link.feeds(@all, pool) }
     invariant every number, other in @all {
       if pool.draws_on(other)
           and (not _rest.has(other) or (passed_on is some(band) and band.includes(other.band))) {

@@ -43,12 +43,7 @@ pub fn first_tiers(items: [Item], rules: [Rule], edit budget: Budget) -> List<Ti
   claim if succeeds { are_tiers_for(result, items, rules) }
 
   var tiers = List<Tier>()
-  for at, rule in rules {
-    invariant every tier in tiers { tier.is_of(rules) }
-    invariant every done in 0..at { cover_rule(tiers, done, rules[done], items) }
-
-    tiers.append(tiers_for(at, rule, items, edit budget))
-  }
+  for at, rule in rules { tiers.append(tiers_for(at, rule, items, edit budget)) }
 
   tiers
 }
@@ -61,11 +56,6 @@ fn tiers_for(at: Size, rule: Rule, items: [Item], edit budget: Budget) -> List<T
   }
 
   whole = Tier { rule: at, portions: whole_slots(rule.slots, items) }
-  prove every picks: List<Pick> {
-    percent_of_each(picks, items, 100) == usual_price_of(picks, 1, items)
-  } by {
-    percent_is_at_most_all(picks, items, 100)
-  }
 
   match rule.offer() {
     :price(price) => [Tier { ..whole, base: -price, percent: 100 }]
@@ -110,7 +100,6 @@ fn tiers_by_cheapest(
 
   var tiers = List<Tier>()
   for done, low in lows {
-    invariant are_pieces_of(tiers, whole)
     invariant every picks: List<Pick> {
       if lists(lows[..done], lowest_price(picks, items))
           and is_use_of(whole.portions, picks, prices, items) {
@@ -121,11 +110,6 @@ fn tiers_by_cheapest(
     budget.spend(prices.sum(each => steps_to_build + each.size))
     portions = portions_from(low, whole.portions, prices, items) else continue
     tier = Tier { rule: whole.rule, portions, base: percent_of(low, percent) }
-    prove every picks: List<Pick> {
-      if lowest_price(picks, items) == low and is_use_of(whole.portions, picks, prices, items) {
-        tier.covers(offer, picks, items)
-      }
-    }
 
     tiers.push(tier)
   }
@@ -149,10 +133,7 @@ fn portions_from(
   }
 
   var portions = List<Portion>()
-  for done, portion in whole {
-    invariant are_narrowed(portions, whole[..done], low, prices)
-      and count_alike(portions, whole[..done])
-
+  for portion in whole {
     from_low = Band { ..portion.band, low: max(low, portion.band.low) }
     band = from_low.shrunk_to(prices[portion.slot])
     prove every picks: List<Pick> {
@@ -236,19 +217,9 @@ fn whole_slots(slots: [Slot], items: [Item]) -> List<Portion> {
       portion.slot < at and portion.count == slots[portion.slot].count and portion.band == any_price
     }
 
-    invariant every other, each in slots {
-      count_for(portions, other) == if other < at { each.count } else { 0 }
-    }
-
     invariant every pick: Pick { places_for(pick, portions, items) == Int(pick.slot < at) }
 
     portions.push(Portion { slot: at, count: slot.count })
-  }
-
-  prove every picks: List<Pick> {
-    every portion in portions {
-      portion.units_of(picks, items) == units_in_slot(picks, portion.slot)
-    }
   }
 
   portions

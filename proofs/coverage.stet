@@ -138,10 +138,6 @@ proof fn narrowing_keeps_use(
   prove every pick in picks {
     places_for(pick, portions, items) == places_for(pick, whole, items)
   }
-
-  prove every at, portion in portions {
-    portion.units_of(picks, items) == whole[at].units_of(picks, items)
-  }
 }
 
 // Between them, the two bands have each of the listed prices in the whole one just once.
@@ -158,34 +154,6 @@ spec fn stand_in_for(halves: [Portion], whole: Portion, picks: [Pick], items: [I
   (every pick in picks {
     places_for(pick, halves, items) == Int(whole.has(pick, items))
   }) and every half in halves { half.units_of(picks, items) == half.count }
-}
-
-proof fn halves_share_picks(
-  whole: Portion,
-  dear: Band,
-  cheap: Band,
-  picks: [Pick],
-  prices: [List<Money>],
-  items: [Item],
-) {
-  spec upper = Portion { ..whole, band: dear }
-  spec lower = Portion { ..whole, band: cheap }
-
-  require whole.slot < prices.size, are_halves(dear, cheap, whole.band, prices[whole.slot])
-  require are_listed(picks, prices, items)
-
-  claim every pick in picks {
-    Int(upper.has(pick, items)) + Int(lower.has(pick, items)) == Int(whole.has(pick, items))
-  }
-
-  claim upper.units_of(picks, items) + lower.units_of(picks, items) == whole.units_of(picks, items)
-  claim every pick in picks {
-    if upper.has(pick, items) { upper.units_of(picks, items) > 0 }
-  }
-
-  claim every pick in picks {
-    if lower.has(pick, items) { lower.units_of(picks, items) > 0 }
-  }
 }
 
 // Numbers the picks by their portions in place of their slots.

@@ -114,7 +114,6 @@ proof fn grouping_is_solution(
     flow.uses[at] <= at_pool(network.rules(), flow.uses, tier.rule, network.tiers.size)
   } by {
     at_pool_grows(network.rules(), flow.uses, tier.rule, 0, at)
-    at_pool_grows(network.rules(), flow.uses, tier.rule, at + 1, network.tiers.size)
   }
 
   flow_is_solution(network, contest, written, flow)
@@ -124,7 +123,6 @@ proof fn grouping_is_solution(
     }
   } by {
     later_amounts_are_unread(network.rules(), flow.uses, flow.values(), rule, network.tiers.size)
-    at_pool_grows(network.rules(), flow.uses, rule, 0, network.tiers.size)
   }
 }
 

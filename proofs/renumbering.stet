@@ -74,7 +74,6 @@ proof fn same_picks_save_alike(
   claim lowest_price(own, contest.items) == lowest_price(picks, items)
   claim saving_on(own, contest.items, offer) == saving_on(picks, items, offer)
 
-  same_picks_add_up_alike(contest, items, rules, own, picks, 1)
   last = picks.size - 1
   if last >= 0 {
     same_picks_save_alike(contest, items, rules, own[..last], picks[..last], offer)

@@ -33,9 +33,7 @@ proof fn tiers_have_enough(
     <= network.surplus(flow, pool, network.links.size)
 
   if count < network.tiers.size {
-    portions = network.tiers[count].portions
     tiers_have_enough(network, contest, solution, pool, count + 1)
-    at_pool_grows(network.portion_pools[count], counts(portions), pool, 0, portions.size)
   }
 }
 

@@ -147,9 +147,6 @@ pub fn Program.add_sum(edit self, terms: [Multiple]) -> Bool {
 
   range = range_of_sum(terms, @ranges) else return false
   @add_column_for(terms, range)
-  prove every values: List<Int> {
-    if values.size == @columns.size { @matches_without_sum(old self, terms, values) }
-  }
 
   proof sum_stands_for_program(self, old self, terms, range)
   true
@@ -167,8 +164,6 @@ pub fn Program.add_limits(edit self, limits: [Limit]) {
   claim @is_limited(old self, limits)
 
   for done, limit in limits {
-    invariant @is_limited(old self, limits[..done])
-
     spec before = self
 
     // allow(slow-guard): The caller pays for this check from its budget.

@@ -176,11 +176,6 @@ spec fn Program.has_added(self, limit: Limit, before: Program) -> Bool {
   }
 }
 
-proof fn later_values_are_unread(terms: [Multiple], values: [Int], size: Int) {
-  require 0 <= size <= values.size, every term in terms { term.column < size }
-  claim value_of(terms, values[..size]) == value_of(terms, values)
-}
-
 pub spec fn with_sums(values: [Int], limits: [Limit]) -> List<Int> {
   values + limits.map(limit => value_of(limit.terms, values))
 }
@@ -204,21 +199,6 @@ proof fn one_more_limit(program: Program, before: Program, original: Program, li
   } by {
     spec rest = with_sums(values, earlier)
     spec longer = with_sums(values, limits)
-    prove original.is_solution_within(earlier, values)
-    prove before.is_solution(rest)
     prove rest[..size] == values and longer[..longer.size - 1] == rest
-    later_values_are_unread(limit.terms, rest, size)
-    prove program.has_sum(before, limit.terms, Range { low: 0, high: limit.most }, longer)
-  }
-
-  prove every values: List<Int> {
-    if program.is_solution(values) {
-      original.is_solution_within(limits, values[..size])
-        and total_gain(original.columns, values[..size]) == total_gain(program.columns, values)
-    }
-  } by {
-    spec rest = values[..values.size - 1]
-    prove before.is_solution(rest) and rest[..size] == values[..size]
-    later_values_are_unread(limit.terms, rest, size)
   }
 }
