@@ -171,12 +171,13 @@ fn pools_for(
   claim if succeeds { are_portion_pools(result, tier, contest, known.all) }
 
   slots = contest.rules[tier.rule].slots
+  is_priced = needs_prices(tier)
   var numbers = List<Size>()
   for at, portion in tier.portions {
     invariant (old known.all).is_prefix_of(known.all) and numbers.size == at
 
     categories = slots[portion.slot].accepts
-    if needs_prices(tier) {
+    if is_priced {
       pool = Pool { role: :offer, categories, band: portion.band, percent: tier.percent }
       numbers.push(known.find_or_add_offer(pool, previous.get(at)?.band, edit budget))
     } else {

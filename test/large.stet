@@ -72,6 +72,16 @@ fn many_slots() {
   quote("many slots", items, rules, result => result.saving > 0)
 }
 
+fn one_long_rule() {
+  rules = [rule(1, List.filled(500_000, Slot { accepts: ["a"] }))]
+  quote(
+    "one long rule",
+    [item(10, 500_000, ["a"])],
+    rules,
+    result => result.total == 1 and result.is_best,
+  )
+}
+
 // One item is in every bundle, and has only its last category in common with its slot. Its list,
 // the slot's or both may be long, and the bundles may differ by their other item or by their rule.
 fn many_categories() {
@@ -158,6 +168,7 @@ fn main() {
   one_wide_slot()
   many_rules_for_one_item()
   many_slots()
+  one_long_rule()
   many_categories()
   offers_on_many_prices()
   many_broad_offers()
