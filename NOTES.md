@@ -23,7 +23,7 @@ None.
 - When groupings tie for the lowest total, any of them may be returned. Reordering the items or the rules can change which, and so change the shares.
 - Identical bundles are listed once, with their saving split as one amount. Each pick's part is rounded down, and the odd units go to those that lost most by that, and then to the earlier pick.
 - Categories match only if they're spelled exactly alike. Names are never read, and needn't be unique.
-- A rule with no slots, a slot that accepts nothing, an item with no categories and a quantity or limit of 0 are all allowed, and are never part of a bundle.
+- A rule with no slots (which is what leaving them out gives), a slot that accepts nothing, an item with no categories and a quantity or limit of 0 are all allowed, and are never part of a bundle.
 - A negative price, amount, quantity, limit or budget, a slot's count under 1, a percentage outside 0 to 100, or a rule with two offers or none, is the caller's mistake, which the types refuse.
 - With a budget of 0, nothing is bundled.
 - Unrelated parts of a basket take turns at the budget, a branch at a time. One branch of a very large part can take all that's left, and then a small part may save a few percent less than it would alone.

@@ -1,5 +1,5 @@
 # bundles
-Decides which bundle rules should take which items of a basket, to give the lowest total. It suits meal deals, service packages and license suites, where several offers compete for the same items. You get the bundles that were used, each item's share of the saving, and whether the total was proven to be the lowest.
+Decides which bundle rules should take which items of a basket, to give the lowest total. It suits meal deals, "3 for 2", service packages and license suites, where several offers compete for the same items. You get the bundles that were used, each item's share of the saving, and whether the total was proven to be the lowest.
 
 ## Using it
 Add this folder to your project with `stet add DIR shop/bundles`, and call `choose`:
@@ -9,19 +9,20 @@ import shop/bundles { Item, Rule, Slot }
 
 fn main() {
   items = [
-    Item { name: "Wrap", price: 450, quantity: 2, categories: ["main"] },
+    Item { name: "Wrap", price: 450, quantity: 3, categories: ["main"] },
     Item { name: "Juice", price: 150, categories: ["drink"] },
   ]
   meal = [Slot { accepts: ["main"] }, Slot { accepts: ["drink", "snack"] }]
+  two_mains = [Slot { accepts: ["main"], count: 2 }]
   rules = [
     Rule { name: "Meal deal", price: 480, slots: meal, limit: 1 },
-    Rule { name: "Two mains", price: 800, slots: [Slot { accepts: ["main"], count: 2 }] },
+    Rule { name: "Second main half price", percent_off_cheapest: 50, slots: two_mains },
   ]
 
   quote = bundles.choose(items, rules)
-  Console.print("{quote.total} instead of {quote.unbundled}")  // 930 instead of 1050
-  Console.print(rules[quote.bundles[0].rule].name)  // Meal deal
-  Console.print("{quote.shares.map(share => share.to_pay)}")  // [810, 120]
+  Console.print("{quote.total} instead of {quote.unbundled}")  // 1155 instead of 1500
+  Console.print(rules[quote.bundles[1].rule].name)  // Second main half price
+  Console.print("{quote.shares.map(share => share.to_pay)}")  // [1035, 120]
   if not quote.is_best { Console.print("A larger budget might find a lower total.") }
 }
 ```
@@ -32,8 +33,17 @@ demo/main.stet prints a whole receipt. Build it with `stet build demo/main.stet 
 |-|-|
 | `Item` | A `price` for one unit, a `quantity` (1 by default) and its `categories`. Money is in whole units, such as cents. |
 | `Slot` | Takes `count` units (1 by default), in any mix, of items that have a category that it `accepts`. To name one product, give it a category of its own. |
-| `Rule` | One `price` for whatever fills all of its `slots`, and an optional `limit` on how often it's used. |
+| `Rule` | One offer on whatever fills all of its `slots`, and an optional `limit` on how often it's used in this basket. |
 | `budget` | The most steps that the search may take. It's 100 million unless you pass it, which is about a quarter of a second. |
+
+| A rule's offer | What one use saves |
+|-|-|
+| `price` | The usual price of its units, less this price. |
+| `amount_off` | This amount, or the usual price of its units if that's less. The rest of the amount is lost. |
+| `percent_off` | This percentage of each unit's price, rounded down for each unit. |
+| `percent_off_cheapest` | This percentage of the price of its one cheapest unit, rounded down. "3 for 2" is 100, with a slot of 3. |
+
+Set exactly one of the four. A rule with two or none, a negative amount or a percentage outside 0 to 100 is refused by its type, as a negative price is. A rule without a fixed price has `no_price` in that field, so to read any rule, match on `rule.offer()`.
 
 | The `Quote` has | |
 |-|-|
@@ -46,7 +56,7 @@ demo/main.stet prints a whole receipt. Build it with `stet build demo/main.stet 
 `choose` only fails, with `TooLarge`, if the basket's price or its number of units doesn't fit in an Int. The same arguments always give the same quote, and a larger budget never gives a higher total.
 
 ## How large a basket can be
-Quantities hardly matter, until they or the price of the basket reach about 10^14. What takes work is many rules that compete for the same items. These are the random baskets of bench/main.stet, with the default budget.
+Quantities hardly matter, until they or the price of the basket reach about 10^12, from where a quote may not be proven best. What takes work is many rules that compete for the same items. These are the random baskets of bench/main.stet, with the default budget. The mixed ones have all four kinds of offer in equal parts, and the others only have fixed prices.
 
 | Basket | Lines | Rules | Proven best | Mean time |
 |-|-:|-:|-:|-:|
@@ -57,17 +67,29 @@ Quantities hardly matter, until they or the price of the basket reach about 10^1
 | Large catalog, of which few rules apply | 60 | 10,000 | 20 of 20 | 6 ms |
 | Wholesale | 300 | 100 | 4 of 10 | 0.2 s |
 | Warehouse | 10,000 | 1,000 | 0 of 2 | 0.2 s |
+| Mixed lunch | 8 | 6 | 200 of 200 | 0.2 ms |
+| Mixed weekly shop | 60 | 30 | 199 of 200 | 18 ms |
+| The same, up to 100,000 of each | 60 | 30 | 197 of 200 | 16 ms |
+| Mixed weekly shop, with amounts off up to 120% of the usual price | 60 | 30 | 178 of 200 | 35 ms |
+| Mixed licenses, up to 100,000 of each | 12 | 20 | 200 of 200 | 0.9 ms |
+| Mixed wholesale | 300 | 100 | 0 of 10 | 0.1 s |
+| Mixed warehouse | 10,000 | 1,000 | 0 of 2 | 0.1 s |
 
-With 30 times the budget, every wholesale basket is proven best, and they save under 0.01% more. The warehouse baskets only get a greedy answer by default, and save 11% more with that larger budget, in 7 s and 620 MB. Reading the input, and checking the quote and sharing it out, are outside the budget.
+With 30 times the budget, every fixed-price wholesale basket is proven best, and they save under 0.01% more. The warehouse baskets only get a greedy answer by default, and save 11% more with that larger budget, in 7 s and 620 MB. It proves 6 of the mixed wholesale baskets best, and they save 1.6% more, but the mixed warehouse still only gets a greedy answer. Reading the input, and checking the quote and sharing it out, are outside the budget.
 
-It splits the basket into groups of rules that share items (contests.stet), and finds a greedy answer for each. Then it writes each group as an integer program (network.stet), and improves on that answer by branch and bound (solver/), keeping the cheapest grouping that it finds (attempt.stet). The rules are stated as claims on `choose` in bundles.stet, and the longer proofs are in proofs/.
+Which offers make a basket hard:
+- **A fixed price** is easiest. The others take work for each different price among the items that they accept. For **a percentage off**, that's all.
+- **A percentage off the cheapest** also adds a choice for each of those prices. One "3 for 2" is proven best on up to about 500 books at random prices.
+- **An amount off** is as easy as a percentage if every mix of units costs more than it, or every mix less. It's hardest when it's near what a typical mix costs, and more so the more units a use takes. On 60 lines with such an amount, "any 2" is proven best and "any 3" isn't. With tens of thousands of units in a slot, it may get no better answer than the dearest units together, and it ends the search for the whole basket.
+
+It splits the basket into groups of rules that share items (contests.stet), and finds a greedy answer for each. Then it describes each rule's uses as tiers (tiers.stet, amounts.stet), writes each group as an integer program (network.stet), and improves on that answer by branch and bound (solver/), keeping the cheapest grouping that it finds (attempt.stet). The rules are stated as claims on `choose` in bundles.stet, and the longer proofs are in proofs/.
 
 ## What's proved
 These are proved for every quote that `choose` returns, whatever the basket and the budget:
 - No unit is used in two bundles, and no rule is used more often than its limit.
-- Every bundle has each slot filled exactly, with items that the slot accepts. Its saving is what its items usually cost less its price, and is more than nothing.
+- Every bundle has each slot filled exactly, with items that the slot accepts. Each use saves exactly what its offer gives on its units, which is more than nothing and no more than they usually cost.
 - The total is the bundles' prices plus the usual price of the units that are left over, which is also the unbundled price less what the bundles save. It's never negative, and never more than the unbundled price.
-- **If `is_best` is true, no grouping of your items by your rules has a lower total.** That covers every stage from your basket to the quote, and doesn't depend on the solver's floating-point hints being right.
+- **If `is_best` is true, no grouping of your items by your rules has a lower total,** whatever the mix of offers. That covers every stage from your basket to the quote, and doesn't depend on the solver's floating-point hints being right.
 - What the items pay adds up to the total exactly, and what they save adds up to the saving.
 - Savings are split in proportion. An item saves its picks' parts of their bundles' savings, by usual price, with each part rounded up or down to a whole unit.
 - No item pays less than nothing or more than its usual price, and it never saves more than the usual price of its bundled units.
@@ -77,7 +99,7 @@ It's also proved that a basket is refused just when it's too large, and that the
 
 ## What's only tested
 - **That `choose` returns.** The proofs are about calls that do. It checks each grouping again as it runs, and that check is proved never to turn one down. Nor can reading a solution run out of units. But an overflow or an index out of range, which would panic, isn't ruled out. The tests use numbers up to the limits of an Int.
-- **That the search finds the best, and says so.** The proofs would allow one that never bundled anything and never set `is_best`. The tests compare it with a model that tries every grouping of small baskets, with another for very large quantities, and with larger baskets that are built around a known lowest total.
+- **That the search finds the best, and says so.** The proofs would allow one that never bundled anything and never set `is_best`. The tests compare it with a model that tries every grouping of small baskets, with every kind of offer. Fixed prices are also compared with a model for very large quantities, and with larger baskets that are built around a known lowest total.
 - **That a larger budget never gives a higher total.** That also needs a longer search to begin as a shorter one does. The tests stop small searches at every place that they can.
 - **That steps reflect the work done,** so that the budget limits the time. Only the picks are proved to be paid for. test/large.stet times very large baskets.
-- Which picks get the odd units of a saving, and the order of the bundles.
+- That identical bundles are listed once, which picks get the odd units of a saving, and the order of the bundles.

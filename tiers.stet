@@ -56,7 +56,6 @@ fn tiers_for(at: Size, rule: Rule, items: [Item], edit budget: Budget) -> List<T
   }
 
   whole = Tier { rule: at, portions: whole_slots(rule.slots, items) }
-
   match rule.offer() {
     :price(price) => [Tier { ..whole, base: -price, percent: 100 }]
     :amount_off(amount) => {
@@ -109,9 +108,7 @@ fn tiers_by_cheapest(
 
     budget.spend(prices.sum(each => steps_to_build + each.size))
     portions = portions_from(low, whole.portions, prices, items) else continue
-    tier = Tier { rule: whole.rule, portions, base: percent_of(low, percent) }
-
-    tiers.push(tier)
+    tiers.push(Tier { rule: whole.rule, portions, base: percent_of(low, percent) })
   }
 
   tiers
