@@ -1,13 +1,13 @@
 # Notes
 
 ## Open questions about the spec
-None.
+- **Who gets a saving that's more than the marked slots cost?** Take a main at 450 and a drink at 150 for 400, with the drink's slot marked. The ticket on marks gives the drink all 200, so it would pay -50, against rule 4. Saving less would break rules 8 and 10. So the drink is free and the main saves the other 50, as rule 9 says. A shop that books the whole saving against a supplier will find that part on other goods.
 
 ## Rules that must always hold
 1. No unit is used in two bundles.
 2. Every bundle that's used has each slot filled exactly, with items that the slot accepts, and no rule is used more often than its limit.
 3. The total is the bundles' prices plus the usual price of everything else, and is never more than the unbundled price. A bundle's price is the usual price of its units less its saving.
-4. What the items pay adds up to the total exactly, and what they save to the saving, in whole units of money, and no item pays less than nothing or more than its usual price. A bundle's saving is split in proportion to the usual prices of what's in it.
+4. What the items pay adds up to the total exactly, and what they save to the saving, in whole units of money, and no item pays less than nothing or more than its usual price.
 5. An answer that's called the best can't be beaten by any grouping, whatever the mix of offers.
 6. The search stops when its budget is spent, which pays for every bundle that it makes, and the other rules hold however small that is.
 7. The search keeps the cheapest grouping that it has found, so a larger budget never gives a higher total.
@@ -16,12 +16,16 @@ None.
    - An amount off saves that amount, or their usual price if that's less. What's left of it never passes to another use.
    - A percentage off saves that percentage of each unit's price, rounded down for each unit by itself.
    - A percentage off the cheapest saves that percentage of the price of the one cheapest unit, in whichever slot, rounded down. A unit priced at 0 counts.
+9. A bundle's saving goes to the units in its marked slots, in proportion to their usual prices, until they're free. Only what's left goes to the units in its other slots, in proportion to theirs. So with no slot marked, or all of them, it's split over everything in the bundle.
+10. Marking a slot changes only the shares. The bundles, what each saves, the total and whether it's proven best are the same as without the mark.
 
 ## Other rules that a user would notice
 - A bundle is only used if it saves something. One that costs the same as its items isn't.
 - A limit is for one rule in one basket. A caller with a limit for each customer passes what's left of it.
 - When groupings tie for the lowest total, any of them may be returned. Reordering the items or the rules can change which, and so change the shares.
-- Identical bundles are listed once, with their saving split as one amount. Each pick's part is rounded down, and the odd units go to those that lost most by that, and then to the earlier pick.
+- Identical bundles are listed once, with their saving split as one amount. Each pick's part is rounded down, and the odd units go to those that lost most by that, and then to the earlier pick. The marked slots' part and the other slots' part are each rounded by themselves.
+- A mark belongs to the slot, so an item that fills several slots is treated in each as that slot says. Its marked units never save more than they cost, even if it has other units.
+- An item that fits both a marked and an unmarked slot may be put in either, since the search doesn't look at marks.
 - Categories match only if they're spelled exactly alike. Names are never read, and needn't be unique.
 - A rule with no slots (which is what leaving them out gives), a slot that accepts nothing, an item with no categories and a quantity or limit of 0 are all allowed, and are never part of a bundle.
 - A negative price, amount, quantity, limit or budget, a slot's count under 1, a percentage outside 0 to 100, or a rule with two offers or none, is the caller's mistake, which the types refuse.
