@@ -15,8 +15,9 @@ pub spec fn Item.has_terms_of(self, other: Item) -> Bool {
 }
 
 // A place in a bundle for `count` units. They may be any mix of the items that have at least one of
-// the accepted categories.
-pub data Slot { accepts: List<Text>, count: Count = 1 }
+// the accepted categories. A bundle's saving goes first to the slots that are marked with
+// `gets_saving`. That only changes the shares.
+pub data Slot { accepts: List<Text>, count: Count = 1, gets_saving: Bool = false }
 
 pub spec fn Slot.takes(self, item: Item) -> Bool { overlap(item.categories, @accepts) }
 

@@ -67,7 +67,9 @@ export fn choose(items: [Item], rules: [Rule], budget: Quantity = default_budget
   claim if succeeds { result.shares.sum(share => share.to_pay) == result.total }
   claim if succeeds { result.shares.sum(share => share.saving) == result.saving }
   claim if succeeds { is_share_for_each(result.shares, items, result.bundles) }
-  claim if succeeds { is_in_proportion(result.shares, items, result.bundles) }
+  claim if succeeds {
+    is_in_proportion(result.shares, items, rules, result.bundles)
+  }
 
   // A quote that's called the best can't be beaten by any grouping.
   claim if succeeds and result.is_best { none_saves_more(items, rules, result.saving) }

@@ -11,6 +11,10 @@ pub fn slot(count: Count, accepts: Str) -> Slot {
   Slot { count, accepts: accepts.words().map(word => Text(word)) }
 }
 
+pub fn marked(count: Count, accepts: Str) -> Slot {
+  Slot { ..slot(count, accepts), gets_saving: true }
+}
+
 pub fn rule(price: Money, slots: [Slot], limit: Quantity? = none) -> Rule {
   Rule { name: "", price, slots, limit }
 }

@@ -1,6 +1,6 @@
 // Divides the bundles' savings among the items that are in them.
 
-import ./basket { Item, Money, Rule, usual_price }
+import ./basket { Item, Money, Rule, Slot, usual_price }
 import ./grouping {
   Bundle, Pick, is_allowed, saves_no_more_than_usual, units_bundled, units_picked, usual_price_of,
 }
@@ -17,7 +17,7 @@ pub fn share_out(items: [Item], rules: [Rule], bundles: [Bundle]) -> List<Share>
   claim result.sum(share => share.to_pay)
     == usual_price(items) - bundles.sum(bundle => bundle.saving)
   claim is_share_for_each(result, items, bundles)
-  claim is_in_proportion(result, items, bundles)
+  claim is_in_proportion(result, items, rules, bundles)
 
   var savings = List.filled(items.size, 0)
   for done, bundle in bundles {
@@ -26,10 +26,10 @@ pub fn share_out(items: [Item], rules: [Rule], bundles: [Bundle]) -> List<Share>
       0 <= savings[at] <= item.price * units_bundled(bundles[..done], at)
     }
 
-    invariant every at in 0..items.size { is_fair(savings[at], bundles[..done], items, at) }
+    invariant every at in 0..items.size { is_fair(savings[at], bundles[..done], items, rules, at) }
 
     proof saves_no_more_than_usual(bundle.picks, bundle.times, items, rules[bundle.rule].offer())
-    add_saving(edit savings, bundle, items)
+    add_saving(edit savings, bundle, items, rules[bundle.rule].slots)
   }
 
   var shares = List<Share>()
@@ -50,36 +50,79 @@ pub spec fn is_share_for_each(shares: [Share], items: [Item], bundles: [Bundle])
 }
 
 // Each item saves what its picks are due, with each of those rounded up or down to a whole unit.
-pub spec fn is_in_proportion(shares: [Share], items: [Item], bundles: [Bundle]) -> Bool {
-  every at, share in shares { is_fair(share.saving, bundles, items, at) }
+pub spec fn is_in_proportion(
+  shares: [Share],
+  items: [Item],
+  rules: [Rule],
+  bundles: [Bundle],
+) -> Bool {
+  every at, share in shares { is_fair(share.saving, bundles, items, rules, at) }
 }
 
-pub spec fn is_fair(saving: Int, bundles: [Bundle], items: [Item], item: Int) -> Bool {
-  bundles.sum(bundle => due(bundle.picks, bundle, items, item, :down))
+pub spec fn is_fair(
+  saving: Int,
+  bundles: [Bundle],
+  items: [Item],
+  rules: [Rule],
+  item: Int,
+) -> Bool {
+  bundles.sum(bundle => due(bundle.picks, bundle, items, slots_of(bundle, rules), item, :down))
     <= saving
-    <= bundles.sum(bundle => due(bundle.picks, bundle, items, item, :up))
+    <= bundles.sum(bundle => due(bundle.picks, bundle, items, slots_of(bundle, rules), item, :up))
+}
+
+pub spec fn slots_of(bundle: Bundle, rules: [Rule]) -> List<Slot> {
+  rules.get(bundle.rule)?.slots else []
 }
 
 pub type Rounding = down | up
 
-// What an item is due for these picks of a bundle. A pick is due the same fraction of the bundle's
-// saving as it has of the bundle's usual price.
+// What an item is due for these picks of a bundle.
 pub spec fn due(
   picks: [Pick],
   bundle: Bundle,
   items: [Item],
+  slots: [Slot],
   item: Int,
   rounding: Rounding,
 ) -> Int {
-  whole = usual_price_of(bundle.picks, bundle.times, items)
-  price = items.get(item)?.price else 0
-  picks.sum(pick => {
-    if pick.item == item {
-      fraction_of(bundle.saving, price * pick.units * bundle.times, whole, rounding)
-    } else {
-      0
-    }
+  picks.sum(pick => if pick.item == item {
+    due_to_pick(pick, bundle, items, slots, rounding)
+  } else {
+    0
   })
+}
+
+// The marked picks share the saving by their usual prices, until they're free. The others share
+// what's left in the same way.
+pub spec fn due_to_pick(
+  pick: Pick,
+  bundle: Bundle,
+  items: [Item],
+  slots: [Slot],
+  rounding: Rounding,
+) -> Int {
+  price = pick.price(items) * pick.units * bundle.times
+  whole = usual_price_of(bundle.picks, bundle.times, items)
+  marked = marked_price(bundle, items, slots)
+  if is_in_marked_slot(pick, slots) {
+    fraction_of(min(bundle.saving, marked), price, marked, rounding)
+  } else {
+    fraction_of(max(bundle.saving - marked, 0), price, whole - marked, rounding)
+  }
+}
+
+// The usual price of the units in a bundle's marked slots.
+pub spec fn marked_price(bundle: Bundle, items: [Item], slots: [Slot]) -> Int {
+  bundle.picks.sum(pick => if is_in_marked_slot(pick, slots) {
+    pick.price(items) * pick.units * bundle.times
+  } else {
+    0
+  })
+}
+
+pub spec fn is_in_marked_slot(pick: Pick, slots: [Slot]) -> Bool {
+  slots.get(pick.slot) is some(slot) and slot.gets_saving
 }
 
 pub spec fn fraction_of(amount: Int, part: Int, whole: Int, rounding: Rounding) -> Int {
@@ -90,9 +133,9 @@ pub spec fn fraction_of(amount: Int, part: Int, whole: Int, rounding: Rounding) 
   }
 }
 
-// Splits a bundle's saving in proportion to its picks' usual prices. Identical bundles are split as
-// one amount, since rounding each of them the same way would add up to a large error.
-fn add_saving(edit savings: [Int], bundle: Bundle, items: [Item]) {
+// Identical bundles are split as one amount, since rounding each of them the same way would add up
+// to a large error.
+fn add_saving(edit savings: [Int], bundle: Bundle, items: [Item], slots: [Slot]) {
   require savings.size == items.size
   proved require 0 < bundle.saving <= usual_price_of(bundle.picks, bundle.times, items)
   claim savings.sum() == (old savings).sum() + bundle.saving
@@ -103,12 +146,12 @@ fn add_saving(edit savings: [Int], bundle: Bundle, items: [Item]) {
   }
 
   claim every at in 0..items.size {
-    due(bundle.picks, bundle, items, at, :down)
+    due(bundle.picks, bundle, items, slots, at, :down)
       <= savings[at] - (old savings)[at]
-      <= due(bundle.picks, bundle, items, at, :up)
+      <= due(bundle.picks, bundle, items, slots, at, :up)
   }
 
-  parts = split(bundle.saving, bundle.usual_prices(items))
+  parts = parts_for_picks(bundle, items, slots)
   for done, pick in bundle.picks {
     invariant every at, item in items {
       0
@@ -117,17 +160,40 @@ fn add_saving(edit savings: [Int], bundle: Bundle, items: [Item]) {
     }
 
     invariant every at in 0..items.size {
-      due(bundle.picks[..done], bundle, items, at, :down)
+      due(bundle.picks[..done], bundle, items, slots, at, :down)
         <= savings[at] - (old savings)[at]
-        <= due(bundle.picks[..done], bundle, items, at, :up)
+        <= due(bundle.picks[..done], bundle, items, slots, at, :up)
     }
 
     savings[pick.item] += parts[done]
   }
 }
 
+// The marked picks take as much of the saving as they can without paying less than nothing, and the
+// others take the rest. If none is marked, that's all of it.
+fn parts_for_picks(bundle: Bundle, items: [Item], slots: [Slot]) -> List<Int> {
+  marked = prices_by_mark(bundle, items, slots, is_marked: true)
+  others = prices_by_mark(bundle, items, slots, is_marked: false)
+  for_marked = min(bundle.saving, marked.sum())
+  marked_parts = split(for_marked, marked)
+  other_parts = split(bundle.saving - for_marked, others)
+  List.filled_by(bundle.picks.size, at => marked_parts[at] + other_parts[at])
+}
+
+// What each marked pick, or each unmarked one, would cost with no bundles, over all the times that
+// this one is used. The rest count as 0.
+fn prices_by_mark(bundle: Bundle, items: [Item], slots: [Slot], is_marked: Bool) -> List<Int> {
+  bundle.picks.map(pick => {
+    if slots[pick.slot].gets_saving == is_marked {
+      items[pick.item].price * pick.units * bundle.times
+    } else {
+      0
+    }
+  })
+}
+
 fn split(saving: Money, prices: [Int]) -> List<Int> {
-  proved require 0 < saving <= prices.sum(), prices.all(price => price >= 0)
+  proved require saving <= prices.sum(), prices.all(price => price >= 0)
   claim result.size == prices.size and result.sum() == saving
   claim every at, price in prices { 0 <= result[at] <= price }
   claim every at, price in prices {
@@ -136,6 +202,7 @@ fn split(saving: Money, prices: [Int]) -> List<Int> {
       <= fraction_of(saving, price, prices.sum(), :up)
   }
 
+  if saving == 0 { return List.filled(prices.size, 0) }
   parts = WholeUnits.units(saving).split_by_weights(prices) else panic("some price is over 0")
   parts.map(part => part.units)
 }

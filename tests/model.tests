@@ -2,7 +2,7 @@
 // is written from the spec, and calls none of the package's code.
 
 import random
-import ../bundles { Item, Quote, Rule, Slot, choose }
+import ../bundles { Item, Pick, Quote, Rule, Slot, choose }
 import ../helpers
 
 fn accepts(slot: Slot, item: Item) -> Bool {
@@ -117,22 +117,47 @@ fn expect_sound(items: [Item], rules: [Rule], quote: Quote) {
       bundle => (bundle.rule, bundle.picks.sorted_by(pick => (pick.slot, pick.item)))
     )
   ).size == quote.bundles.size
-  expect_in_proportion(items, quote)
+  expect quote.shares.map(share => Int(share.saving)) == savings_by_item(items, rules, quote)
 }
 
-// Rounding can only add a unit for each of an item's picks whose exact part has a fraction.
-fn expect_in_proportion(items: [Item], quote: Quote) {
-  var extra = quote.shares.map(share => i128(share.saving)), fractions = List.filled(items.size, 0)
+// A saving goes to the marked slots, or to every slot if none is marked. What they can't take
+// without paying less than nothing goes to the others.
+fn savings_by_item(items: [Item], rules: [Rule], quote: Quote) -> List<Int> {
+  var savings = List.filled(items.size, 0)
   for bundle in quote.bundles {
-    usual = bundle.picks.sum(pick => items[pick.item].price * pick.units)
-    for pick in bundle.picks {
-      weighted = i128(bundle.saving) * items[pick.item].price * pick.units
-      extra[pick.item] -= weighted / usual
-      if weighted % usual != 0 { fractions[pick.item] += 1 }
+    slots = rules[bundle.rule].slots
+    has_mark = slots.any(slot => slot.gets_saving)
+    chosen = bundle.picks.filter(pick => slots[pick.slot].gets_saving or not has_mark)
+    cost = chosen.sum(pick => items[pick.item].price * pick.units * bundle.times)
+    if bundle.saving <= cost {
+      spread(bundle.saving, chosen, items, edit savings)
+    } else {
+      for pick in chosen {
+        savings[pick.item] += items[pick.item].price * pick.units * bundle.times
+      }
+
+      others = bundle.picks.filter(pick => not slots[pick.slot].gets_saving)
+      spread(bundle.saving - cost, others, items, edit savings)
     }
   }
 
-  for at, units in extra { expect 0 <= units <= fractions[at] }
+  savings
+}
+
+// Each part is rounded down. The odd units go to those that lost most, and then to the earlier
+// pick.
+fn spread(amount: Int, picks: [Pick], items: [Item], edit savings: [Int]) {
+  usual = picks.sum(pick => items[pick.item].price * pick.units)
+  var odd_units = amount, losses = List<(Int, Size)>()
+  for pick in picks {
+    weighted = i128(amount) * items[pick.item].price * pick.units
+    savings[pick.item] += Int(weighted / usual)
+    odd_units -= Int(weighted / usual)
+    losses.push((Int(weighted % usual), pick.item))
+  }
+
+  losses.sort_by(((lost, _)) => -lost)
+  for (_, item) in losses[..odd_units] { savings[item] += 1 }
 }
 
 fn random_categories(edit rng: random.Rng) -> List<Text> {
