@@ -82,6 +82,21 @@ fn one_long_rule() {
   )
 }
 
+// The saving is less than the marked half of the units cost, and then more.
+fn many_marked_slots() {
+  items = [item(10, 250_000, ["a"]), item(10, 250_000, ["b"])]
+  slots = List.filled(250_000, Slot { accepts: ["a"] })
+    + List.filled(250_000, Slot { accepts: ["b"], gets_saving: true })
+  for (price, to_pay) in [(2_500_001, [2_500_000, 1]), (1, [1, 0])] {
+    quote(
+      "many marked slots for {price}",
+      items,
+      [rule(price, slots)],
+      result => result.shares.map(share => Int(share.to_pay)) == to_pay,
+    )
+  }
+}
+
 // One item is in every bundle, and has only its last category in common with its slot. Its list,
 // the slot's or both may be long, and the bundles may differ by their other item or by their rule.
 fn many_categories() {
@@ -169,6 +184,7 @@ fn main() {
   many_rules_for_one_item()
   many_slots()
   one_long_rule()
+  many_marked_slots()
   many_categories()
   offers_on_many_prices()
   many_broad_offers()

@@ -224,6 +224,26 @@ test "it finds the lowest total with every kind of offer" (seed: Int) {
   expect if quote.is_best { quote.total == lowest_total(items, rules) } else { is_vast }
 }
 
+fn with_marks(rules: [Rule], chance: F64, seed: Int) -> List<Rule> {
+  var rng = random.new(seed)
+  rules.map(rule => {
+    Rule { ..rule, slots: rule.slots.map(slot => Slot { ..slot, gets_saving: rng.chance(chance) }) }
+  })
+}
+
+test "marks change only the shares, wherever the search stops" (seed: Int, marks_seed: Int) {
+  (items, rules) = each(mixed_basket(seed, 1), mixed_basket(seed, 100), close_amounts(seed))
+  some_marked = with_marks(rules, 0.5, marks_seed)
+  needed = choose(items, rules, budget: 1_000_000).steps
+  for budget in [needed / 4, needed / 2, needed] {
+    plain = choose(items, rules, budget)
+    quote = choose(items, some_marked, budget)
+    expect_sound(items, some_marked, quote)
+    expect Quote { ..quote, shares: plain.shares } == plain
+    expect choose(items, with_marks(rules, 1.0, marks_seed), budget) == plain
+  }
+}
+
 // Each amount is near what its units cost, so which units share a use decides how much of it is
 // lost.
 fn close_amounts(seed: Int) -> (List<Item>, List<Rule>) {
@@ -325,6 +345,8 @@ test "a quote is sound however large the numbers are" (seed: Int, price_bits: Am
   expect_sound(items, rules, choose(items, rules, budget: 200_000))
   mixed = rules.map(rule => with_any_offer(rule, edit rng))
   expect_sound(items, mixed, choose(items, mixed, budget: 200_000))
+  marked = with_marks(mixed, 0.5, ~seed)
+  expect_sound(items, marked, choose(items, marked, budget: 200_000))
 }
 
 test "any basket at all is quoted soundly, or refused as too large" (
