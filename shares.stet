@@ -170,8 +170,12 @@ fn add_saving(edit savings: [Int], bundle: Bundle, items: [Item], slots: [Slot])
 }
 
 // The marked picks take as much of the saving as they can without paying less than nothing, and the
-// others take the rest. If none is marked, that's all of it.
+// others take the rest.
 fn parts_for_picks(bundle: Bundle, items: [Item], slots: [Slot]) -> List<Int> {
+  if not slots.any(slot => slot.gets_saving) {
+    return split(bundle.saving, bundle.usual_prices(items))
+  }
+
   marked = prices_by_mark(bundle, items, slots, is_marked: true)
   others = prices_by_mark(bundle, items, slots, is_marked: false)
   for_marked = min(bundle.saving, marked.sum())
