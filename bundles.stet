@@ -9,7 +9,7 @@ import ./grouping {
   usual_price_of,
 }
 import ./planner
-import ./shares { is_in_proportion, is_share_for_each, share_out }
+import ./shares { is_in_proportion, is_passed_over, is_share_for_each, share_out }
 import ./till { most_saved_is_least_paid, none_costs_less, savings_come_off_total, till_total }
 
 pub type Money = basket.Money
@@ -69,6 +69,13 @@ export fn choose(items: [Item], rules: [Rule], budget: Quantity = default_budget
   claim if succeeds { is_share_for_each(result.shares, items, result.bundles) }
   claim if succeeds {
     is_in_proportion(result.shares, items, rules, result.bundles)
+  }
+
+  // A saving that the marked slots can take is never booked against other goods.
+  claim if succeeds {
+    every at, share in result.shares {
+      if is_passed_over(at, items, rules, result.bundles) { share.saving == 0 }
+    }
   }
 
   // A quote that's called the best can't be beaten by any grouping.

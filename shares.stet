@@ -18,6 +18,11 @@ pub fn share_out(items: [Item], rules: [Rule], bundles: [Bundle]) -> List<Share>
     == usual_price(items) - bundles.sum(bundle => bundle.saving)
   claim is_share_for_each(result, items, bundles)
   claim is_in_proportion(result, items, rules, bundles)
+  claim every at, share in result {
+    if is_passed_over(at, items, rules, bundles) { share.saving == 0 }
+  } by {
+    nothing_is_due_if_passed_over(at, items, rules, bundles)
+  }
 
   var savings = List.filled(items.size, 0)
   for done, bundle in bundles {
@@ -73,6 +78,18 @@ pub spec fn is_fair(
 
 pub spec fn slots_of(bundle: Bundle, rules: [Rule]) -> List<Slot> {
   rules.get(bundle.rule)?.slots else []
+}
+
+// The item is only in unmarked slots, of bundles whose marked units cost at least what they save.
+pub spec fn is_passed_over(item: Int, items: [Item], rules: [Rule], bundles: [Bundle]) -> Bool {
+  every bundle in bundles {
+    every pick in bundle.picks {
+      if pick.item == item {
+        not is_in_marked_slot(pick, slots_of(bundle, rules))
+          and bundle.saving <= marked_price(bundle, items, slots_of(bundle, rules))
+      }
+    }
+  }
 }
 
 pub type Rounding = down | up
@@ -172,6 +189,18 @@ fn add_saving(edit savings: [Int], bundle: Bundle, items: [Item], slots: [Slot])
 // The marked picks take as much of the saving as they can without paying less than nothing, and the
 // others take the rest.
 fn parts_for_picks(bundle: Bundle, items: [Item], slots: [Slot]) -> List<Int> {
+  proved require 0 < bundle.saving <= usual_price_of(bundle.picks, bundle.times, items)
+  claim result.size == bundle.picks.size and result.sum() == bundle.saving
+  claim every at, pick in bundle.picks {
+    0 <= result[at] <= pick.price(items) * pick.units * bundle.times
+  }
+
+  claim every at, pick in bundle.picks {
+    due_to_pick(pick, bundle, items, slots, :down)
+      <= result[at]
+      <= due_to_pick(pick, bundle, items, slots, :up)
+  }
+
   if not slots.any(slot => slot.gets_saving) {
     return split(bundle.saving, bundle.usual_prices(items))
   }
@@ -187,6 +216,19 @@ fn parts_for_picks(bundle: Bundle, items: [Item], slots: [Slot]) -> List<Int> {
 // What each marked pick, or each unmarked one, would cost with no bundles, over all the times that
 // this one is used. The rest count as 0.
 fn prices_by_mark(bundle: Bundle, items: [Item], slots: [Slot], is_marked: Bool) -> List<Int> {
+  spec marked = marked_price(bundle, items, slots)
+
+  claim result.sum()
+    == if is_marked { marked } else { usual_price_of(bundle.picks, bundle.times, items) - marked }
+  claim result.size == bundle.picks.size and every at, pick in bundle.picks {
+    result[at]
+      == if is_in_marked_slot(pick, slots) == is_marked {
+        pick.price(items) * pick.units * bundle.times
+      } else {
+        0
+      }
+  }
+
   bundle.picks.map(pick => {
     if slots[pick.slot].gets_saving == is_marked {
       items[pick.item].price * pick.units * bundle.times
@@ -209,4 +251,46 @@ fn split(saving: Money, prices: [Int]) -> List<Int> {
   if saving == 0 { return List.filled(prices.size, 0) }
   parts = WholeUnits.units(saving).split_by_weights(prices) else panic("some price is over 0")
   parts.map(part => part.units)
+}
+
+// With no slot marked, or all of them, a saving is split over everything in the bundle.
+pub proof fn alike_slots_all_share(
+  bundle: Bundle,
+  items: [Item],
+  rules: [Rule],
+  rounding: Rounding,
+) {
+  require bundle.is_complete(items, rules)
+
+  spec slots = rules[bundle.rule].slots
+  spec whole = usual_price_of(bundle.picks, bundle.times, items)
+  claim if slots.all(slot => slot.gets_saving) or slots.all(slot => not slot.gets_saving) {
+    every pick in bundle.picks {
+      due_to_pick(pick, bundle, items, slots, rounding) == fraction_of(
+        bundle.saving,
+        pick.price(items) * pick.units * bundle.times,
+        whole,
+        rounding,
+      )
+    }
+  }
+
+  saves_no_more_than_usual(bundle.picks, bundle.times, items, rules[bundle.rule].offer())
+}
+
+proof fn nothing_is_due_if_passed_over(item: Int, items: [Item], rules: [Rule], bundles: [Bundle]) {
+  claim if is_passed_over(item, items, rules, bundles) {
+    bundles.sum(bundle => due(bundle.picks, bundle, items, slots_of(bundle, rules), item, :up)) == 0
+  }
+
+  if bundles.last() is some(last) and is_passed_over(item, items, rules, bundles) {
+    nothing_is_due_if_passed_over(item, items, rules, bundles[..bundles.size - 1])
+    prove every pick in last.picks {
+      if pick.item == item {
+        due_to_pick(pick, last, items, slots_of(last, rules), :up) == 0
+      }
+    }
+
+    prove due(last.picks, last, items, slots_of(last, rules), item, :up) == 0
+  }
 }
