@@ -32,7 +32,7 @@ demo/main.stet prints a whole receipt. Build it with `stet build demo/main.stet 
 | You supply | |
 |-|-|
 | `Item` | A `price` for one unit, a `quantity` (1 by default) and its `categories`. Money is in whole units, such as cents. |
-| `Slot` | Takes `count` units (1 by default), in any mix, of items that have a category that it `accepts`. To name one product, give it a category of its own. |
+| `Slot` | Takes `count` units (1 by default), in any mix, of items that have a category that it `accepts`. To name one product, give it a category of its own. Set `gets_saving` to mark it as getting the bundle's saving. |
 | `Rule` | One offer on whatever fills all of its `slots`, and an optional `limit` on how often it's used in this basket. |
 | `budget` | The most steps that the search may take. It's 100 million unless you pass it, which is about a quarter of a second. |
 
@@ -49,11 +49,28 @@ Set exactly one of the four. A rule with two or none, a negative amount or a per
 |-|-|
 | `total`, `unbundled`, `saving` | What there is to pay, what it would be with no bundles, and the difference. |
 | `bundles` | Each has its `rule`, the `picks` that fill its slots, how many `times` it's repeated, and its `saving` over all of those. Rules, slots and items are given by their positions in your lists. |
-| `shares` | A `saving` and a `to_pay` for each item, for all of its units together. A bundle's saving is split in proportion to the usual prices of what's in it. |
+| `shares` | A `saving` and a `to_pay` for each item, for all of its units together. A bundle's saving is split in proportion to the usual prices of what's in it, or of what's in its marked slots. |
 | `is_best` | True if the search showed that no grouping is cheaper. If it's false, the budget ran out, and the quote is valid but might be beaten. |
 | `steps` | How much of the budget was spent. |
 
 `choose` only fails, with `TooLarge`, if the basket's price or its number of units doesn't fit in an Int. The same arguments always give the same quote, and a larger budget never gives a higher total.
+
+## Saying which slots get the saving
+If one supplier pays for a deal, mark the slots for its goods with `gets_saving`. A rule may have any number of marked slots, with any offer.
+
+```stet
+items = [
+  Item { name: "Wrap", price: 450, categories: ["main"] },
+  Item { name: "Juice", price: 150, categories: ["drink"] },
+]
+slots = [Slot { accepts: ["main"] }, Slot { accepts: ["drink"], gets_saving: true }]
+quote = bundles.choose(items, [Rule { name: "Meal deal", price: 500, slots }])
+Console.print("{quote.shares.map(share => share.to_pay)}")  // [450, 50], and not [375, 125]
+```
+
+The units in the marked slots share the saving in proportion to their usual prices, and the others pay their usual price. Marking every slot is the same as marking none. A mark changes only the shares, and never the bundles or the total.
+
+**If a bundle saves more than its marked units cost,** they're free, and the units in its other slots share the rest, since nothing may cost less than nothing. At a price of 400, the deal above has the wrap pay 400 and the juice 0.
 
 ## How large a basket can be
 Quantities hardly matter, until they or the price of the basket reach about 10^12, from where a quote may not be proven best. What takes work is many rules that compete for the same items. These are the random baskets of bench/main.stet, with the default budget. The mixed ones have all four kinds of offer in equal parts, and the others only have fixed prices.
@@ -91,7 +108,8 @@ These are proved for every quote that `choose` returns, whatever the basket and 
 - The total is the bundles' prices plus the usual price of the units that are left over, which is also the unbundled price less what the bundles save. It's never negative, and never more than the unbundled price.
 - **If `is_best` is true, no grouping of your items by your rules has a lower total,** whatever the mix of offers. That covers every stage from your basket to the quote, and doesn't depend on the solver's floating-point hints being right.
 - What the items pay adds up to the total exactly, and what they save adds up to the saving.
-- Savings are split in proportion. An item saves its picks' parts of their bundles' savings, by usual price, with each part rounded up or down to a whole unit.
+- Savings are split in proportion, and follow the marks. An item saves its picks' parts of their bundles' savings, with each part rounded up or down to a whole unit. The marked picks share a saving by usual price until they're free, and the others share what's left in the same way. With no slot marked, or all of them, all the picks share it.
+- An item saves nothing if it's only in unmarked slots, of bundles whose marked units cost at least what they save.
 - No item pays less than nothing or more than its usual price, and it never saves more than the usual price of its bundled units.
 - `steps` is no more than the budget, and a quote has no more picks than it took steps.
 
@@ -101,5 +119,6 @@ It's also proved that a basket is refused just when it's too large, and that the
 - **That `choose` returns.** The proofs are about calls that do. It checks each grouping again as it runs, and that check is proved never to turn one down. Nor can reading a solution run out of units. But an overflow or an index out of range, which would panic, isn't ruled out. The tests use numbers up to the limits of an Int.
 - **That the search finds the best, and says so.** The proofs would allow one that never bundled anything and never set `is_best`. The tests compare it with a model that tries every grouping of small baskets, with every kind of offer. Fixed prices are also compared with a model for very large quantities, and with larger baskets that are built around a known lowest total.
 - **That a larger budget never gives a higher total.** That also needs a longer search to begin as a shorter one does. The tests stop small searches at every place that they can.
+- **That a mark changes only the shares.** The tests compare quotes with and without marks, at several budgets.
 - **That steps reflect the work done,** so that the budget limits the time. Only the picks are proved to be paid for. test/large.stet times very large baskets.
 - That identical bundles are listed once, which picks get the odd units of a saving, and the order of the bundles.
