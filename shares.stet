@@ -290,7 +290,5 @@ proof fn nothing_is_due_if_passed_over(item: Int, items: [Item], rules: [Rule], 
         due_to_pick(pick, last, items, slots_of(last, rules), :up) == 0
       }
     }
-
-    prove due(last.picks, last, items, slots_of(last, rules), item, :up) == 0
   }
 }
