@@ -53,7 +53,7 @@ Set exactly one of the four. A rule with two or none, a negative amount or a per
 | `is_best` | True if the search showed that no grouping is cheaper. If it's false, the budget ran out, and the quote is valid but might be beaten. |
 | `steps` | How much of the budget was spent. |
 
-`choose` only fails, with `TooLarge`, if the basket's price or its number of units doesn't fit in an Int. The same arguments always give the same quote, and a larger budget never gives a higher total.
+`choose` only fails, with `TooLarge`, if the basket's price or its number of units doesn't fit in an Int. It has one known panic, which is described under "What's only tested". The same arguments always give the same quote, and a larger budget never gives a higher total.
 
 ## Saying which slots get the saving
 If one supplier pays for a deal, mark the slots for its goods with `gets_saving`. A rule may have any number of marked slots, with any offer.
@@ -108,16 +108,18 @@ These are proved for every quote that `choose` returns, whatever the basket and 
 - The total is the bundles' prices plus the usual price of the units that are left over, which is also the unbundled price less what the bundles save. It's never negative, and never more than the unbundled price.
 - **If `is_best` is true, no grouping of your items by your rules has a lower total,** whatever the mix of offers. That covers every stage from your basket to the quote, and doesn't depend on the solver's floating-point hints being right.
 - What the items pay adds up to the total exactly, and what they save adds up to the saving.
-- Savings are split in proportion, and follow the marks. An item saves its picks' parts of their bundles' savings, with each part rounded up or down to a whole unit. The marked picks share a saving by usual price until they're free, and the others share what's left in the same way. With no slot marked, or all of them, all the picks share it.
-- An item saves nothing if it's only in unmarked slots, of bundles whose marked units cost at least what they save.
+- A bundle's saving goes to the units in its marked slots, in proportion to their usual prices, until they're free. Its other units share what's left in the same way. With no slot marked, or all of them, all of its units share the saving. Each pick's part is rounded up or down to a whole unit of money.
+- An item that was only put in unmarked slots saves nothing, as long as the marked units in each of its bundles cost enough to take the whole saving.
 - No item pays less than nothing or more than its usual price, and it never saves more than the usual price of its bundled units.
 - `steps` is no more than the budget, and a quote has no more picks than it took steps.
 
-It's also proved that a basket is refused just when it's too large, and that the search never replaces a grouping with a dearer one.
+The two rules on marks go by the slot that each unit was put in. An item that fits both a marked and an unmarked slot may be put in either, even if that sends some of the saving to unmarked goods.
+
+It's also proved that `TooLarge` is the answer only for a basket that's too large, that such a basket never gets a quote, and that the search never replaces a grouping with a dearer one.
 
 ## What's only tested
-- **That `choose` returns.** The proofs are about calls that do. It checks each grouping again as it runs, and that check is proved never to turn one down. Nor can reading a solution run out of units. But an overflow or an index out of range, which would panic, isn't ruled out. The tests use numbers up to the limits of an Int.
-- **That the search finds the best, and says so.** The proofs would allow one that never bundled anything and never set `is_best`. The tests compare it with a model that tries every grouping of small baskets, with every kind of offer. Fixed prices are also compared with a model for very large quantities, and with larger baskets that are built around a known lowest total.
+- **That `choose` returns.** The proofs are about calls that do, and don't rule out a panic from an overflow or an index out of range. The tests use numbers up to the limits of an Int, but **one panic is known**: it can happen when an amount off, times the number of uses that the basket has units for, doesn't fit in an Int. REVIEWS.md has an example. `choose` also checks each grouping again as it runs, and that check is proved never to turn one down.
+- **That the search finds the best, and says so.** The proofs would allow one that never bundled anything and never set `is_best`. The tests compare it with a model that tries every grouping of small baskets, with every kind of offer. Fixed prices are also compared with a model for very large quantities, and with larger baskets that are built around a known lowest total. When `is_best` is false, nothing limits how far the total is above the lowest.
 - **That a larger budget never gives a higher total.** That also needs a longer search to begin as a shorter one does. The tests stop small searches at every place that they can.
 - **That a mark changes only the shares.** The tests compare quotes with and without marks, at several budgets.
 - **That steps reflect the work done,** so that the budget limits the time. Only the picks are proved to be paid for. test/large.stet times very large baskets.
