@@ -112,3 +112,11 @@ test "an amount that few mixes would lose is soon proven best" {
   quote = choose(items, [amount_off(1000, [slot(5, "a")])], budget: 5_000_000)
   expect quote.saving == 24 * 1000 and quote.is_best
 }
+
+test "a price of 0 beside one other offer is no price, and by itself is a fixed price" {
+  mains = [item(450, 2, "main")]
+  free = rule(0, [slot(2, "main")])
+  half_price = Rule { ..free, percent_off: 50 }
+  expect best(mains, [half_price]).total == 450 and half_price.offer() == :percent_off(50)
+  expect best(mains, [free]).total == 0 and free.offer() == :price(0)
+}
