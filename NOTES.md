@@ -28,7 +28,7 @@
 - An item that fits both a marked and an unmarked slot may be put in either, since the search doesn't look at marks.
 - Categories match only if they're spelled exactly alike. Names are never read, and needn't be unique.
 - A rule with no slots (which is what leaving them out gives), a slot that accepts nothing, an item with no categories and a quantity or limit of 0 are all allowed, and are never part of a bundle.
-- A negative price, amount, quantity, limit or budget, a slot's count under 1, a percentage outside 0 to 100, or a rule with two offers or none, is the caller's mistake, which the types refuse.
+- A negative price, amount, quantity, limit or budget, a slot's count under 1, a percentage outside 0 to 100, or a rule with two offers or none, is the caller's mistake, which the types refuse. A price of 0 beside exactly one other offer isn't a second offer.
 - With a budget of 0, nothing is bundled.
 - Unrelated parts of a basket take turns at the budget, a branch at a time. One branch of a very large part can take all that's left, and then a small part may save a few percent less than it would alone.
 - The search is guided by floats. Once a basket's price or a quantity reaches about 10^12, even a small basket may use up the budget. Its quote is still exact, but isn't called the best, and may not be.

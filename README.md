@@ -27,7 +27,7 @@ fn main() {
 }
 ```
 
-demo/main.stet prints a whole receipt. Build it with `stet build demo/main.stet -o tmp/demo`. Other languages can call `choose` too, through a library such as the one from `stet build --lib python bundles.stet -o dist/python`.
+demo/main.stet prints a whole receipt. Build it with `stet build demo/main.stet -o tmp/demo`.
 
 | You supply | |
 |-|-|
@@ -43,7 +43,7 @@ demo/main.stet prints a whole receipt. Build it with `stet build demo/main.stet 
 | `percent_off` | This percentage of each unit's price, rounded down for each unit. |
 | `percent_off_cheapest` | This percentage of the price of its one cheapest unit, rounded down. "3 for 2" is 100, with a slot of 3. |
 
-Set exactly one of the four. A rule with two or none, a negative amount or a percentage outside 0 to 100 is refused by its type, as a negative price is. A rule without a fixed price has `no_price` in that field, so to read any rule, match on `rule.offer()`.
+Set exactly one of the four. A rule with two or none, a negative amount or a percentage outside 0 to 100 is refused by its type, as a negative price is. A price of 0 beside exactly one other offer counts as no price, and by itself it's a fixed price of 0. So a rule without a fixed price has `no_price` or 0 in that field, and to read any rule, match on `rule.offer()`.
 
 | The `Quote` has | |
 |-|-|
@@ -71,6 +71,40 @@ Console.print("{quote.shares.map(share => share.to_pay)}")  // [450, 50], and no
 The units in the marked slots share the saving in proportion to their usual prices, and the others pay their usual price. Marking every slot is the same as marking none. A mark changes only the shares, and never the bundles or the total.
 
 **If a bundle saves more than its marked units cost,** they're free, and the units in its other slots share the rest, since nothing may cost less than nothing. At a price of 400, the deal above has the wrap pay 400 and the juice 0.
+
+## From other languages
+Other languages can call `choose` through a library, such as the one from `stet build --lib python bundles.stet -o dist/python`.
+
+**In C and Go, a rule with no offer makes its goods free.** A number that's left out is 0 there, so a forgotten offer can't be told from a fixed price of 0, and isn't refused. Go's `DefaultRule` and Rust's `Rule::with_defaults` start from `no_price`, so they do have it refused. In C, `no_price` is `INT64_MIN`.
+
+To write a rule, set its one offer, and leave the price out or at 0. Each of these is 50% off two mains:
+
+```c
+bundles_Text mains = {"main", 4};
+bundles_Slot slot = {.accepts = {&mains, 1}, .count = 2};
+bundles_Rule rule = {.slots = {&slot, 1}, .percent_off = {.is_some = true, .value = 50}};
+```
+```go
+half := bundles.Int(50)
+rule := bundles.Rule{Slots: []bundles.Slot{{Accepts: []string{"main"}, Count: 2}}, PercentOff: &half}
+```
+```python
+rule = Rule("Half price", slots=[Slot(["main"], count=2)], percent_off=50)
+```
+
+`rule.offer()` is only in Stet. To read a rule elsewhere, look at the three optional offers first, since the price only counts if none of them is set:
+
+```python
+def offer(rule):
+    for kind in ("amount_off", "percent_off", "percent_off_cheapest"):
+        if getattr(rule, kind) is not None:
+            return kind, getattr(rule, kind)
+    return "price", rule.price
+```
+
+In C that test is `rule.percent_off.is_some`, and in Go it's `rule.PercentOff != nil`.
+
+In C and Go, an item's `quantity` and a slot's `count` are also 0 if they're left out, so give them. In Python, `Item` needs its `quantity`, and a basket that's too large raises `TooLarge_`, and not `TooLarge`.
 
 ## How large a basket can be
 Quantities hardly matter, until they or the price of the basket reach about 10^12, from where a quote may not be proven best. What takes work is many rules that compete for the same items. These are the random baskets of bench/main.stet, with the default budget. The mixed ones have all four kinds of offer in equal parts, and the others only have fixed prices.

@@ -30,7 +30,9 @@ pub spec fn overlap(categories: [Text], others: [Text]) -> Bool {
 pub const no_price = Int.min_value()
 pub type Price = Int where it >= 0 or it == no_price
 
-// Makes one offer on whatever fills all of its slots, at most `limit` times in a basket.
+// Makes one offer on whatever fills all of its slots, at most `limit` times in a basket. Some
+// languages put 0 in a field that's left out, so a price of 0 beside another offer is no price. By
+// itself, it makes the goods free.
 pub data Rule {
   name: Text,
   price: Price = no_price,
@@ -40,11 +42,15 @@ pub data Rule {
   percent_off: Percent? = none,
   percent_off_cheapest: Percent? = none,
 }
-  where Int(price != no_price)
-        + Int(amount_off is not none)
-        + Int(percent_off is not none)
-        + Int(percent_off_cheapest is not none)
-      == 1, "has to make exactly one offer"
+  where Int(price > 0)
+          + Int(amount_off is not none)
+          + Int(percent_off is not none)
+          + Int(percent_off_cheapest is not none)
+        == 1
+      or (price == 0
+        and amount_off is none
+        and percent_off is none
+        and percent_off_cheapest is none), "has to make exactly one offer"
 
 pub type Offer =
   | price(Money)
@@ -59,6 +65,10 @@ pub fn Rule.offer(self) -> Offer {
     :percent_off(percent) => @percent_off == percent
     :percent_off_cheapest(percent) => @percent_off_cheapest == percent
   }
+
+  // A price that was only left out never takes the place of the offer that was meant.
+  claim (result is :price(_))
+    == (@amount_off is none and @percent_off is none and @percent_off_cheapest is none)
 
   if @amount_off is some(amount) { return :amount_off(amount) }
   if @percent_off is some(percent) { return :percent_off(percent) }

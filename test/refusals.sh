@@ -25,7 +25,9 @@ END
 
 try "percent_off: 100" "^total 0$"
 try "" "not a valid Rule"
-try "price: zero, percent_off: 10" "not a valid Rule"
+try "price: zero, percent_off: 10" "^total 90$"
+try "price: zero + 1, percent_off: 50" "not a valid Rule"
+try "price: zero, percent_off: 50, amount_off: 100" "not a valid Rule"
 try "amount_off: zero, percent_off_cheapest: 10" "not a valid Rule"
 try "percent_off: 101 - zero" "Percent"
 try "percent_off_cheapest: zero - 1" "Percent"
