@@ -120,3 +120,12 @@ test "a price of 0 beside one other offer is no price, and by itself is a fixed 
   expect best(mains, [half_price]).total == 450 and half_price.offer() == :percent_off(50)
   expect best(mains, [free]).total == 0 and free.offer() == :price(0)
 }
+
+test "an amount off is quoted even if it would overflow an Int on every use" {
+  (dear, cheap_units, amount, total) = each(
+    (10_000_000_000, 10_000_000_000, 1_000_000_000, 9_000_000_000),
+    (100_000_000, 500_000_000_000, 20_000_000, 80_000_000),
+  )
+  items = [item(dear, 1, "a"), item(1, cheap_units, "a")]
+  expect best(items, [amount_off(amount, [slot(1, "a")])]).total == total
+}
