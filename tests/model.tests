@@ -349,6 +349,41 @@ test "a quote is sound however large the numbers are" (seed: Int, price_bits: Am
   expect_sound(items, marked, choose(items, marked, budget: 200_000))
 }
 
+fn up_to_bits(bits: Int, edit rng: random.Rng) -> Int { rng.below(1 << rng.below(bits + 1)) }
+
+// Each line and each rule has numbers of its own size, so a product of any two can be far beyond an
+// Int although the basket's price isn't.
+fn lopsided_basket(edit rng: random.Rng) -> (List<Item>, List<Rule>) {
+  categories = ["a", "a", "b", "a b"]
+  items = List.filled_by(2 + rng.below(3), _ => {
+    price_bits = rng.below(61)
+    quantity = 1 + rng.below(1 << (60 - price_bits))
+    helpers.item(rng.below(1 << price_bits), quantity, categories[rng.below(4)])
+  })
+
+  rules = List.filled_by(1 + rng.below(3), _ => {
+    slots = List.filled_by(1 + rng.below(2), _ => {
+      helpers.slot(
+        1 + up_to_bits(if rng.chance(0.2) { 62 } else { 2 }, edit rng),
+        categories[rng.below(4)],
+      )
+    })
+
+    limit = if rng.chance(0.2) { some(up_to_bits(62, edit rng)) } else { none }
+    with_any_offer(helpers.rule(up_to_bits(62, edit rng), slots, limit), edit rng)
+  })
+
+  (items, rules)
+}
+
+test "a basket that isn't too large gets a quote, however its numbers differ in size" (seed: Int) {
+  var rng = random.new(seed)
+  for _ in 0..20 {
+    (items, rules) = lopsided_basket(edit rng)
+    expect_sound(items, rules, choose(items, rules, budget: 200_000))
+  }
+}
+
 test "any basket at all is quoted soundly, or refused as too large" (
   items: List<Item>,
   rules: List<Rule>,
