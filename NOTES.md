@@ -18,6 +18,7 @@
    - A percentage off the cheapest saves that percentage of the price of the one cheapest unit, in whichever slot, rounded down. A unit priced at 0 counts.
 9. A bundle's saving goes to the units in its marked slots, in proportion to their usual prices, until they're free. Only what's left goes to the units in its other slots, in proportion to theirs. So with no slot marked, or all of them, it's split over everything in the bundle.
 10. Marking a slot changes only the shares. The bundles, what each saves, the total and whether it's proven best are the same as without the mark.
+11. A basket that isn't too large always gets a quote.
 
 ## Other rules that a user would notice
 - A bundle is only used if it saves something. One that costs the same as its items isn't.

@@ -53,7 +53,7 @@ Set exactly one of the four. A rule with two or none, a negative amount or a per
 | `is_best` | True if the search showed that no grouping is cheaper. If it's false, the budget ran out, and the quote is valid but might be beaten. |
 | `steps` | How much of the budget was spent. |
 
-`choose` only fails, with `TooLarge`, if the basket's price or its number of units doesn't fit in an Int. It has one known panic, which is described under "What's only tested". The same arguments always give the same quote, and a larger budget never gives a higher total.
+`choose` only fails, with `TooLarge`, if the basket's price or its number of units doesn't fit in an Int. The same arguments always give the same quote, and a larger budget never gives a higher total.
 
 ## Saying which slots get the saving
 If one supplier pays for a deal, mark the slots for its goods with `gets_saving`. A rule may have any number of marked slots, with any offer.
@@ -152,7 +152,7 @@ The two rules on marks go by the slot that each unit was put in. An item that fi
 It's also proved that `TooLarge` is the answer only for a basket that's too large, that such a basket never gets a quote, and that the search never replaces a grouping with a dearer one.
 
 ## What's only tested
-- **That `choose` returns.** The proofs are about calls that do, and don't rule out a panic from an overflow or an index out of range. The tests use numbers up to the limits of an Int, but **one panic is known**: it can happen when an amount off, times the number of uses that the basket has units for, doesn't fit in an Int. REVIEWS.md has an example. `choose` also checks each grouping again as it runs, and that check is proved never to turn one down.
+- **That `choose` returns.** The proofs are about calls that do, and don't rule out a panic from an overflow or an index out of range. The tests use numbers up to the limits of an Int, with small and vast ones side by side. `choose` also checks each grouping again as it runs, and that check is proved never to turn one down.
 - **That the search finds the best, and says so.** The proofs would allow one that never bundled anything and never set `is_best`. The tests compare it with a model that tries every grouping of small baskets, with every kind of offer. Fixed prices are also compared with a model for very large quantities, and with larger baskets that are built around a known lowest total. When `is_best` is false, nothing limits how far the total is above the lowest.
 - **That a larger budget never gives a higher total.** That also needs a longer search to begin as a shorter one does. The tests stop small searches at every place that they can.
 - **That a mark changes only the shares.** The tests compare quotes with and without marks, at several budgets.

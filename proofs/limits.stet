@@ -7,7 +7,7 @@ pub spec fn Network.is_solved_by(self, contest: Contest, written: Program) -> Bo
   (every values: List<Int> {
     if written.is_solution(values) { @starts_with_flow(contest, values) }
   })
-    and every gain: Int {
+    and every gain: i128 {
       if written.cannot_beat(gain) { none_saves_more(contest.items, contest.rules, gain) }
     }
 }
@@ -146,7 +146,7 @@ proof fn limits_are_enough(
     solution_is_flow(network, contest, written, limits, values[..written.columns.size])
   }
 
-  prove every gain: Int {
+  prove every gain: i128 {
     every other: List<Bundle> {
       if limited.cannot_beat(gain) and is_allowed(contest.items, contest.rules, other) {
         saving_of(other) <= gain

@@ -12,7 +12,7 @@ pub type Frontier {
   pub readonly program: Program,
   pub readonly original: ProofOnly<Program>,
   pub readonly original_size: Size,
-  pub readonly best_gain: Int,
+  pub readonly best_gain: i128,  // An overstated saving may be far more than the basket costs.
   pub readonly finds: List<List<Int>> = [],
   pub readonly open: List<Branch>,
 }
@@ -94,7 +94,7 @@ pub fn Frontier.consider(edit self, take values: List<Int>) {
   }
 
   if @program.gain_of(values) is some(gain) and gain > @best_gain {
-    @best_gain = Int(gain)
+    @best_gain = gain
     values.truncate(@original_size)
     @finds.push(values)
   }

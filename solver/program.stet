@@ -35,7 +35,7 @@ pub spec fn Program.balances(self, values: [Int]) -> Bool {
 }
 
 // Whether the values balance every row, and gain more than `to_beat`.
-pub spec fn Program.is_better(self, values: [Int], to_beat: Int) -> Bool {
+pub spec fn Program.is_better(self, values: [Int], to_beat: i128) -> Bool {
   @balances(values) and total_gain(@columns, values) > to_beat
 }
 
@@ -43,7 +43,7 @@ pub spec fn Program.is_solution(self, values: [Int]) -> Bool {
   @balances(values) and is_inside(values, @ranges)
 }
 
-pub spec fn Program.cannot_beat(self, gain: Int) -> Bool {
+pub spec fn Program.cannot_beat(self, gain: i128) -> Bool {
   every values: List<Int> {
     not (@is_better(values, gain) and is_inside(values, @ranges))
   }
@@ -53,7 +53,7 @@ pub spec fn Program.cannot_beat(self, gain: Int) -> Bool {
 pub spec fn Program.stands_for(self, original: Program) -> Bool {
   size = original.columns.size
   size <= @columns.size
-    and (every gain: Int {
+    and (every gain: i128 {
       if @cannot_beat(gain) { original.cannot_beat(gain) }
     })
     and every values: List<Int> {
@@ -254,7 +254,7 @@ fn range_of_sum(terms: [Multiple], ranges: [Range]) -> Range? {
 
 // Shrinks the ranges, keeping every solution in them that gains more than `to_beat`. Returns false
 // if the prices show that there's no such solution.
-pub fn Program.narrow(self, edit ranges: [Range], prices: Prices, to_beat: Int) -> Bool {
+pub fn Program.narrow(self, edit ranges: [Range], prices: Prices, to_beat: i128) -> Bool {
   require ranges.size == @columns.size, prices.rows.size == @row_count
   claim every values: List<Int> {
     if @is_better(values, to_beat) and is_inside(values, old ranges) {
@@ -264,7 +264,8 @@ pub fn Program.narrow(self, edit ranges: [Range], prices: Prices, to_beat: Int) 
 
   // Prices that overflow show nothing.
   net_gains = @net_gains(prices) else return true
-  spare = spare_gain(net_gains, ranges, i128(prices.scale) * (i128(to_beat) + 1)) else return true
+  target = (to_beat + 1).checked_mul(prices.scale) else return true
+  spare = spare_gain(net_gains, ranges, target) else return true
   prove every values: List<Int> {
     if @is_better(values, to_beat) and is_inside(values, ranges) {
       spare >= 0 and is_affordable(values, net_gains, ranges, spare)

@@ -118,7 +118,7 @@ proof fn better_solutions_are_affordable(
   ranges: [Range],
   prices: Prices,
   net_gains: [i128],
-  to_beat: Int,
+  to_beat: i128,
   spare: Int,
 ) {
   require program.is_better(values, to_beat), is_inside(values, ranges)

@@ -12,7 +12,7 @@ pub fn round_off(
   edit simplex: Simplex,
   take ranges: List<Range>,
   decision_count: Size,
-  to_beat: Int,
+  to_beat: i128,
   edit budget: Budget,
 ) -> List<Int>? {
   claim budget.left <= old budget.left

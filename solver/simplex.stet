@@ -13,7 +13,7 @@ pub data Relaxation { values: List<F64>, gain: F64, prices: Prices }
 
 pub fn Relaxation.is_possible(self) -> Bool { @prices.scale > 0 }
 
-pub fn Relaxation.might_beat(self, gain: Int) -> Bool { @is_possible() and @gain > F64(gain) }
+pub fn Relaxation.might_beat(self, gain: i128) -> Bool { @is_possible() and @gain > F64(gain) }
 
 // The nearest whole numbers, which may not be a solution.
 pub fn Relaxation.rounded(self) -> List<Int> {

@@ -130,7 +130,7 @@ proof fn sum_stands_for_program(
 
   claim program.stands_for(before)
 
-  prove every gain: Int {
+  prove every gain: i128 {
     if program.cannot_beat(gain) { before.cannot_beat(gain) }
   } by {
     prove every values: List<Int> {
