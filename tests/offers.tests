@@ -129,3 +129,10 @@ test "an amount off is quoted even if it would overflow an Int on every use" {
   items = [item(dear, 1, "a"), item(1, cheap_units, "a")]
   expect best(items, [amount_off(amount, [slot(1, "a")])]).total == total
 }
+
+test "a hundred titles are proven best with a few copies of each, or with many" {
+  (copies, total) = each((4, 199_665), (5, 249_665), (1000, 49_833_665))
+  titles = List.filled_by(100, at => item(500 + 5 * at, copies, "book"))
+  quote = choose(titles, [three_for_two], budget: 5_000_000)
+  expect quote.total == total and quote.is_best
+}
