@@ -167,3 +167,35 @@ test "it finds a planted lowest total among dozens of lines and millions of bund
   expect quote.total == planted.total
   expect quote.is_best
 }
+
+// With the units in order from the dearest down, the last of each `count` gets the percentage.
+fn saving_in_order(items: [Item], count: Int, percent: Int) -> Int {
+  var units = 0, saving = 0
+  for item in items.sorted_by(item => -item.price) {
+    uses = (units + item.quantity) / count - units / count
+    saving += item.price * percent / 100 * uses
+    units += item.quantity
+  }
+
+  saving
+}
+
+test "one percentage off the cheapest on 150 titles is proven best, whatever the quantities" (
+  seed: Int,
+) {
+  set_time_limit(120s)
+  var rng = random.new(seed)
+  most = [2, 5, 1000, 1_000_000][rng.below(4)]
+  items = List.filled_by(150, _ => Item {
+    name: "",
+    price: 300 + rng.below(2700),
+    quantity: 1 + rng.below(most),
+    categories: ["book"],
+  })
+
+  (count, percent) = (2 + rng.below(4), 50 + 50 * rng.below(2))
+  slots = [Slot { accepts: ["book"], count }]
+  quote = choose(items, [Rule { name: "", percent_off_cheapest: percent, slots }])
+  expect quote.saving == saving_in_order(items, count, percent)
+  expect quote.is_best
+}
