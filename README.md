@@ -130,7 +130,7 @@ With 30 times the budget, every fixed-price wholesale basket is proven best, and
 
 Which offers make a basket hard:
 - **A fixed price** is easiest. The others take work for each different price among the items that they accept. For **a percentage off**, that's all.
-- **A percentage off the cheapest** also adds a choice for each of those prices. One "3 for 2" is proven best on up to about 500 books at random prices.
+- **A percentage off the cheapest** also adds a choice for each of those prices. One "3 for 2" is proven best on up to about 400 titles at random prices, with one copy of each or up to a billion. 150 titles take about a tenth of the budget.
 - **An amount off** is as easy as a percentage if every mix of units costs more than it, or every mix less. It's hardest when it's near what a typical mix costs, and more so the more units a use takes. On 60 lines with such an amount, "any 2" is proven best and "any 3" isn't. With tens of thousands of units in a slot, it may get no better answer than the dearest units together, and it ends the search for the whole basket.
 
 It splits the basket into groups of rules that share items (contests.stet), and finds a greedy answer for each. Then it describes each rule's uses as tiers (tiers.stet, amounts.stet), writes each group as an integer program (network.stet), and improves on that answer by branch and bound (solver/), keeping the cheapest grouping that it finds (attempt.stet). The rules are stated as claims on `choose` in bundles.stet, and the longer proofs are in proofs/.

@@ -7,7 +7,7 @@ import ./frontier { Cut, Frontier }
 import ./program { Multiple, Program }
 import ./rounding { round_off }
 import ./simplex { Simplex }
-import ./tightening { cap_columns, cap_sums }
+import ./tightening { cap_columns, cap_sums, close_dead_ends }
 
 // For the exact arithmetic and the copies that each branch takes.
 const steps_per_column = 16
@@ -92,6 +92,8 @@ pub fn Search.advance(edit self, edit budget: Budget) {
 
   match @stage {
     :rounding => {
+      close_dead_ends(edit @frontier, edit budget)
+      if @frontier.is_finished() { return }
       cap_columns(edit @frontier, edit @simplex, @cuttable, edit budget)
       if not @frontier.is_finished() { @try_rounding(edit budget) }
       @stage = :tightening

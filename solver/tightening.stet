@@ -14,6 +14,21 @@ const max_rounds = 10
 const sums_per_round = 5
 const max_terms = 20
 
+// If no column takes from a row, then none can add to it. Until those are held at 0, it looks as if
+// they could make other columns larger, which then can't be capped. This may finish the search.
+pub fn close_dead_ends(edit frontier: Frontier, edit budget: Budget) {
+  claim frontier.follows(old frontier) and budget.left <= old budget.left
+
+  var rows = List.filled(frontier.program.row_count, 1)
+  for column in frontier.program.columns {
+    for entry in column.entries {
+      if entry.factor < 0 { rows[entry.row] = 0 }
+    }
+  }
+
+  _ = closes(edit frontier, Prices { scale: 0, rows }, edit budget)
+}
+
 // If no other column can make one of these any larger, its range can end at its whole part. This
 // may finish the search.
 pub fn cap_columns(

@@ -1,5 +1,5 @@
 import ../helpers { knapsack }
-import ./program { Program }
+import ./program { Column, Entry, Program, Range }
 
 // What the program could gain with fractions, once it has been tightened.
 fn tightened_gain(program: Program) -> F64 {
@@ -16,4 +16,14 @@ test "a column that can't reach its next whole number is capped" {
 
 test "columns that can stand in for each other are capped together" {
   expect tightened_gain(knapsack(1001, [(6, 2), (6, 2)])) == 3000.0
+}
+
+test "a column that adds to a row that nothing takes from is held at 0" {
+  var program = knapsack(7, [(6, 2), (7, 3)])
+  program.row_count = 2
+  program.columns[1].entries.push(Entry { row: 1, factor: 1 })
+
+  var frontier = Frontier.new(program, 0), budget = Budget.new(1000)
+  close_dead_ends(edit frontier, edit budget)
+  expect frontier.current().ranges.map(range => range.high) == [7, 0, 7]
 }
