@@ -19,6 +19,7 @@
 9. A bundle's saving goes to the units in its marked slots, in proportion to their usual prices, until they're free. Only what's left goes to the units in its other slots, in proportion to theirs. So with no slot marked, or all of them, it's split over everything in the bundle.
 10. Marking a slot changes only the shares. The bundles, what each saves, the total and whether it's proven best are the same as without the mark.
 11. A basket that isn't too large always gets a quote.
+12. A small part of a basket keeps its saving beside unrelated goods. A part is the goods and rules that compete with each other. With the default budget or more, one that's proven best alone within a tenth of an equal share of the budget saves as much beside any other parts.
 
 ## Other rules that a user would notice
 - A bundle is only used if it saves something. One that costs the same as its items isn't.
@@ -31,5 +32,5 @@
 - A rule with no slots (which is what leaving them out gives), a slot that accepts nothing, an item with no categories and a quantity or limit of 0 are all allowed, and are never part of a bundle.
 - A negative price, amount, quantity, limit or budget, a slot's count under 1, a percentage outside 0 to 100, or a rule with two offers or none, is the caller's mistake, which the types refuse. A price of 0 beside exactly one other offer isn't a second offer.
 - With a budget of 0, nothing is bundled.
-- Unrelated parts of a basket take turns at the budget, a branch at a time. One branch of a very large part can take all that's left, and then a small part may save a few percent less than it would alone.
+- Unrelated parts of a basket take turns at the budget. A turn that's too long is cut short and done again later, so several large parts can take more steps together than they do apart. Below the default budget, one large part can still take all that's left.
 - The search is guided by floats. Once a basket's price or a quantity reaches about 10^12, even a small basket may use up the budget. Its quote is still exact, but isn't called the best, and may not be.

@@ -131,9 +131,11 @@ With 30 times the budget, every fixed-price wholesale basket is proven best, and
 Which offers make a basket hard:
 - **A fixed price** is easiest. The others take work for each different price among the items that they accept. For **a percentage off**, that's all.
 - **A percentage off the cheapest** also adds a choice for each of those prices. One "3 for 2" is proven best on up to about 400 titles at random prices, with one copy of each or up to a billion. 150 titles take about a tenth of the budget.
-- **An amount off** is as easy as a percentage if every mix of units costs more than it, or every mix less. It's hardest when it's near what a typical mix costs, and more so the more units a use takes. On 60 lines with such an amount, "any 2" is proven best and "any 3" isn't. With tens of thousands of units in a slot, it may get no better answer than the dearest units together, and it ends the search for the whole basket.
+- **An amount off** is as easy as a percentage if every mix of units costs more than it, or every mix less. It's hardest when it's near what a typical mix costs, and more so the more units a use takes. On 60 lines with such an amount, "any 2" is proven best and "any 3" isn't. With tens of thousands of units in a slot, it may get no better answer than the dearest units together, and it ends the search for its part of the basket.
 
-It splits the basket into groups of rules that share items (contests.stet), and finds a greedy answer for each. Then it describes each rule's uses as tiers (tiers.stet, amounts.stet), writes each group as an integer program (network.stet), and improves on that answer by branch and bound (solver/), keeping the cheapest grouping that it finds (attempt.stet). The rules are stated as claims on `choose` in bundles.stet, and the longer proofs are in proofs/.
+**Unrelated goods don't take away a small part's saving.** A part is the goods and rules that compete with each other. With the default budget or more, a part that's proven best alone within a tenth of an equal share of the budget saves as much beside any other parts.
+
+It splits the basket into those parts (contests.stet), which take turns at the budget (turns.stet), and finds a greedy answer for each. Then it describes each rule's uses as tiers (tiers.stet, amounts.stet), writes each part as an integer program (network.stet), and improves on that answer by branch and bound (solver/), keeping the cheapest grouping that it finds (attempt.stet). The rules are stated as claims on `choose` in bundles.stet, and the longer proofs are in proofs/.
 
 ## What's proved
 These are proved for every quote that `choose` returns, whatever the basket and the budget:
@@ -155,6 +157,7 @@ It's also proved that `TooLarge` is the answer only for a basket that's too larg
 - **That `choose` returns.** The proofs are about calls that do, and don't rule out a panic from an overflow or an index out of range. The tests use numbers up to the limits of an Int, with small and vast ones side by side. `choose` also checks each grouping again as it runs, and that check is proved never to turn one down.
 - **That the search finds the best, and says so.** The proofs would allow one that never bundled anything and never set `is_best`. The tests compare it with a model that tries every grouping of small baskets, with every kind of offer. Fixed prices are also compared with a model for very large quantities, and with larger baskets that are built around a known lowest total. When `is_best` is false, nothing limits how far the total is above the lowest.
 - **That a larger budget never gives a higher total.** That also needs a longer search to begin as a shorter one does. The tests stop small searches at every place that they can.
+- **That a small part keeps its saving beside unrelated goods.** The tests mix random small parts with large ones, and try the turns on made-up work of every size.
 - **That a mark changes only the shares.** The tests compare quotes with and without marks, at several budgets.
 - **That steps reflect the work done,** so that the budget limits the time. Only the picks are proved to be paid for. test/large.stet times very large baskets.
 - That identical bundles are listed once, which picks get the odd units of a saving, and the order of the bundles.

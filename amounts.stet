@@ -161,7 +161,7 @@ fn split_widest(
 
   // With a very large count, no budget is enough.
   steps = Int.of((i128(widest.count) + 1) * (portions.size + 1) * steps_to_build)
-    else fail OutOfBudget {}
+    else fail OutOfBudget { steps: Int.max_value() }
   budget.spend(steps)
 
   spec dear_half = Portion { ..widest, band: dear }

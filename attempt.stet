@@ -8,21 +8,31 @@ import ./network { Network }
 import ./solver/search { Search }
 import ./tiers { Tier, are_tiers_for, finer_tiers, first_tiers }
 
-// The work starts once the greedy answer is complete, and is dropped if the budget runs out.
+// If the budget runs out, the run is dropped, and the next one starts from the beginning.
 pub type Attempt {
   pub readonly contest: Contest,
   pub readonly cheapest: List<Bundle> = [],
-  work: Work? = none,
+  run: Run? = none,
 }
   claim is_allowed(@contest.items, @contest.rules, @cheapest)
-  claim if @work is some(work) {
-    work.is_for(@contest) and saving_of(@cheapest) >= work.search.frontier.best_gain
-  }
+  claim if @run is some(run) { run.is_for(@contest) and saving_of(@cheapest) >= run.saving }
 
   // More work never gives a higher total.
   claim every method {
     identical(@contest, old @contest) and saving_of(@cheapest) >= saving_of(old @cheapest)
   }
+
+// A run goes by the most that it has saved itself, and not by what earlier runs found, so that each
+// takes the same steps. Its work starts once the greedy answer is complete.
+data Run { saving: Int, work: Work? = none }
+
+spec fn Run.is_for(self, contest: Contest) -> Bool {
+  if @work is some(work) {
+    work.is_for(contest) and @saving >= work.search.frontier.best_gain
+  } else {
+    true
+  }
+}
 
 // A network, and the search of its program. Between calls, all of its finds have been read.
 data Work { network: Network, search: Search }
@@ -54,38 +64,45 @@ fn Work.new(contest: Contest, take tiers: List<Tier>, to_beat: Int, edit budget:
 
 pub fn Attempt.new(take contest: Contest) -> Attempt { Attempt { contest } }
 
-fn Attempt.saving(self) -> Int { @cheapest.sum(bundle => bundle.saving) }
-
-pub fn Attempt.start(edit self, edit budget: Budget) {
-  require @cheapest.is_empty(), @work is none
-  claim pick_count(@cheapest) <= old budget.left - budget.left
-
-  greedy.add_bundles(@contest, edit @cheapest, edit budget)
-}
-
-// Explores one branch, and keeps what that finds, unless the budget runs out first.
+// Finds the greedy answer, or explores one branch, and keeps what it finds.
 pub fn Attempt.advance(edit self, edit budget: Budget) {
   claim pick_count(@cheapest) - pick_count(old @cheapest) <= old budget.left - budget.left
 
-  work = @work.take() else @first_work(edit budget)
+  run = @run.take() else return @start(edit budget)
+  var saving = run.saving
+  work = (take run.work) else first_work(@contest, saving, edit budget)
   var Work { network, search } = take work
   search.advance(edit budget)
   finds = search.take_finds()
-  keep_cheapest(edit @cheapest, read_each(finds, network, @contest, edit budget))
+  for found in take read_each(finds, network, @contest, edit budget) {
+    saving = max(saving, keep_cheaper(edit @cheapest, found))
+  }
 
   // A search that has counted on too large a saving may have ruled out the best grouping.
-  if finds.last() is some(solution) and @saving() < search.frontier.best_gain {
+  if finds.last() is some(solution) and saving < search.frontier.best_gain {
     finer = finer_tiers(network.tiers, solution, @contest.items, @contest.rules, edit budget)
     budget.spend(steps_to_build * solution.size)
-    @work = Work.new(@contest, finer, @saving(), edit budget)
+    @run = Run { saving, work: Work.new(@contest, finer, saving, edit budget) }
   } else {
-    @work = Work { network, search }
+    @run = Run { saving, work: Work { network, search } }
   }
 }
 
-fn Attempt.first_work(self, edit budget: Budget) -> Work {
-  first = first_tiers(@contest.items, @contest.rules, edit budget)
-  Work.new(@contest, first, @saving(), edit budget)
+fn Attempt.start(edit self, edit budget: Budget) {
+  claim pick_count(@cheapest) - pick_count(old @cheapest) <= old budget.left - budget.left
+
+  var found = List<Bundle>()
+  greedy.add_bundles(@contest, edit found, edit budget) catch short {
+    _ = keep_cheaper(edit @cheapest, found)
+    fail short
+  }
+
+  @run = Run { saving: keep_cheaper(edit @cheapest, found) }
+}
+
+fn first_work(contest: Contest, to_beat: Int, edit budget: Budget) -> Work {
+  first = first_tiers(contest.items, contest.rules, edit budget)
+  Work.new(contest, first, to_beat, edit budget)
 }
 
 // A solution's bundles save more than it gains if any that lose money are left out. So the one that
@@ -117,14 +134,14 @@ fn read_each(
   groupings
 }
 
-fn keep_cheapest(edit kept: List<Bundle>, take groupings: List<List<Bundle>>) {
-  claim kept == old kept or (old groupings).has(kept)
-  claim saving_of(kept) >= saving_of(old kept)
-  claim every found in old groupings { saving_of(kept) >= saving_of(found) }
+// Returns what the new grouping saves, whether or not it's kept.
+fn keep_cheaper(edit kept: List<Bundle>, take found: List<Bundle>) -> Int {
+  claim kept == old kept or kept == old found
+  claim result == saving_of(old found) and saving_of(kept) == max(result, saving_of(old kept))
 
-  for found in take groupings {
-    if found.sum(bundle => bundle.saving) >= kept.sum(bundle => bundle.saving) { kept = found }
-  }
+  saving = found.sum(bundle => bundle.saving)
+  if saving >= kept.sum(bundle => bundle.saving) { kept = found }
+  saving
 }
 
 pub fn Attempt.is_finished(self) -> Bool {
@@ -132,7 +149,7 @@ pub fn Attempt.is_finished(self) -> Bool {
     none_saves_more(@contest.items, @contest.rules, saving_of(@cheapest))
   }
 
-  @work is some(work) and work.search.frontier.is_finished()
+  @run is some(run) and run.work is some(work) and work.search.frontier.is_finished()
 }
 
 pub fn Attempt.bundles_in_basket(self) -> List<Bundle> {

@@ -5,7 +5,10 @@ import ./basket { Quantity }
 // A step is about one number read or written.
 pub type Budget { pub readonly left: Quantity }
 
-pub data OutOfBudget {}
+pub const default_budget = 100_000_000
+
+// `steps` is the cost of the work that couldn't be paid for.
+pub data OutOfBudget { steps: Quantity }
 
 // The cost of putting some units of an item in a slot.
 pub const steps_per_pick = 10
@@ -25,6 +28,20 @@ pub fn Budget.spend(edit self, steps: Quantity) fails OutOfBudget {
   claim fails == (steps > old @left)
   claim @left == if succeeds { old @left - steps } else { old @left }
 
-  if steps > @left { fail OutOfBudget {} }
+  if steps > @left { fail OutOfBudget { steps } }
   @left -= steps
+}
+
+// Lets some work take up to `limit` steps. Returns how many it needed, as far as it got, which is
+// more than the limit if that cut it short. It only fails if a larger budget would have gone on.
+pub fn Budget.within(edit self, limit: i128, work: fn(edit Budget) fails OutOfBudget) -> i128
+    fails OutOfBudget {
+  given = Int(min(limit, i128(@left)))
+  var share = Budget.new(given), unpaid = 0
+  work(edit share) catch short { unpaid = short.steps }
+  @left -= given - share.left
+
+  needed = i128(given - share.left) + unpaid
+  if unpaid > 0 and needed <= limit { fail OutOfBudget { steps: unpaid } }
+  needed
 }

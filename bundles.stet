@@ -4,6 +4,7 @@
 pub module
 
 import ./basket { is_too_large, unbundled_total, usual_price }
+import ./budget as budgets
 import ./grouping {
   is_allowed, none_saves_more, passes_check, pick_count, saves_no_more_than_usual, saving_on,
   usual_price_of,
@@ -27,7 +28,7 @@ pub type Pick = grouping.Pick
 pub type Share = shares.Share
 
 pub const no_price: Price = basket.no_price
-pub const default_budget = 100_000_000
+pub const default_budget = budgets.default_budget
 
 pub data Quote {
   unbundled: Money,  // What the basket would cost with no bundles.

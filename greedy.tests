@@ -36,7 +36,7 @@ test "a large quantity takes no more work, even when it fills two slots" {
 test "the bundles that were made before the budget ran out are kept" {
   contest = Contest { items: List.filled(50, item(10, 1, "a")), rules: [rule(5, [slot(1, "a")])] }
   var bundles = List<Bundle>(), budget = Budget.new(500)
-  expect add_bundles(contest, edit bundles, edit budget) fails OutOfBudget {}
+  expect add_bundles(contest, edit bundles, edit budget) fails OutOfBudget { .. }
   expect 0 < bundles.size < 50
 }
 

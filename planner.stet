@@ -5,6 +5,7 @@ import ./basket { Item, Quantity, Rule }
 import ./budget { Budget, OutOfBudget }
 import ./contests { Contest, best_of_each_is_best, is_split, same_bundles_are_allowed, split }
 import ./grouping { Bundle, is_allowed, none_saves_more, pick_count, saving_of }
+import ./turns { take_turns }
 
 pub data Plan { bundles: List<Bundle>, is_best: Bool, steps: Quantity }
 
@@ -57,20 +58,17 @@ spec fn picks_in(attempts: [Attempt]) -> Int {
   attempts.sum(attempt => pick_count(attempt.cheapest))
 }
 
-// Every contest gets a greedy answer before any is searched. Then the searches take turns, a branch
-// at a time and the smallest first. One branch of a very large contest can take all that's left.
+// The contests take turns, the smallest first. Each one's first turn is for its greedy answer.
 fn work_on(edit attempts: [Attempt], edit budget: Budget) {
   claim are_for(attempts, contests_of(old attempts))
   claim picks_in(attempts) - picks_in(old attempts) <= old budget.left - budget.left
 
-  for edit attempt in attempts { attempt.start(edit budget) }
+  take_turns(attempts.size, edit budget, (at, edit share) => {
+    invariant picks_in(attempts) - picks_in(old attempts) <= old budget.left - budget.left
 
-  var unfinished = List.filled_by(attempts.size, at => at)
-  while not unfinished.is_empty() {
-    for at in unfinished { attempts[at].advance(edit budget) }
-
-    unfinished.retain(at => not attempts[at].is_finished())
-  }
+    attempts[at].advance(edit share)
+    attempts[at].is_finished()
+  })
 }
 
 // Joins the contests' groupings into one for the basket.

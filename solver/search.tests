@@ -41,7 +41,7 @@ test "gains that floats can't tell apart are still compared exactly" {
 
 test "a search that runs out of budget isn't finished" {
   var search = Search.new(knapsack(7, [(6, 2), (7, 3)]), 0), budget = Budget.new(each(0..120))
-  expect search.advance(edit budget) fails OutOfBudget {}
+  expect search.advance(edit budget) fails OutOfBudget { .. }
   expect not search.frontier.is_finished()
 }
 

@@ -31,5 +31,5 @@ test "ranges with no solution get prices that show so" {
 
 test "it stops when the budget runs out" {
   var simplex = Simplex.new(sample), budget = Budget.new(30)
-  expect simplex.solve(sample.ranges, edit budget) fails OutOfBudget {}
+  expect simplex.solve(sample.ranges, edit budget) fails OutOfBudget { .. }
 }

@@ -72,9 +72,9 @@ fn large_part(category: Str, edit rng: random.Rng) -> Part {
   vast_slot(10.pow(4 + rng.below(6)), category)
 }
 
-test "a part that needs a tenth of an equal share saves as much beside any others" (seed: Int) {
+test "a part that needs a tenth of an equal share saves as much beside any others" {
   set_time_limit(120s)
-  var rng = random.new(seed)
+  var rng = random.new(each(0..12))
   var parts = List.filled_by(1 + rng.below(30), at => small_part("small{at}", edit rng))
     + List.filled_by(1 + rng.below(3), at => large_part("large{at}", edit rng))
   rng.shuffle(edit parts)
@@ -87,9 +87,9 @@ test "a part that needs a tenth of an equal share saves as much beside any other
   }
 }
 
-test "a larger budget never gives a higher total when parts are cut short" (seed: Int) {
+test "a larger budget never gives a higher total when parts are cut short" {
   set_time_limit(120s)
-  var rng = random.new(seed)
+  var rng = random.new(each(0..12))
 
   // The many easy parts make the first share small, so the others are soon cut short.
   parts = List.filled_by(300, at => books(3, "easy{at}"))
