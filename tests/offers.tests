@@ -136,3 +136,21 @@ test "a hundred titles are proven best with a few copies of each, or with many" 
   quote = choose(titles, [three_for_two], budget: 5_000_000)
   expect quote.total == total and quote.is_best
 }
+
+fn ramp(count: Size, category: Str) -> List<Item> {
+  List.filled_by(count, at => item(500 + 5 * at, 1, category))
+}
+
+test "three for two doesn't take away a better offer on a book and a mug" {
+  set_time_limit(120s)
+  pair = percent_off(30, [slot(1, "book"), slot(1, "mug")])
+  rules = each([pair, three_for_two], [three_for_two, pair])
+  expect choose(ramp(600, "book") + ramp(600, "mug"), rules).total == 1_678_200
+}
+
+test "three for two doesn't take away the same offer with a wider choice" {
+  set_time_limit(120s)
+  wider = off_cheapest(100, [slot(2, "book"), slot(1, "book mug")])
+  rules = each([wider, three_for_two], [three_for_two, wider])
+  expect choose(ramp(180, "book") + ramp(90, "mug"), rules).total <= 168_150
+}
