@@ -31,6 +31,7 @@
 - Categories match only if they're spelled exactly alike. Names are never read, and needn't be unique.
 - A rule with no slots (which is what leaving them out gives), a slot that accepts nothing, an item with no categories and a quantity or limit of 0 are all allowed, and are never part of a bundle.
 - A negative price, amount, quantity, limit or budget, a slot's count under 1, a percentage outside 0 to 100, or a rule with two offers or none, is the caller's mistake, which the types refuse. A price of 0 beside exactly one other offer isn't a second offer.
+- A quote that isn't the best can cost more than it would with fewer rules. With up to four rules and 1,200 lines, it should save at least 95% of what any one of them saves alone.
 - With a budget of 0, nothing is bundled.
 - Unrelated parts of a basket take turns at the budget. A turn that's too long is cut short and done again later, so several large parts can take more steps together than they do apart. Below the default budget, one large part can still take all that's left.
 - The search is guided by floats. Once a basket's price or a quantity reaches about 10^12, even a small basket may use up the budget. Its quote is still exact, but isn't called the best, and may not be.

@@ -50,7 +50,7 @@ Set exactly one of the four. A rule with two or none, a negative amount or a per
 | `total`, `unbundled`, `saving` | What there is to pay, what it would be with no bundles, and the difference. |
 | `bundles` | Each has its `rule`, the `picks` that fill its slots, how many `times` it's repeated, and its `saving` over all of those. Rules, slots and items are given by their positions in your lists. |
 | `shares` | A `saving` and a `to_pay` for each item, for all of its units together. A bundle's saving is split in proportion to the usual prices of what's in it, or of what's in its marked slots. |
-| `is_best` | True if the search showed that no grouping is cheaper. If it's false, the budget ran out, and the quote is valid but might be beaten. |
+| `is_best` | True if the search showed that no grouping is cheaper. If it's false, the budget ran out, and the quote is valid but might be beaten, even by the quote for fewer rules. |
 | `steps` | How much of the budget was spent. |
 
 `choose` only fails, with `TooLarge`, if the basket's price or its number of units doesn't fit in an Int. The same arguments always give the same quote, and a larger budget never gives a higher total.
@@ -118,24 +118,26 @@ Quantities hardly matter, until they or the price of the basket reach about 10^1
 | Large catalog, of which few rules apply | 60 | 10,000 | 20 of 20 | 6 ms |
 | Wholesale | 300 | 100 | 4 of 10 | 0.2 s |
 | Warehouse | 10,000 | 1,000 | 0 of 2 | 0.2 s |
-| Mixed lunch | 8 | 6 | 200 of 200 | 0.2 ms |
-| Mixed weekly shop | 60 | 30 | 199 of 200 | 18 ms |
-| The same, up to 100,000 of each | 60 | 30 | 197 of 200 | 16 ms |
-| Mixed weekly shop, with amounts off up to 120% of the usual price | 60 | 30 | 178 of 200 | 35 ms |
-| Mixed licenses, up to 100,000 of each | 12 | 20 | 200 of 200 | 0.9 ms |
-| Mixed wholesale | 300 | 100 | 0 of 10 | 0.1 s |
-| Mixed warehouse | 10,000 | 1,000 | 0 of 2 | 0.1 s |
+| Mixed lunch | 8 | 6 | 200 of 200 | 0.3 ms |
+| Mixed weekly shop | 60 | 30 | 197 of 200 | 24 ms |
+| The same, up to 100,000 of each | 60 | 30 | 196 of 200 | 22 ms |
+| Mixed weekly shop, with amounts off up to 120% of the usual price | 60 | 30 | 175 of 200 | 55 ms |
+| Mixed licenses, up to 100,000 of each | 12 | 20 | 200 of 200 | 1.7 ms |
+| Mixed wholesale | 300 | 100 | 0 of 10 | 0.2 s |
+| Mixed warehouse | 10,000 | 1,000 | 0 of 2 | 0.2 s |
 
 With 30 times the budget, every fixed-price wholesale basket is proven best, and they save under 0.01% more. The warehouse baskets only get a greedy answer by default, and save 11% more with that larger budget, in 7 s and 620 MB. It proves 6 of the mixed wholesale baskets best, and they save 1.6% more, but the mixed warehouse still only gets a greedy answer. Reading the input, and checking the quote and sharing it out, are outside the budget.
 
 Which offers make a basket hard:
 - **A fixed price** is easiest. The others take work for each different price among the items that they accept. For **a percentage off**, that's all.
-- **A percentage off the cheapest** also adds a choice for each of those prices. One "3 for 2" is proven best on up to about 400 titles at random prices, with one copy of each or up to a billion. 150 titles take about a tenth of the budget.
-- **An amount off** is as easy as a percentage if every mix of units costs more than it, or every mix less. It's hardest when it's near what a typical mix costs, and more so the more units a use takes. On 60 lines with such an amount, "any 2" is proven best and "any 3" isn't. With tens of thousands of units in a slot, it may get no better answer than the dearest units together, and it ends the search for its part of the basket.
+- **A percentage off the cheapest** also adds a choice for each of those prices. One "3 for 2" on 150 titles at random prices takes about a tenth of the budget, with one copy of each or up to a billion. It's proven best on up to about 450 titles with up to 1000 copies of each, and about 300 with up to a billion.
+- **An amount off** is as easy as a percentage if every mix of units costs more than it, or every mix less. It's hardest when it's near what a typical mix costs, and more so the more units a use takes. On 60 lines with such an amount, "any 2" is proven best and "any 3" usually isn't. With tens of thousands of units in a slot, the search of its part of the basket may never get beyond the first answer.
+
+**A quote that isn't the best can cost more than it would with fewer rules.** A basket of up to four rules and 1,200 lines should still save at least 95% of what any one of its rules saves alone. That's measured, and not guaranteed. Of 10,000 random baskets from test/added_offers.stet, whose rules have up to 6 slots, the worst saved 97%. **The worst that was found at all saved 85%.** That came from 16,000 baskets that were built to be hard, each with a rule of up to 8 slots beside one that saves next to nothing. Two of those fell short of 95%, and both had a percentage off the cheapest, with 7 or 8 slots that accept some of the same items. Far more can be lost where over 8 rules compete, or the rules times the lines come to about 5,000 or more.
 
 **Unrelated goods don't take away a small part's saving.** A part is the goods and rules that compete with each other. With the default budget or more, a part that's proven best alone within a tenth of an equal share of the budget saves as much beside any other parts.
 
-It splits the basket into those parts (contests.stet), which take turns at the budget (turns.stet), and finds a greedy answer for each. Then it describes each rule's uses as tiers (tiers.stet, amounts.stet), writes each part as an integer program (network.stet), and improves on that answer by branch and bound (solver/), keeping the cheapest grouping that it finds (attempt.stet). The rules are stated as claims on `choose` in bundles.stet, and the longer proofs are in proofs/.
+It splits the basket into those parts (contests.stet), which take turns at the budget (turns.stet), and finds a greedy answer for each. If a part has few rules, it also tries giving each of them first choice (solos.stet, solo/). Then it describes each rule's uses as tiers (tiers.stet, amounts.stet), writes each part as an integer program (network.stet), and improves on that answer by branch and bound (solver/), keeping the cheapest grouping that it finds (attempt.stet). The rules are stated as claims on `choose` in bundles.stet, and the longer proofs are in proofs/.
 
 ## What's proved
 These are proved for every quote that `choose` returns, whatever the basket and the budget:
@@ -154,9 +156,10 @@ The two rules on marks go by the slot that each unit was put in. An item that fi
 It's also proved that `TooLarge` is the answer only for a basket that's too large, that such a basket never gets a quote, and that the search never replaces a grouping with a dearer one.
 
 ## What's only tested
-- **That `choose` returns.** The proofs are about calls that do, and don't rule out a panic from an overflow or an index out of range. The tests use numbers up to the limits of an Int, with small and vast ones side by side. `choose` also checks each grouping again as it runs, and that check is proved never to turn one down.
+- **That `choose` returns.** The proofs are about calls that do, and don't rule out a panic from an overflow or an index out of range. The tests use numbers up to the limits of an Int, with small and vast ones side by side. `choose` also checks each grouping again as it runs, and that check is proved never to turn one down. The groupings in which one rule has first choice aren't proved to be valid, so each is checked before it's kept.
 - **That the search finds the best, and says so.** The proofs would allow one that never bundled anything and never set `is_best`. The tests compare it with a model that tries every grouping of small baskets, with every kind of offer. Fixed prices are also compared with a model for very large quantities, and with larger baskets that are built around a known lowest total. When `is_best` is false, nothing limits how far the total is above the lowest.
 - **That a larger budget never gives a higher total.** That also needs a longer search to begin as a shorter one does. The tests stop small searches at every place that they can.
+- **How much of the saving is kept when an offer is added,** as measured above.
 - **That a small part keeps its saving beside unrelated goods.** The tests mix random small parts with large ones, and try the turns on made-up work of every size.
 - **That a mark changes only the shares.** The tests compare quotes with and without marks, at several budgets.
 - **That steps reflect the work done,** so that the budget limits the time. Only the picks are proved to be paid for. test/large.stet times very large baskets.

@@ -5,6 +5,7 @@ import ./contests { Contest }
 import ./greedy
 import ./grouping { Bundle, is_allowed, none_saves_more, pick_count, saving_of }
 import ./network { Network }
+import ./solos
 import ./solver/search { Search }
 import ./tiers { Tier, are_tiers_for, finer_tiers, first_tiers }
 
@@ -70,6 +71,7 @@ pub fn Attempt.advance(edit self, edit budget: Budget) {
 
   run = @run.take() else return @start(edit budget)
   var saving = run.saving
+  if run.work is none { saving = @try_solos(saving, edit budget) }
   work = (take run.work) else first_work(@contest, saving, edit budget)
   var Work { network, search } = take work
   search.advance(edit budget)
@@ -98,6 +100,23 @@ fn Attempt.start(edit self, edit budget: Budget) {
   }
 
   @run = Run { saving: keep_cheaper(edit @cheapest, found) }
+}
+
+// Returns the most that has been saved in this run.
+fn Attempt.try_solos(edit self, so_far: Int, edit budget: Budget) -> Int {
+  proved require @run is none, so_far <= saving_of(@cheapest)
+  claim pick_count(@cheapest) - pick_count(old @cheapest) <= old budget.left - budget.left
+  claim budget.left <= old budget.left and @run is none
+  claim if succeeds { result <= saving_of(@cheapest) }
+
+  if not solos.are_worth_trying(@contest) { return so_far }
+  var saving = so_far
+  for leader in 0..@contest.rules.size {
+    found = solos.led_by(@contest, leader, edit budget)
+    if found.sum(bundle => bundle.saving) > saving { saving = keep_cheaper(edit @cheapest, found) }
+  }
+
+  saving
 }
 
 fn first_work(contest: Contest, to_beat: Int, edit budget: Budget) -> Work {

@@ -39,9 +39,10 @@ pub fn Budget.within(edit self, limit: i128, work: fn(edit Budget) fails OutOfBu
   given = Int(min(limit, i128(@left)))
   var share = Budget.new(given), unpaid = 0
   work(edit share) catch short { unpaid = short.steps }
-  @left -= given - share.left
+  spent: Quantity = given - share.left
+  @left -= spent
 
-  needed = i128(given - share.left) + unpaid
+  needed = i128(spent) + unpaid
   if unpaid > 0 and needed <= limit { fail OutOfBudget { steps: unpaid } }
   needed
 }

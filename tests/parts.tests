@@ -28,10 +28,11 @@ fn books(count: Size, category: Str) -> Part {
   }
 }
 
-// One step of its search would take 400 times `count` steps of the budget.
+// One unit costs more than the amount and the rest don't reach it, so the search has to list the
+// mixes. That takes 400 times `count` steps, all at once.
 fn vast_slot(count: Int, category: Str) -> Part {
   Part {
-    items: [item(1500, count, category), item(500, count, category)],
+    items: [item(5000 * count, 1, category), item(500, 2 * count, category)],
     rules: [amount_off(1000 * count, [slot(count, category)])],
   }
 }
@@ -46,7 +47,12 @@ test "four units keep their saving beside hundreds or thousands of books" {
 }
 
 test "four units keep their saving beside a slot that's too large to search" {
-  vast = vast_slot(500_000, "v")
+  halves = Part {
+    items: [item(1500, 500_000, "v"), item(500, 500_000, "v")],
+    rules: [amount_off(500_000_000, [slot(500_000, "v")])],
+  }
+
+  vast = each(halves, vast_slot(500_000, "v"))
   (at, parts) = each((0, [four_units, vast]), (1, [vast, four_units]))
   expect saving_of_part(at, parts, together(parts)) == 2200
 }
