@@ -1,7 +1,7 @@
 # Notes
 
 ## Open questions about the spec
-- **Who gets a saving that's more than the marked slots cost?** Take a main at 450 and a drink at 150 for 400, with the drink's slot marked. The ticket on marks gives the drink all 200, so it would pay -50, against rule 4. Saving less would break rules 8 and 10. So the drink is free and the main saves the other 50, as rule 9 says. A shop that books the whole saving against a supplier will find that part on other goods.
+None.
 
 ## Rules that must always hold
 1. No unit is used in two bundles.

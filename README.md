@@ -72,6 +72,8 @@ The units in the marked slots share the saving in proportion to their usual pric
 
 **If a bundle saves more than its marked units cost,** they're free, and the units in its other slots share the rest, since nothing may cost less than nothing. At a price of 400, the deal above has the wrap pay 400 and the juice 0.
 
+A program from before marks needs `gets_saving` added wherever it has to list every field of a slot. That's a `Slot { … }` in Rust, or a Stet pattern with no `..`.
+
 ## From other languages
 Other languages can call `choose` through a library, such as the one from `stet build --lib python bundles.stet -o dist/python`.
 
