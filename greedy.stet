@@ -195,7 +195,6 @@ fn Basket.next_bundle(
   var picks = List<Pick>(), picked = Map<Size, Int>()
   for done, edit candidates in slots {
     invariant are_candidates(slots, wanted, @contest.items)
-    invariant every at, taken in picked { at < @left.size and taken > 0 }
     invariant every pick in picks { pick.fits(@contest.items, wanted) }
     invariant every at in 0..wanted.size {
       units_in_slot(picks, at) == units_wanted((old slots)[..done], at)
@@ -228,7 +227,6 @@ fn Basket.next_bundle(
 
   var times = max_times
   for item, units in picked {
-    invariant times <= max_times
     invariant every at, taken in picked { _rest.has(at) or times <= @left[at] / taken }
 
     times = min(times, @left[item] / units)

@@ -112,8 +112,6 @@ proof fn grouping_is_solution(
   smaller_amounts([], flow.supplied, quantities(contest), 0, contest.items.size)
   prove every at, tier in network.tiers {
     flow.uses[at] <= at_pool(network.rules(), flow.uses, tier.rule, network.tiers.size)
-  } by {
-    at_pool_grows(network.rules(), flow.uses, tier.rule, 0, at)
   }
 
   flow_is_solution(network, contest, written, flow)
