@@ -1,6 +1,8 @@
-// Short ways to write baskets and programs in tests. Categories are separated by spaces.
+// Short ways to write baskets and programs in tests, and to read quotes. Categories are separated
+// by spaces.
 
 import ./basket { Count, Item, Money, Percent, Quantity, Rule, Slot }
+import ./bundles { Quote, choose }
 import ./solver/program { Column, Entry, Program, Range }
 
 pub fn item(price: Money, quantity: Quantity, categories: Str) -> Item {
@@ -30,6 +32,15 @@ pub fn percent_off(percent: Percent, slots: [Slot], limit: Quantity? = none) -> 
 pub fn off_cheapest(percent: Percent, slots: [Slot], limit: Quantity? = none) -> Rule {
   Rule { name: "", percent_off_cheapest: percent, slots, limit }
 }
+
+// The quote at the default budget, which has to be proven best.
+pub fn best(items: [Item], rules: [Rule]) -> Quote {
+  quote = choose(items, rules)
+  expect quote.is_best
+  quote
+}
+
+pub fn saved(quote: Quote) -> List<Int> { quote.shares.map(share => Int(share.saving)) }
 
 // An integer program in which each of the `choices` has a gain and uses up some of `capacity`. The
 // last column is the capacity that's used.

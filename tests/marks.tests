@@ -1,15 +1,7 @@
 // Worked examples of slots that are marked as getting the saving.
 
-import ../bundles { Item, Quote, Rule, choose }
-import ../helpers { amount_off, item, marked, off_cheapest, percent_off, rule, slot }
-
-fn best(items: [Item], rules: [Rule]) -> Quote {
-  quote = choose(items, rules)
-  expect quote.is_best
-  quote
-}
-
-fn saved(quote: Quote) -> List<Int> { quote.shares.map(share => Int(share.saving)) }
+import ../bundles { Item, Quote, Rule }
+import ../helpers { amount_off, best, item, marked, off_cheapest, percent_off, rule, saved, slot }
 
 fn paid(quote: Quote) -> List<Int> { quote.shares.map(share => Int(share.to_pay)) }
 

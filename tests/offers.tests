@@ -1,13 +1,7 @@
 // Worked examples of the offers other than a fixed price.
 
 import ../bundles { Item, Quote, Rule, choose }
-import ../helpers { amount_off, item, off_cheapest, percent_off, rule, slot }
-
-fn best(items: [Item], rules: [Rule]) -> Quote {
-  quote = choose(items, rules)
-  expect quote.is_best
-  quote
-}
+import ../helpers { amount_off, best, item, off_cheapest, percent_off, rule, slot }
 
 // The rule, the times and the saving of each bundle.
 fn uses(quote: Quote) -> List<(Size, Int, Int)> {
