@@ -1,6 +1,7 @@
 // The work on one contest, and the cheapest grouping that it has found.
 
 import ./budget { Budget, steps_to_build }
+import ./cheaper { Tie, keep_cheaper }
 import ./contests { Contest }
 import ./greedy
 import ./grouping { Bundle, is_allowed, none_saves_more, pick_count, saving_of }
@@ -8,6 +9,9 @@ import ./network { Network }
 import ./solos
 import ./solver/search { Search }
 import ./tiers { Tier, are_tiers_for, finer_tiers, first_tiers }
+
+// Of the groupings that reach an attempt and tie, the latest is kept.
+const on_tie = Tie.take_new
 
 // If the budget runs out, the run is dropped, and the next one starts from the beginning.
 pub type Attempt {
@@ -77,7 +81,7 @@ pub fn Attempt.advance(edit self, edit budget: Budget) {
   search.advance(edit budget)
   finds = search.take_finds()
   for found in take read_each(finds, network, @contest, edit budget) {
-    saving = max(saving, keep_cheaper(edit @cheapest, found))
+    saving = max(saving, keep_cheaper(edit @cheapest, found, on_tie))
   }
 
   // A search that has counted on too large a saving may have ruled out the best grouping.
@@ -95,14 +99,15 @@ fn Attempt.start(edit self, edit budget: Budget) {
 
   var found = List<Bundle>()
   greedy.add_bundles(@contest, edit found, edit budget) catch short {
-    _ = keep_cheaper(edit @cheapest, found)
+    _ = keep_cheaper(edit @cheapest, found, on_tie)
     fail short
   }
 
-  @run = Run { saving: keep_cheaper(edit @cheapest, found) }
+  @run = Run { saving: keep_cheaper(edit @cheapest, found, on_tie) }
 }
 
-// Returns the most that has been saved in this run.
+// A solo is passed over unless it beats the rest of this run, so unlike the search, it never
+// replaces one of the run's groupings on a tie. Returns the most that has been saved in this run.
 fn Attempt.try_solos(edit self, so_far: Int, edit budget: Budget) -> Int {
   proved require @run is none, so_far <= saving_of(@cheapest)
   claim pick_count(@cheapest) - pick_count(old @cheapest) <= old budget.left - budget.left
@@ -113,7 +118,9 @@ fn Attempt.try_solos(edit self, so_far: Int, edit budget: Budget) -> Int {
   var saving = so_far
   for leader in 0..@contest.rules.size {
     found = solos.led_by(@contest, leader, edit budget)
-    if found.sum(bundle => bundle.saving) > saving { saving = keep_cheaper(edit @cheapest, found) }
+    if found.sum(bundle => bundle.saving) > saving {
+      saving = keep_cheaper(edit @cheapest, found, on_tie)
+    }
   }
 
   saving
@@ -151,16 +158,6 @@ fn read_each(
   }
 
   groupings
-}
-
-// Returns what the new grouping saves, whether or not it's kept.
-fn keep_cheaper(edit kept: List<Bundle>, take found: List<Bundle>) -> Int {
-  claim kept == old kept or kept == old found
-  claim result == saving_of(old found) and saving_of(kept) == max(result, saving_of(old kept))
-
-  saving = found.sum(bundle => bundle.saving)
-  if saving >= kept.sum(bundle => bundle.saving) { kept = found }
-  saving
 }
 
 pub fn Attempt.is_finished(self) -> Bool {

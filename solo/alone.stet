@@ -2,12 +2,16 @@
 
 import ../basket { Rule }
 import ../budget { Budget, OutOfBudget }
+import ../cheaper { Tie, keep_cheaper }
 import ../contests { Contest }
 import ../grouping { Bundle, Pick, bundle_if_cheaper }
 import ./dearest { DearestFirst }
 import ./fits { Fits }
 import ./nearest { use_near }
 import ./supply { Supply }
+
+// The greedy answer stays unless something beats it.
+const on_tie = Tie.keep_old
 
 // `best` is replaced by each grouping that saves more, so it has one if the budget runs out.
 pub fn improve(contest: Contest, at: Size, edit best: List<Bundle>, edit budget: Budget) {
@@ -17,34 +21,34 @@ pub fn improve(contest: Contest, at: Size, edit best: List<Bundle>, edit budget:
   solo = Solo { contest, at, rule, fits, units, limit: rule.limit else Int.max_value() }
   most = solo.most_uses(units.size, edit budget)
   match rule.offer() {
-    :amount_off(_) => _ = keep_better(edit best, solo.on_dearest(most, edit budget))
+    :amount_off(_) => _ = keep_cheaper(edit best, solo.on_dearest(most, edit budget), on_tie)
 
     // For the other offers, the greedy answer is then the best.
     _ if not fits.has_overlaps() => {}
-    :percent_off(_) => _ = keep_better(edit best, solo.on_dearest(most, edit budget))
+    :percent_off(_) => _ = keep_cheaper(edit best, solo.on_dearest(most, edit budget), on_tie)
 
     // Uses that lose money are counted, so that there's one peak.
     :price(price) => climb(most, uses => {
-      _ = keep_better(edit best, solo.on_dearest(uses, edit budget))
+      _ = keep_cheaper(edit best, solo.on_dearest(uses, edit budget), on_tie)
       solo.supply_of_dearest(uses, edit budget).worth - i128(price) * uses
     })
 
     // A dear unit may be worth keeping back for a cheaper use, in a slot that's short of units.
     :percent_off_cheapest(_) => {
       climb(units.size, lines => {
-        keep_better(edit best, solo.keeping(solo.most_uses(lines, edit budget), lines, edit budget))
+        keep_cheaper(
+          edit best,
+          solo.keeping(solo.most_uses(lines, edit budget), lines, edit budget),
+          on_tie,
+        )
       })
 
-      climb(most, uses => keep_better(edit best, solo.keeping(uses, units.size, edit budget)))
+      climb(
+        most,
+        uses => keep_cheaper(edit best, solo.keeping(uses, units.size, edit budget), on_tie),
+      )
     }
   }
-}
-
-// Returns what the new grouping saves.
-fn keep_better(edit best: List<Bundle>, take found: List<Bundle>) -> Int {
-  saving = found.sum(bundle => bundle.saving)
-  if saving > best.sum(bundle => bundle.saving) { best = found }
-  saving
 }
 
 const first_points = 8
