@@ -1,4 +1,11 @@
 // The work on one contest, and the cheapest grouping that it has found.
+//
+// A run of that work goes through these turns, with one call of `advance` for each:
+// 1. It finds the greedy answer.
+// 2. It tries the solos, builds the network and begins the search.
+// 3. It advances the search, in as many turns as that takes to finish.
+//
+// At the end of any turn, a search that was misled by its tiers begins again with finer ones.
 
 import ./budget { Budget, steps_to_build }
 import ./cheaper { Tie, keep_cheaper }
@@ -13,88 +20,62 @@ import ./tiers { Tier, are_tiers_for, finer_tiers, first_tiers }
 // Of the groupings that reach an attempt and tie, the latest is kept.
 const on_tie = Tie.take_new
 
-// If the budget runs out, the run is dropped, and the next one starts from the beginning.
 pub type Attempt {
   pub readonly contest: Contest,
   pub readonly cheapest: List<Bundle> = [],
-  run: Run? = none,
+  stage: Stage = :unstarted,
 }
   claim is_allowed(@contest.items, @contest.rules, @cheapest)
-  claim if @run is some(run) { run.is_for(@contest) and saving_of(@cheapest) >= run.saving }
+  claim @stage.is_for(@contest, saving_of(@cheapest))
 
   // More work never gives a higher total.
   claim every method {
     identical(@contest, old @contest) and saving_of(@cheapest) >= saving_of(old @cheapest)
   }
 
-// A run goes by the most that it has saved itself, and not by what earlier runs found, so that each
-// takes the same steps. Its work starts once the greedy answer is complete.
-data Run { saving: Int, work: Work? = none }
+// How far the current run has got, with the most that it has saved. A run goes by that, and not by
+// what earlier runs found, so that each takes the same steps.
+type Stage = unstarted | has_greedy_saving(Int) | searching(Work)
 
-spec fn Run.is_for(self, contest: Contest) -> Bool {
-  if @work is some(work) {
-    work.is_for(contest) and @saving >= work.search.frontier.best_gain
-  } else {
-    true
+spec fn Stage.is_for(self, contest: Contest, kept_saving: Int) -> Bool {
+  match self {
+    :unstarted => true
+    :has_greedy_saving(saving) => saving <= kept_saving
+    :searching(work) => work.is_for(contest) and work.saving <= kept_saving
   }
 }
 
 // A network, and the search of its program. Between calls, all of its finds have been read.
-data Work { network: Network, search: Search }
+data Work { saving: Int, network: Network, search: Search }
 
 spec fn Work.is_for(self, contest: Contest) -> Bool {
   @network.is_for(contest)
     and @network.is_solved_by(contest, @search.frontier.original)
     and @search.frontier.finds.is_empty()
-}
-
-fn Work.new(contest: Contest, take tiers: List<Tier>, to_beat: Int, edit budget: Budget) -> Work {
-  proved require are_tiers_for(tiers, contest.items, contest.rules)
-  claim budget.left <= old budget.left
-  claim if succeeds {
-    result.is_for(contest) and result.search.frontier.best_gain == to_beat
-  }
-
-  network = Network.new(contest, tiers, edit budget)
-  written = network.limited_program(contest, edit budget)
-  search = if network.is_plain() {
-    Search.new(written, to_beat)
-  } else {
-    totals = network.totals(contest, written.columns.size)
-    Search.thorough(written, totals, to_beat, edit budget)
-  }
-
-  Work { network, search }
+    and @saving >= @search.frontier.best_gain
 }
 
 pub fn Attempt.new(take contest: Contest) -> Attempt { Attempt { contest } }
 
-// Finds the greedy answer, or explores one branch, and keeps what it finds.
+// Takes the next turn, and keeps what it finds. If the budget runs out, the attempt is left as
+// unstarted, so its next turn begins a new run.
 pub fn Attempt.advance(edit self, edit budget: Budget) {
   claim pick_count(@cheapest) - pick_count(old @cheapest) <= old budget.left - budget.left
 
-  run = @run.take() else return @start(edit budget)
-  var saving = run.saving
-  if run.work is none { saving = @try_solos(saving, edit budget) }
-  work = (take run.work) else first_work(@contest, saving, edit budget)
-  var Work { network, search } = take work
-  search.advance(edit budget)
-  finds = search.take_finds()
-  for found in take read_each(finds, network, @contest, edit budget) {
-    saving = max(saving, keep_cheaper(edit @cheapest, found, on_tie))
-  }
-
-  // A search that has counted on too large a saving may have ruled out the best grouping.
-  if finds.last() is some(solution) and saving < search.frontier.best_gain {
-    finer = finer_tiers(network.tiers, solution, @contest.items, @contest.rules, edit budget)
-    budget.spend(steps_to_build * solution.size)
-    @run = Run { saving, work: Work.new(@contest, finer, saving, edit budget) }
-  } else {
-    @run = Run { saving, work: Work { network, search } }
+  stage = replace(edit @stage, :unstarted)
+  match take stage {
+    :unstarted => @find_greedy_answer(edit budget)
+    :has_greedy_saving(greedy_saving) => {
+      saving = @try_solos(greedy_saving, edit budget)
+      first = first_tiers(@contest.items, @contest.rules, edit budget)
+      work = Work.new(@contest, first, saving, edit budget)
+      @search_further(work, edit budget)
+    }
+    :searching(work) => @search_further(work, edit budget)
   }
 }
 
-fn Attempt.start(edit self, edit budget: Budget) {
+fn Attempt.find_greedy_answer(edit self, edit budget: Budget) {
   claim pick_count(@cheapest) - pick_count(old @cheapest) <= old budget.left - budget.left
 
   var found = List<Bundle>()
@@ -103,15 +84,15 @@ fn Attempt.start(edit self, edit budget: Budget) {
     fail short
   }
 
-  @run = Run { saving: keep_cheaper(edit @cheapest, found, on_tie) }
+  @stage = :has_greedy_saving(keep_cheaper(edit @cheapest, found, on_tie))
 }
 
 // A solo is passed over unless it beats the rest of this run, so unlike the search, it never
 // replaces one of the run's groupings on a tie. Returns the most that has been saved in this run.
 fn Attempt.try_solos(edit self, so_far: Int, edit budget: Budget) -> Int {
-  proved require @run is none, so_far <= saving_of(@cheapest)
+  proved require @stage is :unstarted, so_far <= saving_of(@cheapest)
   claim pick_count(@cheapest) - pick_count(old @cheapest) <= old budget.left - budget.left
-  claim budget.left <= old budget.left and @run is none
+  claim budget.left <= old budget.left and @stage is :unstarted
   claim if succeeds { result <= saving_of(@cheapest) }
 
   if not solos.are_worth_trying(@contest) { return so_far }
@@ -126,9 +107,63 @@ fn Attempt.try_solos(edit self, so_far: Int, edit budget: Budget) -> Int {
   saving
 }
 
-fn first_work(contest: Contest, to_beat: Int, edit budget: Budget) -> Work {
-  first = first_tiers(contest.items, contest.rules, edit budget)
-  Work.new(contest, first, to_beat, edit budget)
+// Advances the search once, and keeps the groupings that it finds.
+fn Attempt.search_further(edit self, take work: Work, edit budget: Budget) {
+  proved require @stage is :unstarted, work.is_for(@contest), work.saving <= saving_of(@cheapest)
+  claim pick_count(@cheapest) - pick_count(old @cheapest) <= old budget.left - budget.left
+
+  var Work { saving, network, search } = take work
+  search.advance(edit budget)
+  finds = search.take_finds()
+  for found in take read_each(finds, network, @contest, edit budget) {
+    saving = max(saving, keep_cheaper(edit @cheapest, found, on_tie))
+  }
+
+  // A search that has counted on too large a saving may have ruled out the best grouping.
+  if finds.last() is some(solution) and saving < search.frontier.best_gain {
+    @stage = :searching(with_finer_tiers(@contest, network.tiers, solution, saving, edit budget))
+  } else {
+    @stage = :searching(Work { saving, network, search })
+  }
+}
+
+// Builds the network for these tiers, and a search that has to beat `saving`.
+fn Work.new(contest: Contest, take tiers: List<Tier>, saving: Int, edit budget: Budget) -> Work {
+  proved require are_tiers_for(tiers, contest.items, contest.rules)
+  claim budget.left <= old budget.left
+  claim if succeeds {
+    result.is_for(contest)
+      and result.saving == saving
+      and result.search.frontier.best_gain == saving
+  }
+
+  network = Network.new(contest, tiers, edit budget)
+  written = network.limited_program(contest, edit budget)
+  search = if network.is_plain() {
+    Search.new(written, saving)
+  } else {
+    totals = network.totals(contest, written.columns.size)
+    Search.thorough(written, totals, saving, edit budget)
+  }
+
+  Work { saving, network, search }
+}
+
+// Begins the work again, after splitting the rough tiers that the solution used.
+fn with_finer_tiers(
+  contest: Contest,
+  rough: [Tier],
+  solution: [Int],
+  saving: Int,
+  edit budget: Budget,
+) -> Work {
+  proved require are_tiers_for(rough, contest.items, contest.rules)
+  claim budget.left <= old budget.left
+  claim if succeeds { result.is_for(contest) and result.saving == saving }
+
+  finer = finer_tiers(rough, solution, contest.items, contest.rules, edit budget)
+  budget.spend(steps_to_build * solution.size)
+  Work.new(contest, finer, saving, edit budget)
 }
 
 // A solution's bundles save more than it gains if any that lose money are left out. So the one that
@@ -165,7 +200,7 @@ pub fn Attempt.is_finished(self) -> Bool {
     none_saves_more(@contest.items, @contest.rules, saving_of(@cheapest))
   }
 
-  @run is some(run) and run.work is some(work) and work.search.frontier.is_finished()
+  @stage is :searching(work) and work.search.frontier.is_finished()
 }
 
 pub fn Attempt.bundles_in_basket(self) -> List<Bundle> {
