@@ -32,17 +32,21 @@ pub fn Budget.spend(edit self, steps: Quantity) fails OutOfBudget {
   @left -= steps
 }
 
-// Lets some work take up to `limit` steps. Returns how many it needed, as far as it got, which is
-// more than the limit if that cut it short. It only fails if a larger budget would have gone on.
-pub fn Budget.within(edit self, limit: i128, work: fn(edit Budget) fails OutOfBudget) -> i128
+// `needed` is the steps that some work spent, plus the payment that cut it short, if one did.
+pub data Outcome { needed: i128, was_cut_short: Bool }
+
+// Lets some work take up to `limit` steps, and cuts it short if it asks for more. This only fails
+// if the budget runs out before the limit does, which is when a larger budget would have gone on.
+pub fn Budget.within(edit self, limit: i128, work: fn(edit Budget) fails OutOfBudget) -> Outcome
     fails OutOfBudget {
   given = Int(min(limit, i128(@left)))
-  var share = Budget.new(given), unpaid = 0
-  work(edit share) catch short { unpaid = short.steps }
+  var share = Budget.new(given), refused: OutOfBudget? = none
+  work(edit share) catch short { refused = short }
   spent: Quantity = given - share.left
   @left -= spent
 
-  needed = i128(spent) + unpaid
-  if unpaid > 0 and needed <= limit { fail OutOfBudget { steps: unpaid } }
-  needed
+  unpaid = refused else return Outcome { needed: spent, was_cut_short: false }
+  needed = i128(spent) + unpaid.steps
+  if needed <= limit { fail unpaid }
+  Outcome { needed, was_cut_short: true }
 }

@@ -9,7 +9,7 @@
 // takes either its first share, or runs of up to 2n that at least double, which come to under 4n.
 // If the budget is at least 10pn and the default, that part is therefore finished within it.
 
-import ./budget { Budget, OutOfBudget, default_budget }
+import ./budget { Budget, OutOfBudget, Outcome, default_budget }
 
 const headroom = 6
 
@@ -40,9 +40,10 @@ pub fn take_turns(
     limit = max(own_limit, common_limit)
 
     var is_finished = false
-    needed = budget.within(limit, (edit share) => { is_finished = advance(part, edit share) })
+    Outcome { needed, was_cut_short } =
+      budget.within(limit, (edit share) => { is_finished = advance(part, edit share) })
     if is_finished { continue }
-    next_run = if needed <= limit { Int(run + needed) } else { 0 }
+    next_run = if was_cut_short { 0 } else { Int(run + needed) }
     waiting.push(Progress { part, run: next_run, reached: max(reached, run + needed) }, is_behind)
   }
 }
