@@ -15,35 +15,35 @@ pub fn plan(items: [Item], rules: [Rule], max_steps: Quantity) -> Plan {
   claim if result.is_best { none_saves_more(items, rules, saving_of(result.bundles)) }
   claim pick_count(result.bundles) <= result.steps
 
-  var parts = split(items, rules)
-  parts.sort_by(contest => contest.items.size + contest.rules.size)
-  prove is_split(parts, items, rules)
+  var contests = split(items, rules)
+  contests.sort_by(contest => contest.items.size + contest.rules.size)
+  prove is_split(contests, items, rules)
 
-  spec all_parts = parts
+  spec all_contests = contests
   var attempts = List<Attempt>()
-  for done, contest in take parts {
-    invariant are_for(attempts, all_parts[..done]) and picks_in(attempts) == 0
+  for done, contest in take contests {
+    invariant are_for(attempts, all_contests[..done]) and picks_in(attempts) == 0
 
     attempts.push(Attempt.new(contest))
   }
 
   var budget = Budget.new(max_steps)
   work_on(edit attempts, edit budget) catch OutOfBudget {}
-  prove identical(contests_of(attempts), all_parts)
+  prove identical(contests_of(attempts), all_contests)
 
   var bundles = cheapest_bundles(attempts, items, rules)
   bundles.sort_by(bundle => bundle.rule)
   is_best = attempts.all(attempt => attempt.is_finished())
   prove if is_best { none_saves_more(items, rules, savings_of(attempts).sum()) } by {
-    best_of_each_is_best(all_parts, items, rules, savings_of(attempts))
+    best_of_each_is_best(all_contests, items, rules, savings_of(attempts))
   }
 
   Plan { bundles, is_best, steps: max_steps - budget.left }
 }
 
-spec fn are_for(attempts: [Attempt], parts: [Contest]) -> Bool {
-  attempts.size == parts.size
-    and every at, contest in parts { identical(attempts[at].contest, contest) }
+spec fn are_for(attempts: [Attempt], contests: [Contest]) -> Bool {
+  attempts.size == contests.size
+    and every at, contest in contests { identical(attempts[at].contest, contest) }
 }
 
 spec fn contests_of(attempts: [Attempt]) -> List<Contest> {

@@ -1,6 +1,6 @@
 import random
 
-// A part's work, as the cost of each payment in each of its turns.
+// A contest's work, as the cost of each payment in each of its turns.
 data Job { turns: List<List<Int>>, done: Size = 0 }
 
 fn Job.needs(self) -> Int { @turns.sum(turn => turn.sum()) }
