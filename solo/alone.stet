@@ -1,10 +1,11 @@
 // Looks for a good grouping by one rule alone, in far less work than a search.
 
 import ../basket { Rule }
-import ../budget { Budget, OutOfBudget }
+import ../budget { Budget }
 import ../cheaper { Tie, keep_cheaper }
 import ../contests { Contest }
 import ../grouping { Bundle, Pick, bundle_if_cheaper }
+import ./climbing { climb }
 import ./dearest { DearestFirst }
 import ./fits { Fits }
 import ./nearest { use_near }
@@ -20,53 +21,12 @@ pub fn improve(contest: Contest, at: Size, edit best: List<Bundle>, edit budget:
   units = contest.items.map(item => Int(item.quantity))
   solo = Solo { contest, at, rule, fits, units, limit: rule.limit else Int.max_value() }
   most = solo.most_uses(units.size, edit budget)
+  if solo.is_greedy_best() { return }
+
   match rule.offer() {
-    :amount_off(_) => _ = keep_cheaper(edit best, solo.on_dearest(most, edit budget), on_tie)
-
-    // For the other offers, the greedy answer is then the best.
-    _ if not fits.has_overlaps() => {}
-    :percent_off(_) => _ = keep_cheaper(edit best, solo.on_dearest(most, edit budget), on_tie)
-
-    // Uses that lose money are counted, so that there's one peak.
-    :price(price) => climb(most, uses => {
-      _ = keep_cheaper(edit best, solo.on_dearest(uses, edit budget), on_tie)
-      solo.supply_of_dearest(uses, edit budget).worth - i128(price) * uses
-    })
-
-    // A dear unit may be worth keeping back for a cheaper use, in a slot that's short of units.
-    :percent_off_cheapest(_) => {
-      climb(units.size, lines => {
-        keep_cheaper(
-          edit best,
-          solo.keeping(solo.most_uses(lines, edit budget), lines, edit budget),
-          on_tie,
-        )
-      })
-
-      climb(
-        most,
-        uses => keep_cheaper(edit best, solo.keeping(uses, units.size, edit budget), on_tie),
-      )
-    }
-  }
-}
-
-const first_points = 8
-const precision = 128
-
-// Tries a few points from `most` down to 0, and then ever nearer ones around the highest.
-fn climb(most: Int, height_at: fn(Int) -> i128 fails OutOfBudget) {
-  var step = max(most.ceil_div(first_points), 1), top = (height_at(most), most)
-  for below in 1..=most / step {
-    point = most - below * step
-    top = max(top, (height_at(point), point))
-  }
-
-  while step > max(top.1 / precision, 1) {
-    step = step.ceil_div(2)
-    middle = top.1
-    if middle >= step { top = max(top, (height_at(middle - step), middle - step)) }
-    if middle <= most - step { top = max(top, (height_at(middle + step), middle + step)) }
+    :amount_off(_) | :percent_off(_) => solo.try_dearest(most, edit best, edit budget)
+    :price(price) => solo.try_fewer_uses(price, most, edit best, edit budget)
+    :percent_off_cheapest(_) => solo.try_keeping_back(most, edit best, edit budget)
   }
 }
 
@@ -80,6 +40,39 @@ data Solo {
   limit: Int,
 }
 
+// Unless its slots compete for units, a rule does best to take the dearest first. An amount off is
+// the exception, since it has to mix dear units with cheap ones.
+fn Solo.is_greedy_best(self) -> Bool {
+  @rule.offer() is not :amount_off(_) and not @fits.has_overlaps()
+}
+
+// Makes this many uses from the dearest units that can fill them.
+fn Solo.try_dearest(self, uses: Int, edit best: List<Bundle>, edit budget: Budget) {
+  var supply = @supply_of_dearest(uses, edit budget)
+  _ = keep_cheaper(edit best, @deal(uses, edit supply, edit budget), on_tie)
+}
+
+// The last uses of a fixed price may cost more than their units, so this looks for the best number.
+fn Solo.try_fewer_uses(self, price: Int, most: Int, edit best: List<Bundle>, edit budget: Budget) {
+  climb(most, uses => {
+    @try_dearest(uses, edit best, edit budget)
+
+    // Uses that lose money are counted, so that there's one peak.
+    @supply_of_dearest(uses, edit budget).worth - i128(price) * uses
+  })
+}
+
+// With a percentage off the cheapest, a dear unit may be worth keeping back for a cheaper use, in a
+// slot that's short of units. This varies how many lines are kept from, and then for how many uses.
+fn Solo.try_keeping_back(self, most: Int, edit best: List<Bundle>, edit budget: Budget) {
+  climb(@units.size, lines => {
+    uses = @most_uses(lines, edit budget)
+    keep_cheaper(edit best, @keeping(uses, lines, edit budget), on_tie)
+  })
+
+  climb(most, uses => keep_cheaper(edit best, @keeping(uses, @units.size, edit budget), on_tie))
+}
+
 // With just the dearest lines.
 fn Solo.most_uses(self, lines: Int, edit budget: Budget) -> Int {
   min(@fits.most_uses(@units[..lines], edit budget), @limit)
@@ -89,11 +82,6 @@ fn Solo.supply_of_dearest(self, uses: Int, edit budget: Budget) -> Supply {
   chosen = @fits.dearest(@units, uses, edit budget)
   spares = @fits.spares(chosen, uses, edit budget)
   Supply.new(@contest.items, @fits, chosen, spares, edit budget)
-}
-
-fn Solo.on_dearest(self, uses: Int, edit budget: Budget) -> List<Bundle> {
-  var supply = @supply_of_dearest(uses, edit budget)
-  @deal(uses, edit supply, edit budget)
 }
 
 // Keeps enough of the dearest `lines` for this many uses, and then makes what it can of the rest.
