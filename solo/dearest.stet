@@ -62,7 +62,7 @@ fn DearestFirst.fill(
   for place, slot in @order {
     var missing = @counts[slot]
     while missing > 0 {
-      var choice = supply.at_most(Int.max_value(), slot, edit budget)
+      var choice = supply.nearest(:at_most(Int.max_value()), slot, edit budget)
       choice.retain(item => supply.items[item].price >= price)
       item = choice.min_by(item => (supply.slots_fitted(item), item)) else return place
       pick = supply.pick(item, slot, missing)

@@ -43,7 +43,9 @@ pub fn use_near(
 fn pick_dearest(slots: [Slot], edit supply: Supply, edit budget: Budget) -> Pick {
   var choice = List<(Size, Size)>()
   for slot in 0..slots.size {
-    for item in supply.at_most(Int.max_value(), slot, edit budget) { choice.push((item, slot)) }
+    for item in supply.nearest(:at_most(Int.max_value()), slot, edit budget) {
+      choice.push((item, slot))
+    }
   }
 
   (item, slot) = choice.min() else panic("units are kept for every use")
@@ -60,7 +62,8 @@ fn pick_cheapest(
   for at, slot in slots {
     var missing = slot.count - Int(at == first.slot)
     while missing > 0 {
-      item = supply.at_least(0, at, edit budget).max() else panic("units are kept for every use")
+      item = supply.nearest(:at_least(0), at, edit budget).max()
+        else panic("units are kept for every use")
       pick = supply.pick(item, at, missing)
       missing -= pick.units
       picks.push(pick)
@@ -83,7 +86,7 @@ fn trade_up(
   var missing: Int = pick.units
   supply.put_back(pick)
   while missing > 0 {
-    item = supply.at_most(price + max(short, 0), pick.slot, edit budget).min()
+    item = supply.nearest(:at_most(price + max(short, 0)), pick.slot, edit budget).min()
       else panic("units are kept for every use")
     rise = supply.items[item].price - price
     traded =
@@ -106,7 +109,7 @@ fn least_over(
   for at, pick in picks {
     wanted = supply.items[pick.item].price + short
     supply.put_back(Pick { ..pick, units: 1 })
-    for item in supply.at_least(wanted, pick.slot, edit budget) {
+    for item in supply.nearest(:at_least(wanted), pick.slot, edit budget) {
       trades.push((supply.items[item].price - wanted, at, item))
     }
 

@@ -62,40 +62,38 @@ fn Supply.move(edit self, item: Size, slot: Size, units: Int) {
   }
 }
 
-// For each shelf that can go in the slot, its dearest item that costs at most `price`.
-pub fn Supply.at_most(self, price: Int, slot: Size, edit budget: Budget) -> List<Size> {
+// The prices that an item is wanted at.
+pub type Bound = at_most(Int) | at_least(Int)
+
+// For each shelf that can go in the slot, its item that's nearest to the bound and within it.
+pub fn Supply.nearest(self, bound: Bound, slot: Size, edit budget: Budget) -> List<Size> {
   var found = List<Size>()
   widest = @widest_fit(slot, edit budget)
   for fitting, shelf in @shelves {
     if not (is_within(only(slot), fitting) and is_within(fitting, widest)) { continue }
     budget.spend(steps_per_shelf)
-    for item in shelf[shelf.partition_point(at => @items[at].price > price)..] {
-      budget.spend(1)
-      if @left[item] == 0 { continue }
-      found.push(item)
-      break
-    }
+    if @nearest_on(shelf, bound, edit budget) is some(item) { found.push(item) }
   }
 
   found
 }
 
-// For each shelf that can go in the slot, its cheapest item that costs at least `price`.
-pub fn Supply.at_least(self, price: Int, slot: Size, edit budget: Budget) -> List<Size> {
-  var found = List<Size>()
-  widest = @widest_fit(slot, edit budget)
-  for fitting, shelf in @shelves {
-    if not (is_within(only(slot), fitting) and is_within(fitting, widest)) { continue }
-    budget.spend(steps_per_shelf)
-    for item in reverse shelf[..shelf.partition_point(at => @items[at].price >= price)] {
-      budget.spend(1)
-      if @left[item] == 0 { continue }
-      found.push(item)
-      break
+fn Supply.nearest_on(self, shelf: [Size], bound: Bound, edit budget: Budget) -> Size? {
+  match bound {
+    :at_most(price) => {
+      within = shelf[shelf.partition_point(at => @items[at].price > price)..]
+      within.first_where(item => @has_units(item, edit budget))
+    }
+    :at_least(price) => {
+      within = shelf[..shelf.partition_point(at => @items[at].price >= price)]
+      within.last_where(item => @has_units(item, edit budget))
     }
   }
+}
 
-  found
+fn Supply.has_units(self, item: Size, edit budget: Budget) -> Bool {
+  budget.spend(1)
+  @left[item] != 0
 }
 
 const steps_per_shelf = 16
