@@ -10,8 +10,11 @@ import ./solo/alone
 
 // The work grows with the rules times the lines, so a larger contest is left to the search.
 const max_rules = 8
-const max_slots = 256
+const max_slots_in_contest = 256
 const max_rules_by_lines = 5000
+
+// Even the smallest contest takes the work of a few lines, so each counts as having this many more.
+const padding_lines = 20
 
 // What a rule may take for each line and slot, and what all of a contest's rules may take. A rule
 // gets no more alone than it does among four, so that it finds the same.
@@ -23,8 +26,8 @@ const few_kinds = 200
 
 pub fn are_worth_trying(contest: Contest) -> Bool {
   if contest.rules.size > max_rules
-      or contest.rules.sum(rule => rule.slots.size) > max_slots
-      or contest.rules.size * lines(contest) > max_rules_by_lines {
+      or contest.rules.sum(rule => rule.slots.size) > max_slots_in_contest
+      or contest.rules.size * padded_line_count(contest) > max_rules_by_lines {
     return false
   }
 
@@ -32,8 +35,7 @@ pub fn are_worth_trying(contest: Contest) -> Bool {
     or Set.of(contest.items.map(item => item.categories)).size > few_kinds
 }
 
-// Even the smallest contest takes the work of a few lines.
-fn lines(contest: Contest) -> Int { 20 + contest.items.size }
+fn padded_line_count(contest: Contest) -> Int { padding_lines + contest.items.size }
 
 // The rule saves as much as it can be seen to, and the others have what it leaves. Only the check
 // at the end is proved, and a grouping that it turned down would just be lost.
@@ -52,7 +54,7 @@ fn proposal(contest: Contest, leader: Size, edit budget: Budget) -> List<Bundle>
 
   budget.spend(4 * contest.items.sum(item => steps_to_read(item.categories)))
   var own = with_rules(contest, at => at == leader), first = List<Bundle>()
-  choices = lines(contest) * contest.rules[leader].slots.size
+  choices = padded_line_count(contest) * contest.rules[leader].slots.size
   limit = min(steps_per_choice * choices, max_steps / max(contest.rules.size, 4))
   _ = budget.within(limit, (edit share) => {
     greedy.add_bundles(own, edit first, edit share)

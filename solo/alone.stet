@@ -8,7 +8,7 @@ import ../grouping { Bundle, Pick, bundle_if_cheaper }
 import ./climbing { climb }
 import ./dearest { DearestFirst }
 import ./fits { Fits }
-import ./nearest { use_near }
+import ./nearest { Use, use_near }
 import ./supply { Supply }
 
 // The greedy answer stays unless something beats it.
@@ -99,14 +99,14 @@ fn Solo.keeping(self, uses: Int, lines: Int, edit budget: Budget) -> List<Bundle
 fn Solo.deal(self, uses: Int, edit supply: Supply, edit budget: Budget) -> List<Bundle> {
   var bundles = List<Bundle>(), uses_left = uses, dearest = DearestFirst.new(@rule.slots)
   while uses_left > 0 {
-    (picks, most) = if @rule.offer() is :amount_off(amount) {
+    Use { picks, max_times } = if @rule.offer() is :amount_off(amount) {
       use_near(amount, uses_left, @rule.slots, edit supply, edit budget)
     } else {
       next = dearest.next_use(edit supply, edit budget) else break
-      (next, uses_left)
+      Use { picks: next, max_times: uses_left }
     }
 
-    times = 1 + supply.repeat(picks, most - 1, edit budget)
+    times = 1 + supply.repeat(picks, max_times - 1, edit budget)
     uses_left -= times
     if bundle_if_cheaper(@contest.items, @contest.rules, @at, times, joined(picks))
         is some(bundle) {

@@ -8,7 +8,9 @@ import ../budget { Budget, steps_to_read }
 
 // Some of a rule's slots, with a bit for each.
 pub type SlotSet = u64
-const max_slots = 64
+const slot_set_bits = 64
+
+// Every pick has to look at each group, and there can be one for each combination of the slots.
 const max_groups = 1024
 
 pub fn only(slot: Size) -> SlotSet { u64(1) << slot }
@@ -32,7 +34,7 @@ pub type Fits {
 
 // Returns none if there are no slots, or too many sets of them to count.
 pub fn Fits.of(items: [Item], slots: [Slot], edit budget: Budget) -> Fits? {
-  if not (1 <= slots.size <= max_slots) { return none }
+  if not (1 <= slots.size <= slot_set_bits) { return none }
 
   var by_category = Map<Str, SlotSet>()
   for at, slot in slots {

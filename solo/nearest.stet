@@ -6,16 +6,18 @@ import ../budget { Budget }
 import ../grouping { Pick }
 import ./supply { Supply }
 
+// The picks for one use, and the most times that it should be made.
+pub data Use { picks: List<Pick>, max_times: Int }
+
 // The supply has to have just the units for `uses` more uses. The dearest unit is the hardest to
-// place, so it's always taken, and the others start as the cheapest and are traded up. Also returns
-// the most times that the use should be made.
+// place, so it's always taken, and the others start as the cheapest and are traded up.
 pub fn use_near(
   amount: Int,
   uses: Int,
   slots: [Slot],
   edit supply: Supply,
   edit budget: Budget,
-) -> (List<Pick>, Int) {
+) -> Use {
   surplus = supply.worth - i128(amount) * uses
   first = pick_dearest(slots, edit supply, edit budget)
   cheap = pick_cheapest(slots, first, edit supply, edit budget)
@@ -26,18 +28,18 @@ pub fn use_near(
   }
 
   // To go over the amount costs nothing if the later uses can spare that much.
-  var most = uses
+  var max_times = uses
   if short > 0
-      and least_over(picks, short, edit supply, edit budget) is some((over, at, item))
+      and least_over(picks, short, edit supply, edit budget) is some(Trade { over, at, item })
       and over <= surplus {
     pick = picks.remove(at)
     supply.put_back(Pick { ..pick, units: 1 })
     if pick.units > 1 { picks.push(Pick { ..pick, units: pick.units - 1 }) }
     picks.push(supply.pick(item, pick.slot, 1))
-    if over > 0 { most = Int(min(surplus / over, i128(uses))) }
+    if over > 0 { max_times = Int(min(surplus / over, i128(uses))) }
   }
 
-  (picks + [first], most)
+  Use { picks: picks + [first], max_times }
 }
 
 fn pick_dearest(slots: [Slot], edit supply: Supply, edit budget: Budget) -> Pick {
@@ -97,20 +99,20 @@ fn trade_up(
   }
 }
 
-// Finds the trade of one unit that makes up for what's short with least over. Returns how much that
-// is, the position of the pick, and the item to take for it.
-fn least_over(
-  picks: [Pick],
-  short: Int,
-  edit supply: Supply,
-  edit budget: Budget,
-) -> (Int, Size, Size)? {
-  var trades = List<(Int, Size, Size)>()
+// Swapping one unit of the pick at position `at` for one of `item` takes a use this far `over` its
+// amount.
+data Trade { over: Int, at: Size, item: Size }
+
+Trade is Ordered
+
+// Finds the trade that makes up for what's short with least over.
+fn least_over(picks: [Pick], short: Int, edit supply: Supply, edit budget: Budget) -> Trade? {
+  var trades = List<Trade>()
   for at, pick in picks {
     wanted = supply.items[pick.item].price + short
     supply.put_back(Pick { ..pick, units: 1 })
     for item in supply.nearest(:at_least(wanted), pick.slot, edit budget) {
-      trades.push((supply.items[item].price - wanted, at, item))
+      trades.push(Trade { over: supply.items[item].price - wanted, at, item })
     }
 
     _ = supply.pick(pick.item, pick.slot, 1)
