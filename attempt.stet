@@ -139,11 +139,11 @@ fn Work.new(contest: Contest, take tiers: List<Tier>, saving: Int, edit budget: 
 
   network = Network.new(contest, tiers, edit budget)
   written = network.limited_program(contest, edit budget)
-  search = if network.is_plain() {
-    Search.new(written, saving)
-  } else {
+  search = if network.tells_prices_apart() {
     totals = network.totals(contest, written.columns.size)
     Search.thorough(written, totals, saving, edit budget)
+  } else {
+    Search.new(written, saving)
   }
 
   Work { saving, network, search }
@@ -180,7 +180,7 @@ fn read_each(
   claim if succeeds {
     result.size == solutions.size and every at, found in result {
       is_allowed(contest.items, contest.rules, found)
-        and (if network.has_fixed_prices(contest) {
+        and (if network.has_only_fixed_price_rules(contest) {
           saving_of(found) >= network.gain_of_flow(contest, solutions[at][..network.column_count()])
         })
         and pick_count(found) <= old budget.left - budget.left

@@ -55,7 +55,7 @@ pub spec fn are_item_pools(numbers: [Size], items: [Item], all: [Pool], priced: 
 }
 
 pub spec fn has_prices(tier: Tier, contest: Contest, priced: Set<Text>) -> Bool {
-  if needs_prices(tier) and contest.rules.get(tier.rule) is some(rule) {
+  if tells_prices_apart(tier) and contest.rules.get(tier.rule) is some(rule) {
     every slot in rule.slots {
       every category in slot.accepts { priced.has(category) }
     }
@@ -79,7 +79,7 @@ pub spec fn is_portion_pool(
   portion: Portion,
   slot: Slot,
 ) -> Bool {
-  if not needs_prices(tier) {
+  if not tells_prices_apart(tier) {
     return is_pool_for(all, number, :demand, slot.accepts, any_price)
   }
 
@@ -127,12 +127,13 @@ pub fn Network.new(contest: Contest, take tiers: List<Tier>, edit budget: Budget
 }
 
 // Whether it matters to the tier which units it gets, beyond what they cost in all.
-fn needs_prices(tier: Tier) -> Bool {
+fn tells_prices_apart(tier: Tier) -> Bool {
   tier.percent != 100 or tier.portions.any(portion => portion.band != any_price)
 }
 
-// A contest whose rules all have fixed prices has a plain network.
-pub fn Network.is_plain(self) -> Bool { not @tiers.any(tier => needs_prices(tier)) }
+// Whether any of its tiers does. This is about the network's shape, and not the kind of offer: a
+// fixed price never tells prices apart, but neither does 100% off.
+pub fn Network.tells_prices_apart(self) -> Bool { @tiers.any(tier => tells_prices_apart(tier)) }
 
 // The categories whose items have to be told apart by price.
 fn priced_categories(contest: Contest, tiers: [Tier], edit budget: Budget) -> Set<Text> {
@@ -143,7 +144,7 @@ fn priced_categories(contest: Contest, tiers: [Tier], edit budget: Budget) -> Se
 
   var priced = Set<Text>()
   for tier in tiers {
-    if not needs_prices(tier) { continue }
+    if not tells_prices_apart(tier) { continue }
     for slot in contest.rules[tier.rule].slots {
       budget.spend(steps_to_read(slot.accepts))
       priced.extend(slot.accepts)
@@ -171,7 +172,7 @@ fn pools_for(
   claim if succeeds { are_portion_pools(result, tier, contest, known.all) }
 
   slots = contest.rules[tier.rule].slots
-  is_priced = needs_prices(tier)
+  is_priced = tells_prices_apart(tier)
   var numbers = List<Size>()
   for at, portion in tier.portions {
     invariant (old known.all).is_prefix_of(known.all) and numbers.size == at
@@ -377,7 +378,7 @@ pub fn Network.bundles(
   proved require @is_for(contest), @is_flow(contest, solution)
   claim budget.left <= old budget.left
   claim if succeeds { is_allowed(contest.items, contest.rules, result) }
-  claim if succeeds and @has_fixed_prices(contest) {
+  claim if succeeds and @has_only_fixed_price_rules(contest) {
     saving_of(result) >= @gain_of_flow(contest, solution)
   }
 
@@ -402,7 +403,7 @@ pub fn Network.bundles(
       units_bundled(bundles, item) + total_units_of(piles, item) <= units
     }
 
-    invariant if @has_fixed_prices(contest) {
+    invariant if @has_only_fixed_price_rules(contest) {
       saving_of(bundles) + total_worth(piles, contest.items)
         >= total_worth(supplied, contest.items) + weighted(@bases(), flow.uses, at)
     }
@@ -418,10 +419,12 @@ pub fn Network.bundles(
   }
 
   proof empty_piles_are_worthless(piles, contest.items)
-  prove if @has_fixed_prices(contest) { weighted(@link_gains(), flow.crossing, @links.size) == 0 }
+  prove if @has_only_fixed_price_rules(contest) {
+    weighted(@link_gains(), flow.crossing, @links.size) == 0
+  }
 
   // Two tiers of a rule may have been dealt the same items.
-  if not @is_plain() { listed_once(bundles, contest.items, contest.rules) } else { bundles }
+  if @tells_prices_apart() { listed_once(bundles, contest.items, contest.rules) } else { bundles }
 }
 
 // There's a pile for each pool, which only has items of that pool's categories.

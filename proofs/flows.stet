@@ -106,7 +106,10 @@ spec fn Network.keeps_shared_limits(self, contest: Contest, uses: [Int]) -> Bool
   }
 }
 
-pub spec fn Network.has_fixed_prices(self, contest: Contest) -> Bool {
+// Every offer is a fixed price, and the program counts just what it saves. A solution's bundles are
+// then proved to save at least its gain. Unlike `tells_prices_apart`, this goes by the kind of
+// offer, and only claims use it.
+pub spec fn Network.has_only_fixed_price_rules(self, contest: Contest) -> Bool {
   (every link in @links { link.gain == 0 }) and every tier in @tiers {
     tier.rule < contest.rules.size
       and contest.rules[tier.rule].offer() is :price(price)

@@ -236,7 +236,7 @@ spec fn Network.routed(
   portion = @tiers[tier].portions[pick.slot]
   slot = contest.rules[@tiers[tier].rule].slots[portion.slot]
   prove is_portion_pool(@pools, end, @tiers[tier], portion, slot)
-  if not needs_prices(@tiers[tier]) {
+  if not tells_prices_apart(@tiers[tier]) {
     return @sent_by_category(flow, start, end, units, item, slot, band_for(item, @priced))
   }
 
