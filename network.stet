@@ -1,7 +1,8 @@
-// Writes a contest as an integer program, and reads a solution back as bundles.
-//
-// Units flow through pools, and each pool is a row: as many units leave it as enter.
+// Builds the pools that a contest's units flow through, from its items to the portions of its
+// tiers. network/writing.stet writes that as an integer program, and network/reading.stet reads a
+// solution back as bundles.
 
+part network/reading, network/writing
 part proofs/capacities, proofs/flows, proofs/limits, proofs/routes, proofs/shortages
 
 import ./basket { Item, Quantity, Slot }
@@ -89,6 +90,9 @@ pub spec fn is_portion_pool(
     and pool.band == portion.band
     and pool.percent == tier.percent
 }
+
+// How many of a solution's values aren't sums.
+pub fn Network.column_count(self) -> Int { @tiers.size + @item_pools.size + @links.size }
 
 pub fn Network.new(contest: Contest, take tiers: List<Tier>, edit budget: Budget) -> Network {
   proved require are_tiers_for(tiers, contest.items, contest.rules)
@@ -187,345 +191,4 @@ fn pools_for(
   }
 
   numbers
-}
-
-// The gain is the saving. There's a column for the times that each tier is used, then one for each
-// item's units that are bundled, and then one for the units that cross each link.
-pub fn Network.program(self, contest: Contest) -> Program {
-  proved require @is_for(contest)
-  claim @is_written_as(contest, result) and @are_wide_enough(contest, result.ranges)
-
-  var columns = List<Column>(), ranges = List<Range>()
-  capacities = @capacities(contest)
-  for at, tier in @tiers {
-    invariant columns.size == at and @are_columns(contest, columns, ranges)
-
-    entries = tier_entries(tier, @portion_pools[at])
-    var most: Int = contest.rules[tier.rule].limit else Int.max_value()
-    for entry in entries {
-      invariant most <= limit_of(contest, tier.rule)
-        and @is_most_uses(contest, tier, @portion_pools[at], most)
-
-      most = min(most, capacities[entry.row] / -entry.factor)
-    }
-
-    columns.push(Column { gain: tier.base, entries })
-    ranges.push(Range { low: 0, high: most })
-  }
-
-  for at, item in contest.items {
-    invariant columns.size == @tiers.size + at and @are_columns(contest, columns, ranges)
-
-    columns.push(Column { gain: item.price, entries: [Entry { row: @item_pools[at], factor: 1 }] })
-    ranges.push(Range { low: 0, high: item.quantity })
-  }
-
-  for at, link in @links {
-    invariant columns.size == @tiers.size + contest.items.size + at
-      and @are_columns(contest, columns, ranges)
-    invariant @are_wide_enough(contest, ranges)
-
-    entries: List<Entry> = [Entry { row: link.from, factor: -1 }, Entry { row: link.to, factor: 1 }]
-    columns.push(Column { gain: link.gain, entries })
-    ranges.push(Range { low: 0, high: capacities[link.from] })
-  }
-
-  Program { row_count: @pool_count, columns, ranges, decision_count: @tiers.size }
-}
-
-// A tier's range keeps it within its rule's limit. This adds sums that do so for a rule's tiers
-// together.
-pub fn Network.limited_program(self, contest: Contest, edit budget: Budget) -> Program {
-  proved require @is_for(contest)
-  claim budget.left <= old budget.left
-  claim if succeeds { @is_solved_by(contest, result) }
-
-  var written = @program(contest)
-  spec unlimited = written
-  limits = @shared_limits(contest)
-  budget.spend(limits.size * written.entry_count())
-  written.add_limits(limits)
-  proof limits_are_enough(self, contest, unlimited, limits, written)
-  written
-}
-
-// How many of a solution's values aren't sums.
-pub fn Network.column_count(self) -> Int { @tiers.size + @item_pools.size + @links.size }
-
-fn Network.shared_limits(self, contest: Contest) -> List<Limit> {
-  claim @are_shared_limits(contest, result, contest.rules.size)
-
-  var limits = List<Limit>()
-  for rule, terms in @uses_by_rule(contest) {
-    if terms.size > 1 and contest.rules[rule].limit is some(most) {
-      limits.push(Limit { terms, most })
-    }
-  }
-
-  limits
-}
-
-// A cut in one tier is made up for by another, so the search should cut these totals. There's one
-// for each rule with several tiers, and for a percentage off the cheapest, one for its uses at each
-// price or more. They will be the columns from `first_column` on.
-pub fn Network.totals(self, contest: Contest, first_column: Size) -> List<List<Multiple>> {
-  var totals = List<List<Multiple>>()
-  for rule, terms in @uses_by_rule(contest) {
-    if terms.size <= 1 { continue }
-    if contest.rules[rule].offer() is not :percent_off_cheapest(_) {
-      totals.push(terms)
-      continue
-    }
-
-    var so_far = terms[0]
-    for term in terms[1..] {
-      totals.push([so_far, term])
-      so_far = Multiple { column: first_column + totals.size - 1, factor: 1 }
-    }
-  }
-
-  totals
-}
-
-// The columns that add up to the times that each rule is used.
-fn Network.uses_by_rule(self, contest: Contest) -> List<List<Multiple>> {
-  claim result.size == contest.rules.size
-  claim every rule, terms in result { @are_uses_of(terms, rule, @tiers.size) }
-
-  var sums = List.filled(contest.rules.size, List<Multiple>())
-  for column, tier in @tiers {
-    invariant every rule, terms in sums { @are_uses_of(terms, rule, column) }
-
-    sums[tier.rule].push(Multiple { column, factor: 1 })
-  }
-
-  sums
-}
-
-// For each pool, a number of units that can't be exceeded.
-fn Network.capacities(self, contest: Contest) -> List<Int> {
-  require @item_pools.size == contest.items.size
-  claim result.size == @pool_count and quantities(contest).sum() <= Int.max_value()
-  claim every pool, units in result { units == @capacity(contest, pool, @links.size) }
-
-  var capacities = List.filled(@pool_count, 0)
-  for at, item in contest.items {
-    invariant every pool, units in capacities {
-      units == at_pool(@item_pools, quantities(contest), pool, at)
-    }
-
-    invariant capacities.sum() == quantities(contest)[..at].sum()
-
-    capacities[@item_pools[at]] += item.quantity
-  }
-
-  // A unit that can reach a pool by two routes is counted twice, but there are only so many in all.
-  all_units = capacities.sum()
-  for done, link in @links {
-    invariant every pool, units in capacities { units == @capacity(contest, pool, done) }
-
-    capacities[link.to] += min(capacities[link.from], all_units - capacities[link.to])
-  }
-
-  capacities
-}
-
-// What one use of a tier takes from each pool.
-fn tier_entries(tier: Tier, owners: [Size]) -> List<Entry> {
-  claim every pool: Size {
-    factor_in(result, pool) == -need(tier.portions, owners, pool)
-  }
-
-  claim every entry in result {
-    entry.factor == -need(tier.portions, owners, entry.row) and entry.factor < 0
-  }
-
-  var taken = Map<Size, Int>()
-  for at, portion in tier.portions {
-    invariant every pool: Size {
-      (taken.get(pool) else 0) == at_pool(owners, counts(tier.portions), pool, at)
-    }
-
-    invariant every _, units in taken { units > 0 }
-
-    taken.get_or_insert(owners[at], 0) += portion.count
-  }
-
-  var entries = List<Entry>()
-  for row, units in taken {
-    invariant every pool: Size {
-      factor_in(entries, pool) == if _rest.has(pool) { 0 } else { -(taken.get(pool) else 0) }
-    }
-
-    invariant every entry in entries {
-      entry.factor == -need(tier.portions, owners, entry.row) and entry.factor < 0
-    }
-
-    entries.push(Entry { row, factor: -units })
-  }
-
-  entries
-}
-
-// Follows a solution's units from the items to the slots. Any bundle that saves nothing is left
-// out, which can only lower the total.
-pub fn Network.bundles(
-  self,
-  contest: Contest,
-  solution: [Int],
-  edit budget: Budget,
-) -> List<Bundle> {
-  proved require @is_for(contest), @is_flow(contest, solution)
-  claim budget.left <= old budget.left
-  claim if succeeds { is_allowed(contest.items, contest.rules, result) }
-  claim if succeeds and @has_only_fixed_price_rules(contest) {
-    saving_of(result) >= @gain_of_flow(contest, solution)
-  }
-
-  claim if succeeds { pick_count(result) <= old budget.left - budget.left }
-
-  spec flow = @flow_in(contest, solution)
-  var piles = @supply(contest, solution)
-  spec supplied = piles
-  @cross_links(edit piles, contest, solution)
-
-  var bundles = List<Bundle>()
-  for at in 0..@tiers.size {
-    invariant every pool, pile in piles {
-      units_in(pile) == @surplus(flow, pool, @links.size) - weighted(@needs(pool), flow.uses, at)
-    }
-
-    invariant every rule in 0..contest.rules.size {
-      times_used(bundles, rule) <= at_pool(@rules(), flow.uses, rule, at)
-    }
-
-    invariant every item, units in flow.supplied {
-      units_bundled(bundles, item) + total_units_of(piles, item) <= units
-    }
-
-    invariant if @has_only_fixed_price_rules(contest) {
-      saving_of(bundles) + total_worth(piles, contest.items)
-        >= total_worth(supplied, contest.items) + weighted(@bases(), flow.uses, at)
-    }
-
-    prove every pool, pile in piles { @needs(pool)[at] * flow.uses[at] <= units_in(pile) } by {
-      tiers_have_enough(self, contest, solution, pool, at + 1)
-    }
-
-    budget.spend(steps_per_pick * @tiers[at].portions.size)
-    taken = @take_for_portions(edit piles, contest, at, solution[at])
-    dealt = deal(contest.items, contest.rules, @tiers[at], solution[at], taken, edit budget)
-    bundles.append(dealt)
-  }
-
-  proof empty_piles_are_worthless(piles, contest.items)
-  prove if @has_only_fixed_price_rules(contest) {
-    weighted(@link_gains(), flow.crossing, @links.size) == 0
-  }
-
-  // Two tiers of a rule may have been dealt the same items.
-  if @tells_prices_apart() { listed_once(bundles, contest.items, contest.rules) } else { bundles }
-}
-
-// There's a pile for each pool, which only has items of that pool's categories.
-spec fn Network.may_hold(self, piles: [List<Lot>], items: [Item]) -> Bool {
-  piles.size == @pools.size and every at, pool in @pools { may_be_in(piles[at], pool, items) }
-}
-
-spec fn may_be_in(pile: [Lot], pool: Pool, items: [Item]) -> Bool {
-  every item: Size {
-    if units_of(pile, item) > 0 { item < items.size and pool.may_hold(items[item]) }
-  }
-}
-
-// Returns a pile for each pool, with the bundled units of its items.
-fn Network.supply(self, contest: Contest, solution: [Int]) -> List<List<Lot>> {
-  spec flow = @flow_in(contest, solution)
-
-  proved require @is_for(contest), @has_shape(contest, flow), @keeps_limits(contest, flow)
-  claim @may_hold(result, contest.items)
-  claim every pool, pile in result { units_in(pile) == @surplus(flow, pool, 0) }
-  claim every item, units in flow.supplied { total_units_of(result, item) == units }
-  claim total_worth(result, contest.items)
-    == weighted(item_prices(contest), flow.supplied, contest.items.size)
-
-  var piles = List.filled(@pool_count, List<Lot>())
-  for item, owner in @item_pools {
-    invariant @may_hold(piles, contest.items)
-    invariant every pool, pile in piles {
-      units_in(pile) == at_pool(@item_pools, flow.supplied, pool, item)
-    }
-
-    invariant every other, amount in flow.supplied {
-      total_units_of(piles, other) == if other < item { amount } else { 0 }
-    }
-
-    invariant total_worth(piles, contest.items)
-      == weighted(item_prices(contest), flow.supplied, item)
-
-    units = solution[@tiers.size + item]
-    if units > 0 { piles[owner].push(Lot { item, units }) }
-  }
-
-  piles
-}
-
-fn Network.cross_links(self, edit piles: [List<Lot>], contest: Contest, solution: [Int]) {
-  spec flow = @flow_in(contest, solution)
-
-  proved require @is_for(contest), @is_flow(contest, solution), @may_hold(piles, contest.items)
-  proved require every pool, pile in piles { units_in(pile) == @surplus(flow, pool, 0) }
-  claim @may_hold(piles, contest.items) and are_divided(old piles, piles, [], contest.items)
-  claim every pool, pile in piles { units_in(pile) == @surplus(flow, pool, @links.size) }
-
-  first_link = @tiers.size + contest.items.size
-  for at, link in @links {
-    invariant @may_hold(piles, contest.items) and are_divided(old piles, piles, [], contest.items)
-    invariant every pool, pile in piles { units_in(pile) == @surplus(flow, pool, at) }
-
-    proof link_has_enough(self, contest, solution, at)
-    moved = take_units(edit piles[link.from], solution[first_link + at])
-    prove may_be_in(moved, @pools[link.from], contest.items)
-    prove may_be_in(moved, @pools[link.to], contest.items)
-    piles[link.to].append(moved)
-  }
-}
-
-// Returns a pile for each of a tier's portions.
-fn Network.take_for_portions(
-  self,
-  edit piles: [List<Lot>],
-  contest: Contest,
-  tier: Size,
-  uses: Quantity,
-) -> List<List<Lot>> {
-  spec portions = @tiers[tier].portions
-  spec slots = contest.rules[@tiers[tier].rule].slots
-
-  proved require @is_for(contest), tier < @tiers.size, @may_hold(piles, contest.items)
-  proved require every pool, pile in piles {
-    need(portions, @portion_pools[tier], pool) * uses <= units_in(pile)
-  }
-
-  claim @may_hold(piles, contest.items) and are_divided(old piles, piles, result, contest.items)
-  claim are_ready(result, contest.items, slots, portions, uses)
-  claim every pool, pile in old piles {
-    units_in(piles[pool]) == units_in(pile) - need(portions, @portion_pools[tier], pool) * uses
-  }
-
-  var taken = List<List<Lot>>()
-  for at, portion in @tiers[tier].portions {
-    invariant @may_hold(piles, contest.items)
-      and are_divided(old piles, piles, taken, contest.items)
-    invariant are_ready(taken, contest.items, slots, portions[..at], uses)
-    invariant every pool, pile in old piles {
-      units_in(piles[pool])
-        == units_in(pile) - at_pool(@portion_pools[tier], counts(portions), pool, at) * uses
-    }
-
-    proof portion_is_within_need(portions, @portion_pools[tier], at, uses)
-    taken.push(dearest_last(take_units(edit piles[@portion_pools[tier][at]], portion.count * uses)))
-  }
-
-  taken
 }
