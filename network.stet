@@ -91,8 +91,12 @@ pub spec fn is_portion_pool(
     and pool.percent == tier.percent
 }
 
-// How many of a solution's values aren't sums.
-pub fn Network.column_count(self) -> Int { @tiers.size + @item_pools.size + @links.size }
+// The columns of its program, and so the values of a solution, are in this order: the times that
+// each tier is used, each item's units that are bundled, and the units that cross each link. So a
+// tier's column is its own position. Any sums come after these, and aren't in `column_count`.
+fn Network.item_column(self, item: Int) -> Int { @tiers.size + item }
+fn Network.link_column(self, link: Int) -> Int { @item_column(@item_pools.size) + link }
+pub fn Network.column_count(self) -> Int { @link_column(@links.size) }
 
 pub fn Network.new(contest: Contest, take tiers: List<Tier>, edit budget: Budget) -> Network {
   proved require are_tiers_for(tiers, contest.items, contest.rules)

@@ -98,7 +98,7 @@ fn Network.supply(self, contest: Contest, solution: [Int]) -> List<List<Lot>> {
     invariant total_worth(piles, contest.items)
       == weighted(item_prices(contest), flow.supplied, item)
 
-    units = solution[@tiers.size + item]
+    units = solution[@item_column(item)]
     if units > 0 { piles[owner].push(Lot { item, units }) }
   }
 
@@ -113,13 +113,12 @@ fn Network.cross_links(self, edit piles: [List<Lot>], contest: Contest, solution
   claim @may_hold(piles, contest.items) and are_divided(old piles, piles, [], contest.items)
   claim every pool, pile in piles { units_in(pile) == @surplus(flow, pool, @links.size) }
 
-  first_link = @tiers.size + contest.items.size
   for at, link in @links {
     invariant @may_hold(piles, contest.items) and are_divided(old piles, piles, [], contest.items)
     invariant every pool, pile in piles { units_in(pile) == @surplus(flow, pool, at) }
 
     proof link_has_enough(self, contest, solution, at)
-    moved = take_units(edit piles[link.from], solution[first_link + at])
+    moved = take_units(edit piles[link.from], solution[@link_column(at)])
     prove may_be_in(moved, @pools[link.from], contest.items)
     prove may_be_in(moved, @pools[link.to], contest.items)
     piles[link.to].append(moved)

@@ -2,8 +2,7 @@
 
 part of network
 
-// The gain is the saving. There's a column for the times that each tier is used, then one for each
-// item's units that are bundled, and then one for the units that cross each link.
+// The gain is the saving.
 pub fn Network.program(self, contest: Contest) -> Program {
   proved require @is_for(contest)
   claim @is_written_as(contest, result) and @are_wide_enough(contest, result.ranges)
@@ -27,15 +26,14 @@ pub fn Network.program(self, contest: Contest) -> Program {
   }
 
   for at, item in contest.items {
-    invariant columns.size == @tiers.size + at and @are_columns(contest, columns, ranges)
+    invariant columns.size == @item_column(at) and @are_columns(contest, columns, ranges)
 
     columns.push(Column { gain: item.price, entries: [Entry { row: @item_pools[at], factor: 1 }] })
     ranges.push(Range { low: 0, high: item.quantity })
   }
 
   for at, link in @links {
-    invariant columns.size == @tiers.size + contest.items.size + at
-      and @are_columns(contest, columns, ranges)
+    invariant columns.size == @link_column(at) and @are_columns(contest, columns, ranges)
     invariant @are_wide_enough(contest, ranges)
 
     entries: List<Entry> = [Entry { row: link.from, factor: -1 }, Entry { row: link.to, factor: 1 }]

@@ -31,10 +31,10 @@ spec fn Network.is_most_uses(
 
 // These are the program's first ranges, or all of them.
 pub spec fn Network.are_wide_enough(self, contest: Contest, ranges: [Range]) -> Bool {
-  first_link = @tiers.size + contest.items.size
+  first_link = @link_column(0)
   @portion_pools.size == @tiers.size
     and quantities(contest).sum() <= Int.max_value()
-    and ranges.size <= first_link + @links.size
+    and ranges.size <= @column_count()
     and every at, range in ranges {
       if at < @tiers.size {
         @is_most_uses(contest, @tiers[at], @portion_pools[at], range.high)
@@ -171,7 +171,7 @@ proof fn value_is_in_range(
   require network.is_possible(contest, flow), 0 <= at < written.ranges.size
   claim written.ranges[at].low <= flow.values()[at] <= written.ranges[at].high
 
-  link = at - network.tiers.size - contest.items.size
+  link = at - network.link_column(0)
   if at < network.tiers.size {
     uses_are_in_range(network, contest, flow, at, written.ranges[at].high)
   } else if link >= 0 {

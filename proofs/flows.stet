@@ -7,6 +7,7 @@ spec data Flow { uses: List<Int>, supplied: List<Int>, crossing: List<Int> }
 
 spec fn Flow.values(self) -> List<Int> { @uses + @supplied + @crossing }
 
+// This says what the columns mean, so it's kept apart from the code's own way of finding them.
 spec fn Network.flow_in(self, contest: Contest, values: [Int]) -> Flow {
   claim result.values() == values
 
@@ -158,12 +159,12 @@ pub spec fn Network.are_columns(
   columns: [Column],
   ranges: [Range],
 ) -> Bool {
-  first_item = @tiers.size
-  first_link = first_item + contest.items.size
+  first_item = @item_column(0)
+  first_link = @link_column(0)
   @portion_pools.size == @tiers.size
     and @item_pools.size == contest.items.size
     and columns.size == ranges.size
-    and columns.size <= first_link + @links.size
+    and columns.size <= @column_count()
     and every at, column in columns {
       if at < first_item {
         is_tier_column(column, ranges[at], contest, @tiers[at], @portion_pools[at])
@@ -182,7 +183,7 @@ pub spec fn Network.are_columns(
 
 pub spec fn Network.is_written_as(self, contest: Contest, written: Program) -> Bool {
   written.row_count == @pool_count
-    and written.columns.size == @tiers.size + contest.items.size + @links.size
+    and written.columns.size == @column_count()
     and @are_columns(contest, written.columns, written.ranges)
 }
 
