@@ -42,15 +42,21 @@ pub data Rule {
   percent_off: Percent? = none,
   percent_off_cheapest: Percent? = none,
 }
-  where Int(price > 0)
-          + Int(amount_off is not none)
-          + Int(percent_off is not none)
-          + Int(percent_off_cheapest is not none)
-        == 1
-      or (price == 0
-        and amount_off is none
-        and percent_off is none
-        and percent_off_cheapest is none), "has to make exactly one offer"
+  where offer_count(price, amount_off, percent_off, percent_off_cheapest) == 1,
+    "has to make exactly one offer"
+
+// A price of 0 only counts if there's no other offer.
+fn offer_count(
+  price: Price,
+  amount_off: Money?,
+  percent_off: Percent?,
+  off_cheapest: Percent?,
+) -> Int {
+  others =
+    Int(amount_off is not none) + Int(percent_off is not none) + Int(off_cheapest is not none)
+  has_price = price > 0 or (price == 0 and others == 0)
+  Int(has_price) + others
+}
 
 pub type Offer =
   | price(Money)
