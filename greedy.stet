@@ -9,9 +9,9 @@ import ./grouping {
   units_in_slot, units_picked,
 }
 
-// `shelves` has the items of each category that may have units left, with the dearest last. `left`
-// has each item's units that aren't bundled.
-type Basket { contest: read Contest, shelves: Map<Str, List<Size>>, left: List<Int> }
+// The units of a contest that aren't bundled yet. `left` has a number for each item, and `shelves`
+// has the items of each category that may have any, with the dearest last.
+type Remaining { contest: read Contest, shelves: Map<Str, List<Size>>, left: List<Int> }
   claim @left.size == @contest.items.size and @left.all(units => units >= 0)
   claim are_shelved(@shelves, @contest.items)
 
@@ -60,14 +60,14 @@ pub fn add_bundles(contest: Contest, edit bundles: List<Bundle>, edit budget: Bu
   claim is_allowed(contest.items, contest.rules, bundles)
   claim pick_count(bundles) <= old budget.left - budget.left
 
-  var basket = Basket.new(contest)
+  var remaining = Remaining.new(contest)
   var ranking = List<(F64, Size)>()
   for at, rule in contest.rules {
     invariant every entry in ranking { entry.1 < at }
     invariant ranking.all_distinct(entry => entry.1)
 
-    var candidates = basket.candidates(rule.slots, edit budget)
-    bundle = basket.next_bundle(at, edit candidates, 1, edit budget) else continue
+    var candidates = remaining.candidates(rule.slots, edit budget)
+    bundle = remaining.next_bundle(at, edit candidates, 1, edit budget) else continue
     price = bundle.usual_prices(contest.items).sum() - bundle.saving
     ranking.push((F64(price) / F64(bundle.saving), at))
   }
@@ -76,19 +76,19 @@ pub fn add_bundles(contest: Contest, edit bundles: List<Bundle>, edit budget: Bu
   for done, (_, at) in ranking {
     invariant is_allowed(contest.items, contest.rules, bundles)
     invariant every position, item in contest.items {
-      basket.left[position] == item.quantity - units_bundled(bundles, position)
+      remaining.left[position] == item.quantity - units_bundled(bundles, position)
     }
 
     invariant every later in done..ranking.size { times_used(bundles, ranking[later].1) == 0 }
     invariant pick_count(bundles) <= old budget.left - budget.left
 
     rule = contest.rules[at]
-    var candidates = basket.candidates(rule.slots, edit budget)
+    var candidates = remaining.candidates(rule.slots, edit budget)
     var uses_left: Int = rule.limit else Int.max_value()
     while uses_left > 0 {
       invariant is_allowed(contest.items, contest.rules, bundles)
       invariant every position, item in contest.items {
-        basket.left[position] == item.quantity - units_bundled(bundles, position)
+        remaining.left[position] == item.quantity - units_bundled(bundles, position)
       }
 
       invariant every later in done + 1..ranking.size { times_used(bundles, ranking[later].1) == 0 }
@@ -96,25 +96,25 @@ pub fn add_bundles(contest: Contest, edit bundles: List<Bundle>, edit budget: Bu
       invariant are_candidates(candidates, rule.slots, contest.items)
       invariant pick_count(bundles) <= old budget.left - budget.left
 
-      bundle = basket.next_bundle(at, edit candidates, uses_left, edit budget) else break
-      bundle.take_from(edit basket.left)
+      bundle = remaining.next_bundle(at, edit candidates, uses_left, edit budget) else break
+      bundle.take_from(edit remaining.left)
       uses_left -= bundle.times
       bundles.push(bundle)
     }
   }
 }
 
-fn Basket.new(contest: Contest) -> Basket {
+fn Remaining.new(contest: Contest) -> Remaining {
   var shelves = Map<Str, List<Size>>()
   for at, item in reverse contest.items {
     for category in item.categories { shelves.get_or_insert(category, []).push(at) }
   }
 
-  Basket { contest, shelves, left: contest.items.map(item => Int(item.quantity)) }
+  Remaining { contest, shelves, left: contest.items.map(item => Int(item.quantity)) }
 }
 
 // The slots with the least choice come first, so that others don't take the items that they need.
-fn Basket.candidates(edit self, slots: [Slot], edit budget: Budget) -> List<Candidates> {
+fn Remaining.candidates(edit self, slots: [Slot], edit budget: Budget) -> List<Candidates> {
   claim if succeeds { are_candidates(result, slots, @contest.items) }
   claim budget.left <= old budget.left
 
@@ -137,12 +137,12 @@ fn Basket.candidates(edit self, slots: [Slot], edit budget: Budget) -> List<Cand
 }
 
 // This saves each later rule from passing over the same items again.
-fn Basket.drop_used_up(edit self, category: Str) {
+fn Remaining.drop_used_up(edit self, category: Str) {
   edit shelf = @shelves[category]
   while shelf.last() is some(item) and @left[item] == 0 { _ = shelf.pop() }
 }
 
-fn Basket.first_cursors(self, slot: Slot) -> Heap<Cursor> {
+fn Remaining.first_cursors(self, slot: Slot) -> Heap<Cursor> {
   claim are_for_slot(result.items(), slot, @contest.items)
 
   var cursors = List<Cursor>()
@@ -154,7 +154,7 @@ fn Basket.first_cursors(self, slot: Slot) -> Heap<Cursor> {
 }
 
 // Moves the dearest cursor on to the next item of its shelf.
-fn Basket.pass_over(self, edit cursors: Heap<Cursor>, slot: Slot) {
+fn Remaining.pass_over(self, edit cursors: Heap<Cursor>, slot: Slot) {
   proved require are_for_slot(cursors.items(), slot, @contest.items)
   claim are_for_slot(cursors.items(), slot, @contest.items)
 
@@ -163,16 +163,16 @@ fn Basket.pass_over(self, edit cursors: Heap<Cursor>, slot: Slot) {
   cursors.push(next, is_dearer)
 }
 
-fn Basket.cursor_below(self, slot: Slot, category: Size, position: Size) -> Cursor? {
+fn Remaining.cursor_below(self, slot: Slot, category: Size, position: Size) -> Cursor? {
   claim if result is some(cursor) { cursor.is_for(slot, @contest.items) }
 
   if position == 0 { return none }
   Cursor { category, position: position - 1, item: @shelves[slot.accepts[category]][position - 1] }
 }
 
-// The dearest bundle that's left for a rule, as many times as its items last. It takes nothing from
-// the basket, but the candidates are only valid afterward if the caller takes the bundle.
-fn Basket.next_bundle(
+// The dearest bundle that's left for a rule, as many times as its items last. It doesn't change
+// `left`, but the candidates are only valid afterward if the caller takes the bundle.
+fn Remaining.next_bundle(
   self,
   rule: Size,
   edit slots: [Candidates],
