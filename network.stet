@@ -10,7 +10,7 @@ import ./budget { Budget, steps_per_pick, steps_to_read }
 import ./contests { Contest }
 import ./grouping {
   Bundle, Pick, is_allowed, listed_once, none_saves_more, percent_of_each, pick_count, picks_repeat,
-  saving_of, times_used, units_bundled, units_in_slot, units_picked, usual_price_of,
+  saving_of, times_used, units_bundled, units_in_slot, units_picked,
 }
 import ./lots {
   Lot, are_divided, are_ready, deal, dearest_last, empty_piles_are_worthless, take_units,
@@ -21,8 +21,8 @@ import ./pools {
   is_pool_for,
 }
 import ./solver/program {
-  Column, Entry, Limit, Multiple, Program, Range, factor_in, is_inside, row_sum, total_gain,
-  value_of, with_sums,
+  Column, Entry, Limit, Multiple, Program, Range, factor_in, row_sum, total_gain, value_of,
+  with_sums,
 }
 import ./tiers { Band, Portion, Tier, any_covers, any_price, are_tiers_for }
 

@@ -254,6 +254,9 @@ fn split(saving: Money, prices: [Int]) -> List<Int> {
 }
 
 // With no slot marked, or all of them, a saving is split over everything in the bundle.
+//
+// Nothing calls this. It's kept to state that rule, which README.md gives as proved: the claims on
+// `choose` tie each share to `due_to_pick`, and this says what that comes to in these two cases.
 pub proof fn alike_slots_all_share(
   bundle: Bundle,
   items: [Item],
