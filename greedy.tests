@@ -3,7 +3,7 @@ import ./basket { Item, Rule }
 import ./budget { OutOfBudget }
 import ./contests
 import ./grouping { passes_check }
-import ./helpers { item, rule, slot }
+import ./helpers { item, random_categories, rule, slot }
 
 // The rule, the times and the saving of each bundle. The items have to be given dearest first.
 fn summary(items: [Item], rules: [Rule]) -> List<(Size, Int, Int)> {
@@ -40,20 +40,16 @@ test "the bundles that were made before the budget ran out are kept" {
   expect 0 < bundles.size < 50
 }
 
-fn some_categories(count: Int, edit rng: random.Rng) -> Text {
-  List.filled_by(1 + rng.below(3), _ => "{rng.below(count)}").join(" ")
-}
-
 test "its work grows with the lines plus the rules, however they overlap" (seed: Int) {
   var rng = random.new(seed)
   categories = 1 + rng.below(20)
   items = List.filled_by(rng.below(600), _ => {
-    item(50 + rng.below(50), 1 + rng.below(9), some_categories(categories, edit rng))
+    item(50 + rng.below(50), 1 + rng.below(9), random_categories(categories, [1, 2, 3], edit rng))
   })
 
   rules = List.filled_by(rng.below(600), _ => {
     slots = List.filled_by(1 + rng.below(3), _ => {
-      slot(1 + rng.below(3), some_categories(categories, edit rng))
+      slot(1 + rng.below(3), random_categories(categories, [1, 2, 3], edit rng))
     })
 
     limit = if rng.chance(0.5) { some(1 + rng.below(3)) } else { none }

@@ -1,6 +1,7 @@
 // Short ways to write baskets and programs in tests, and to read quotes. Categories are separated
 // by spaces.
 
+import random
 import ./basket { Count, Item, Money, Percent, Quantity, Rule, Slot }
 import ./bundles { Quote, choose }
 import ./solver/program { Column, Entry, Program, Range }
@@ -31,6 +32,22 @@ pub fn percent_off(percent: Percent, slots: [Slot], limit: Quantity? = none) -> 
 
 pub fn off_cheapest(percent: Percent, slots: [Slot], limit: Quantity? = none) -> Rule {
   Rule { name: "", percent_off_cheapest: percent, slots, limit }
+}
+
+// `count` lines of one category, at prices that rise by `step` from `low`.
+pub fn ramp(
+  count: Size,
+  category: Str,
+  low: Money,
+  step: Money,
+  copies: Quantity = 1,
+) -> List<Item> {
+  List.filled_by(count, at => item(low + step * at, copies, category))
+}
+
+// Some of the numbers under `kinds`, which may repeat. How many is drawn from `sizes`.
+pub fn random_categories(kinds: Int, sizes: [Int], edit rng: random.Rng) -> Text {
+  List.filled_by(sizes[rng.below(sizes.size)], _ => "{rng.below(kinds)}").join(" ")
 }
 
 // The quote at the default budget, which has to be proven best.

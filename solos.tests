@@ -2,7 +2,9 @@ import random
 import ./basket { Item, Rule }
 import ./bundles { choose }
 import ./contests
-import ./helpers { amount_off, item, off_cheapest, percent_off, rule, slot }
+import ./helpers {
+  amount_off, item, off_cheapest, percent_off, ramp, random_categories, rule, slot,
+}
 
 // What's saved when the first rule leads.
 fn saving_led(items: [Item], rules: [Rule]) -> Int {
@@ -30,7 +32,7 @@ test "dear and cheap units share an amount off, even in a vast slot" {
 
 // The greedy answer puts three books in each use, and saves 62,504.
 test "books are kept for the slot that only takes books" {
-  books = List.filled_by(180, at => item(500 + 5 * at, 1, "book"))
+  books = ramp(180, "book", low: 500, step: 5)
   mugs = List.filled_by(360, at => item(400 + at / 2, 1, "mug"))
   offer = off_cheapest(100, [slot(1, "book"), slot(2, "book mug")])
   expect saving_led(books + mugs, [offer]) == 88_894
@@ -47,19 +49,17 @@ test "a kit of many different products takes little work" {
   expect choose(items, [kit], budget: 500_000).is_best
 }
 
-fn some_categories(edit rng: random.Rng) -> Text {
-  List.filled_by(1 + rng.below(2), _ => "{rng.below(4)}").join(" ")
-}
-
 fn random_items(max_quantity: Int, edit rng: random.Rng) -> List<Item> {
   List.filled_by(2 + rng.below(12), _ => {
-    item(rng.below(100), 1 + rng.below(max_quantity), some_categories(edit rng))
+    item(rng.below(100), 1 + rng.below(max_quantity), random_categories(4, [1, 2], edit rng))
   })
 }
 
 fn random_rule(kind: Int, max_count: Int, edit rng: random.Rng) -> Rule {
-  slots =
-    List.filled_by(1 + rng.below(4), _ => slot(1 + rng.below(max_count), some_categories(edit rng)))
+  slots = List.filled_by(
+    1 + rng.below(4),
+    _ => slot(1 + rng.below(max_count), random_categories(4, [1, 2], edit rng)),
+  )
   amount = slots.sum(each => each.count) * (20 + rng.below(60))
   limit = if rng.chance(0.3) { some(1 + rng.below(20)) } else { none }
   match kind {

@@ -1,7 +1,9 @@
 // Worked examples at the edges of the rules, where a change to the code could easily go wrong.
 
 import ../bundles { TooLarge, choose, default_budget }
-import ../helpers { amount_off, best, item, marked, off_cheapest, percent_off, rule, saved, slot }
+import ../helpers {
+  amount_off, best, item, marked, off_cheapest, percent_off, ramp, rule, saved, slot,
+}
 
 test "categories match only if they're spelled exactly alike" {
   items = [item(450, 1, "main"), item(450, 1, "Main"), item(300, 1, "main")]
@@ -11,7 +13,7 @@ test "categories match only if they're spelled exactly alike" {
 
 // Nine rules are too many for each to be given first choice, and eight aren't.
 test "the largest percentages go to the dearest units, with nine rules or with eight" {
-  items = List.filled_by(9, at => item(100 * (at + 1), 1, "a"))
+  items = ramp(9, "a", low: 100, step: 100)
   rules = List.filled_by(9, at => percent_off(10 * (at + 1), [slot(1, "a")], limit: 1))
   expect best(items, rules).total == 1650
   expect best(items, rules[1..]).total == 1660

@@ -3,20 +3,21 @@
 
 import random
 import ../bundles { Item, Rule, Slot, choose }
+import ../helpers
 
 // Slots are large too, so that each rule can only be used a few times.
 fn bulk_basket(edit rng: random.Rng, scale: Int) -> (List<Item>, List<Rule>) {
-  items = List.filled_by(6 + rng.below(7), _ => Item {
-    name: "",
-    price: rng.below(30),
-    quantity: rng.below(3) * scale + rng.below(2) * rng.below(scale),
-    categories: random_categories(edit rng),
+  sizes = [1, 1, 2, 2, 3]
+  items = List.filled_by(6 + rng.below(7), _ => {
+    price = rng.below(30)
+    quantity = rng.below(3) * scale + rng.below(2) * rng.below(scale)
+    helpers.item(price, quantity, helpers.random_categories(7, sizes, edit rng))
   })
 
   rules = List.filled_by(2 + rng.below(2), _ => {
-    slots = List.filled_by(1 + rng.below(2), _ => Slot {
-      accepts: random_categories(edit rng),
-      count: (1 + rng.below(3)) * scale + rng.below(2) * rng.below(scale),
+    slots = List.filled_by(1 + rng.below(2), _ => {
+      accepts = helpers.random_categories(7, sizes, edit rng)
+      helpers.slot((1 + rng.below(3)) * scale + rng.below(2) * rng.below(scale), accepts)
     })
 
     units = slots.sum(slot => slot.count)
@@ -25,10 +26,6 @@ fn bulk_basket(edit rng: random.Rng, scale: Int) -> (List<Item>, List<Rule>) {
   })
 
   (items, rules)
-}
-
-fn random_categories(edit rng: random.Rng) -> List<Text> {
-  List.filled_by(1 + rng.below(5) / 2, _ => "{rng.below(7)}")
 }
 
 // Tries every number of uses of each rule. `chosen` has the slots of the uses so far.

@@ -160,25 +160,20 @@ fn spread(amount: Int, picks: [Pick], items: [Item], edit savings: [Int]) {
   for (_, item) in losses[..odd_units] { savings[item] += 1 }
 }
 
-fn random_categories(edit rng: random.Rng) -> List<Text> {
-  List.filled_by([0, 1, 1, 1, 1, 1, 2, 2, 2, 3][rng.below(10)], _ => "{rng.below(4)}")
-}
-
 // A small basket in which most rules are worth using, and compete. A price is a multiple of `unit`
 // plus a little.
 fn random_basket(seed: Int, unit: Int) -> (List<Item>, List<Rule>) {
   var rng = random.new(seed)
-  items = List.filled_by(2 + rng.below(4), _ => Item {
-    name: "",
-    price: rng.below(10) * unit + rng.below(2),
-    quantity: rng.below(5),
-    categories: random_categories(edit rng),
+  sizes = [0, 1, 1, 1, 1, 1, 2, 2, 2, 3]
+  items = List.filled_by(2 + rng.below(4), _ => {
+    price = rng.below(10) * unit + rng.below(2)
+    helpers.item(price, rng.below(5), helpers.random_categories(4, sizes, edit rng))
   })
 
   rules = List.filled_by(1 + rng.below(6), _ => {
-    slots = List.filled_by(1 + rng.below(3), _ => Slot {
-      accepts: random_categories(edit rng),
-      count: 1 + rng.below(5) / 2,
+    slots = List.filled_by(1 + rng.below(3), _ => {
+      accepts = helpers.random_categories(4, sizes, edit rng)
+      helpers.slot(1 + rng.below(5) / 2, accepts)
     })
 
     price = rng.below(4 * slots.sum(slot => slot.count)) * unit + rng.below(2)

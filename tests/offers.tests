@@ -1,7 +1,7 @@
 // Worked examples of the offers other than a fixed price.
 
 import ../bundles { Item, Quote, Rule, choose }
-import ../helpers { amount_off, best, item, off_cheapest, percent_off, rule, slot }
+import ../helpers { amount_off, best, item, off_cheapest, percent_off, ramp, rule, slot }
 
 // The rule, the times and the saving of each bundle.
 fn uses(quote: Quote) -> List<(Size, Int, Int)> {
@@ -98,11 +98,11 @@ test "all four kinds of offer compete for the same units" {
 }
 
 test "forty books at forty prices are three for two" {
-  expect best(books(List.filled_by(40, at => 100 * (at + 1))), [three_for_two]).total == 56_000
+  expect best(ramp(40, "book", low: 100, step: 100), [three_for_two]).total == 56_000
 }
 
 test "an amount that few mixes would lose is soon proven best" {
-  items = List.filled_by(60, at => item(50 + 16 * at, 2, "a"))
+  items = ramp(60, "a", low: 50, step: 16, copies: 2)
   quote = choose(items, [amount_off(1000, [slot(5, "a")])], budget: 5_000_000)
   expect quote.saving == 24 * 1000 and quote.is_best
 }
@@ -126,25 +126,23 @@ test "an amount off is quoted even if it would overflow an Int on every use" {
 
 test "a hundred titles are proven best with a few copies of each, or with many" {
   (copies, total) = each((4, 199_665), (5, 249_665), (1000, 49_833_665))
-  titles = List.filled_by(100, at => item(500 + 5 * at, copies, "book"))
+  titles = ramp(100, "book", low: 500, step: 5, copies: copies)
   quote = choose(titles, [three_for_two], budget: 5_000_000)
   expect quote.total == total and quote.is_best
-}
-
-fn ramp(count: Size, category: Str) -> List<Item> {
-  List.filled_by(count, at => item(500 + 5 * at, 1, category))
 }
 
 test "three for two doesn't take away a better offer on a book and a mug" {
   set_time_limit(120s)
   pair = percent_off(30, [slot(1, "book"), slot(1, "mug")])
   rules = each([pair, three_for_two], [three_for_two, pair])
-  expect choose(ramp(600, "book") + ramp(600, "mug"), rules).total == 1_678_200
+  items = ramp(600, "book", low: 500, step: 5) + ramp(600, "mug", low: 500, step: 5)
+  expect choose(items, rules).total == 1_678_200
 }
 
 test "three for two doesn't take away the same offer with a wider choice" {
   set_time_limit(120s)
   wider = off_cheapest(100, [slot(2, "book"), slot(1, "book mug")])
   rules = each([wider, three_for_two], [three_for_two, wider])
-  expect choose(ramp(180, "book") + ramp(90, "mug"), rules).total <= 168_150
+  items = ramp(180, "book", low: 500, step: 5) + ramp(90, "mug", low: 500, step: 5)
+  expect choose(items, rules).total <= 168_150
 }

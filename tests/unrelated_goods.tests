@@ -3,7 +3,7 @@
 
 import random
 import ../bundles { Item, Quote, Rule, choose, default_budget }
-import ../helpers { amount_off, item, off_cheapest, rule, slot }
+import ../helpers { amount_off, item, off_cheapest, ramp, rule, slot }
 
 data Contest { items: List<Item>, rules: List<Rule> }
 
@@ -25,9 +25,9 @@ const four_units = Contest {
   rules: [amount_off(1100, [slot(2, "a")])],
 }
 
-fn books(count: Size, category: Str) -> Contest {
+fn three_for_two(count: Size, category: Str) -> Contest {
   Contest {
-    items: List.filled_by(count, at => item(300 + at, 1, category)),
+    items: ramp(count, category, low: 300, step: 1),
     rules: [off_cheapest(100, [slot(3, category)])],
   }
 }
@@ -44,7 +44,7 @@ fn vast_slot(count: Int, category: Str) -> Contest {
 test "four units keep their saving beside hundreds or thousands of books" {
   set_time_limit(120s)
   count = each(500, 2000)
-  contests = [four_units, books(count, "book")]
+  contests = [four_units, three_for_two(count, "book")]
   quote = together(contests)
   expect saving_of_contest(0, contests, quote) == 2200
   if count == 500 { expect quote.total == 183_533 }
@@ -78,7 +78,7 @@ fn small_contest(category: Str, edit rng: random.Rng) -> Contest {
 }
 
 fn large_contest(category: Str, edit rng: random.Rng) -> Contest {
-  if rng.chance(0.5) { return books(400 + rng.below(3000), category) }
+  if rng.chance(0.5) { return three_for_two(400 + rng.below(3000), category) }
   vast_slot(10.pow(4 + rng.below(6)), category)
 }
 
@@ -104,9 +104,9 @@ test "a larger budget never gives a higher total when contests are cut short" {
   var rng = random.new(each(0..12))
 
   // The many easy contests make the first share small, so the others are soon cut short.
-  contests = List.filled_by(300, at => books(3, "easy{at}"))
+  contests = List.filled_by(300, at => three_for_two(3, "easy{at}"))
     + List.filled_by(4, at => small_contest("small{at}", edit rng))
-    + List.filled_by(2, at => books(20 + rng.below(30), "books{at}"))
+    + List.filled_by(2, at => three_for_two(20 + rng.below(30), "books{at}"))
     + [vast_slot(10.pow(2 + rng.below(5)), "vast")]
   var quote = together(contests, 5_000_000)
   while quote.steps > 100_000 {
