@@ -104,8 +104,17 @@ fn random_rule(shape: Shape, edit rng: random.Rng) -> Rule {
   }
 }
 
-fn report(shape: Shape) {
-  var proven = 0, steps = 0, saving = 0, slowest = 0s, elapsed = 0s
+// These are totals for all of a shape's baskets, apart from `slowest`.
+data Results {
+  proven: Int = 0,
+  steps: Int = 0,
+  saving: Int = 0,
+  elapsed: Duration = 0s,
+  slowest: Duration = 0s,
+}
+
+fn measure(shape: Shape) -> Results {
+  var results = Results {}
   for seed in 0..shape.baskets {
     var rng = random.new(seed)
     items = List.filled_by(shape.lines, _ => random_item(shape, edit rng))
@@ -115,13 +124,18 @@ fn report(shape: Shape) {
     quote = bundles.choose(items, rules)
     took = Clock.monotonic() - start
 
-    proven += Int(quote.is_best)
-    steps += quote.steps
-    saving += quote.saving
-    elapsed += took
-    slowest = max(slowest, took)
+    results.proven += Int(quote.is_best)
+    results.steps += quote.steps
+    results.saving += quote.saving
+    results.elapsed += took
+    results.slowest = max(results.slowest, took)
   }
 
+  results
+}
+
+fn report(shape: Shape) {
+  Results { proven, steps, saving, elapsed, slowest } = measure(shape)
   Console.print("{shape.name}: {proven} of {shape.baskets} proven best, saving {saving} in all")
   Console.print(
     "  mean {steps / shape.baskets} steps in {elapsed / shape.baskets}, slowest {slowest}"
