@@ -114,7 +114,8 @@ fn many_categories() {
   }
 }
 
-fn each_new_offer(slots: [Slot], amount: Int, percent: Int) -> List<Rule> {
+// A rule for each kind of offer but a fixed price.
+fn discounts(slots: [Slot], amount: Int, percent: Int) -> List<Rule> {
   [
     Rule { name: "", amount_off: amount, slots },
     Rule { name: "", percent_off: percent, slots },
@@ -125,7 +126,7 @@ fn each_new_offer(slots: [Slot], amount: Int, percent: Int) -> List<Rule> {
 fn offers_on_many_prices() {
   for prices in [500, 200_000] {
     items = List.filled_by(200_000, at => item(1000 + at % prices, 1, ["a"]))
-    for kind, offer in each_new_offer([Slot { accepts: ["a"], count: 2 }], 2000 + prices, 50) {
+    for kind, offer in discounts([Slot { accepts: ["a"], count: 2 }], 2000 + prices, 50) {
       quote(
         "offer {kind} on {prices} prices",
         items,
@@ -140,7 +141,7 @@ fn many_broad_offers() {
   for (lines, rule_count) in [(10_000, 1000), (3, 20_000)] {
     items = List.filled_by(lines, at => item(1000 + at, 1000, ["{at % 3}"]))
     rules = List.filled_by(rule_count, at => at).flat_map(at => {
-      each_new_offer(
+      discounts(
         [Slot { accepts: ["{at % 3}", "{at / 3 % 3}"], count: 2 + at % 5 }],
         2000 + at,
         at % 100,
@@ -157,7 +158,7 @@ fn offers_on_vast_bundles() {
   items = List.filled_by(40, at => item(10 + at, 1_000_000_000, ["a"]))
   for (slot_count, count) in [(5000, 1), (1, 50_000), (1, 1_000_000_000)] {
     slots = List.filled(slot_count, Slot { accepts: ["a"], count })
-    for kind, offer in each_new_offer(slots, 30 * slot_count * count, 50) {
+    for kind, offer in discounts(slots, 30 * slot_count * count, 50) {
       quote(
         "offer {kind} on {slot_count} slots of {count}",
         items,
@@ -171,7 +172,7 @@ fn offers_on_vast_bundles() {
 fn offers_on_a_long_category() {
   name = "x".repeat(1_000_000)
   items = List.filled_by(300, at => item(100 + at, 1, ["a"])) + [item(1000, 1, [name])]
-  for kind, offer in each_new_offer([Slot { accepts: ["a", name], count: 3 }], 750, 50) {
+  for kind, offer in discounts([Slot { accepts: ["a", name], count: 3 }], 750, 50) {
     rules = [offer, rule(900, [Slot { accepts: [name] }])]
     quote("offer {kind} on a long category", items, rules, result => result.saving > 0)
   }
