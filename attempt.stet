@@ -107,8 +107,9 @@ fn Attempt.try_solos(edit self, so_far: Int, edit budget: Budget) -> Int {
   saving
 }
 
-// Advances the search once, and keeps the groupings that it finds.
-fn Attempt.search_further(edit self, take work: Work, edit budget: Budget) {
+// Advances the search once, and keeps the groupings that it finds. It's inlined so that a Work,
+// which is large, isn't moved again on every turn.
+inline fn Attempt.search_further(edit self, take work: Work, edit budget: Budget) {
   proved require @stage is :unstarted, work.is_for(@contest), work.saving <= saving_of(@cheapest)
   claim pick_count(@cheapest) - pick_count(old @cheapest) <= old budget.left - budget.left
 

@@ -65,8 +65,9 @@ fn Supply.move(edit self, item: Size, slot: Size, units: Int) {
 // The prices that an item is wanted at.
 pub type Bound = at_most(Int) | at_least(Int)
 
-// For each shelf that can go in the slot, its item that's nearest to the bound and within it.
-pub fn Supply.nearest(self, bound: Bound, slot: Size, edit budget: Budget) -> List<Size> {
+// For each shelf that can go in the slot, its item that's nearest to the bound and within it. This
+// is where a solo spends its time, and inlining it settles the kind of bound at each call.
+pub inline fn Supply.nearest(self, bound: Bound, slot: Size, edit budget: Budget) -> List<Size> {
   var found = List<Size>()
   widest = @widest_fit(slot, edit budget)
   for fitting, shelf in @shelves {
@@ -78,7 +79,7 @@ pub fn Supply.nearest(self, bound: Bound, slot: Size, edit budget: Budget) -> Li
   found
 }
 
-fn Supply.nearest_on(self, shelf: [Size], bound: Bound, edit budget: Budget) -> Size? {
+inline fn Supply.nearest_on(self, shelf: [Size], bound: Bound, edit budget: Budget) -> Size? {
   match bound {
     :at_most(price) => {
       within = shelf[shelf.partition_point(at => @items[at].price > price)..]
