@@ -24,5 +24,3 @@
 - The types refuse a negative quantity, limit or budget, and a slot's count under 1.
 - With a budget of 0, nothing is bundled.
 - Contests take turns at the budget. A turn that's too long is cut short and done again later, so several large contests can take more steps together than they do apart. Below the default budget, one large contest can still take all that's left.
-- A quote that isn't the best can cost more than it would with fewer rules. With up to four rules and 1,200 lines, it should save at least 95% of what any one of them saves alone.
-- The search is guided by floats. Once a basket's price or a quantity reaches about 10^12, even a small basket may use up the budget. Its quote is still exact, but isn't called the best, and may not be.

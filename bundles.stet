@@ -36,7 +36,7 @@ pub data Quote {
   total: Money,  // What there is to pay.
   bundles: List<Bundle>,  // In the order of their rules.
   shares: List<Share>,  // One for each item, in the basket's order.
-  is_best: Bool,  // If this is false, the budget ran out first, and there may be a lower total.
+  is_best: Bool,  // If this is false, the search couldn't finish, and there may be a lower total.
   steps: Quantity,  // How much of the budget was spent.
 }
 
