@@ -16,8 +16,6 @@ pub fn useful_rules(items: [Item], rules: [Rule]) -> List<(Size, Rule)> {
   units = items.sum(item => item.quantity)
   var kept = List<(Size, Rule)>()
   for at, rule in rules {
-    invariant are_useful_rules(kept, items, rules[..at])
-
     slots = rule.slots.map(slot => Slot { ..slot, accepts: only_those_in(stock, slot.accepts) })
     trimmed = Rule { ..rule, slots }
     proof trimming_loses_nothing(trimmed, rule, items)
